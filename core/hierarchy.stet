@@ -1,0 +1,87 @@
+// The nodes that have been loaded so far, and the loads that are under way.
+//
+// Nodes are only ever added, and each comes after its parent. So a position is a lasting id, and a
+// walk up the tree is a loop that ends, however deep the tree is.
+
+pub type Id = Size
+
+// What's known of a node before it has a place in the hierarchy.
+pub data Description { key: Text, label: Text, is_branch: Bool }
+
+pub type Load = leaf | unloaded | loading | failed(Text) | loaded
+
+// Siblings arrive together, so they're the ids in start..end.
+pub data Siblings { start: Id, end: Id } where start <= end
+
+pub fn Siblings.has(self, id: Id) -> Bool { @start <= id < @end }
+
+pub data Entry {
+  key: Text,
+  label: Text,
+  parent: Id?,
+  load: Load,
+  children: Siblings = Siblings { start: 0, end: 0 },
+}
+
+pub type Hierarchy {
+  pub readonly entries: List<Entry>,
+  pub readonly roots: Siblings,
+  // The branches that are loading, but that the caller hasn't been asked about yet.
+  pub readonly wanted: Deque<Id>,
+}
+
+pub fn Hierarchy.new(take roots: List<Description>) -> Hierarchy {
+  Hierarchy {
+    roots: Siblings { start: 0, end: roots.size },
+    entries: roots.map(root => new_entry(root, none)),
+    wanted: Deque(),
+  }
+}
+
+fn new_entry(node: Description, parent: Id?) -> Entry {
+  Entry {
+    key: node.key,
+    label: node.label,
+    parent,
+    load: if node.is_branch { :unloaded } else { :leaf },
+  }
+}
+
+// Returns the keys from the top level down to a node.
+pub fn Hierarchy.path_of(self, id: Id) -> List<Text> {
+  var path: List<Text> = [@entries[id].key], at = id
+  while @entries[at].parent is some(parent) {
+    path.push(@entries[parent].key)
+    at = parent
+  }
+
+  path.reverse()
+  path
+}
+
+// Asks for a branch's children, unless they're here or on their way.
+pub fn Hierarchy.want_children(edit self, id: Id) {
+  if @entries[id].load is :unloaded | :failed(_) {
+    @entries[id].load = :loading
+    @wanted.push_back(id)
+  }
+}
+
+pub fn Hierarchy.take_wanted(edit self) -> Id? { @wanted.pop_front() }
+
+pub fn Hierarchy.is_loading(self, id: Id) -> Bool { @entries.get(id)?.load == :loading }
+
+pub fn Hierarchy.add_children(edit self, parent: Id, children: [Description]) {
+  require @is_loading(parent)
+
+  start = @entries.size
+  @entries.append(children.map(child => new_entry(child, parent)))
+  @entries[parent].load = :loaded
+  @entries[parent].children = Siblings { start, end: @entries.size }
+}
+
+pub fn Hierarchy.fail_load(edit self, id: Id, reason: Str) {
+  require @is_loading(id)
+
+  @entries[id].load = :failed(reason)
+}

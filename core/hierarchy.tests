@@ -1,0 +1,28 @@
+fn folder(key: Str) -> Description { Description { key, label: key, is_branch: true } }
+fn file(key: Str) -> Description { Description { key, label: key, is_branch: false } }
+
+test "children are linked to their parent" {
+  var tree = Hierarchy.new([file("a"), folder("b")])
+  tree.want_children(1)
+  tree.add_children(1, [file("c"), file("d")])
+  expect tree.entries[1].children == Siblings { start: 2, end: 4 }
+  expect tree.path_of(0) == ["a"] and tree.path_of(3) == ["b", "d"]
+}
+
+test "a branch is wanted once, and a leaf never" {
+  var tree = Hierarchy.new([file("a"), folder("b")])
+  for id in [0, 1, 1] { tree.want_children(id) }
+  expect tree.take_wanted() == 1
+  tree.add_children(1, [])
+  tree.want_children(1)
+  expect tree.take_wanted() is none
+}
+
+test "a branch whose load failed can be wanted again" {
+  var tree = Hierarchy.new([folder("a")])
+  tree.want_children(0)
+  expect tree.take_wanted() == 0
+  tree.fail_load(0, "offline")
+  tree.want_children(0)
+  expect tree.take_wanted() == 0
+}
