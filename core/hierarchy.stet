@@ -19,6 +19,7 @@ pub data Entry {
   key: Text,
   label: Text,
   parent: Id?,
+  depth: Size,
   load: Load,
   children: Siblings = Siblings { start: 0, end: 0 },
 }
@@ -33,16 +34,17 @@ pub type Hierarchy {
 pub fn Hierarchy.new(take roots: List<Description>) -> Hierarchy {
   Hierarchy {
     roots: Siblings { start: 0, end: roots.size },
-    entries: roots.map(root => new_entry(root, none)),
+    entries: roots.map(root => new_entry(root, none, 0)),
     wanted: Deque(),
   }
 }
 
-fn new_entry(node: Description, parent: Id?) -> Entry {
+fn new_entry(node: Description, parent: Id?, depth: Size) -> Entry {
   Entry {
     key: node.key,
     label: node.label,
     parent,
+    depth,
     load: if node.is_branch { :unloaded } else { :leaf },
   }
 }
@@ -75,7 +77,8 @@ pub fn Hierarchy.add_children(edit self, parent: Id, children: [Description]) {
   require @is_loading(parent)
 
   start = @entries.size
-  @entries.append(children.map(child => new_entry(child, parent)))
+  depth = @entries[parent].depth + 1
+  @entries.append(children.map(child => new_entry(child, parent, depth)))
   @entries[parent].load = :loaded
   @entries[parent].children = Siblings { start, end: @entries.size }
 }

@@ -1,0 +1,48 @@
+// Which branches are open, and so which nodes are shown.
+import ./hierarchy { Description, Hierarchy, Id, Siblings }
+
+pub type Outline { pub readonly tree: Hierarchy, pub readonly opened: Set<Id> = Set() }
+
+pub fn Outline.new(take tree: Hierarchy) -> Outline { Outline { tree } }
+
+pub fn Outline.is_opened(self, id: Id) -> Bool { @opened.has(id) }
+
+// Whether a node is shown whenever its parent is.
+fn Outline.is_listed(self, id: Id) -> Bool {
+  parent = @tree.entries[id].parent else return true
+  @is_opened(parent)
+}
+
+// Returns the nodes that are shown, from the top of the view to the bottom.
+pub fn Outline.shown_nodes(self) -> List<Id> {
+  var shown = List<Id>(), stack = List<Id>()
+  @push_listed(edit stack, @tree.roots)
+  while stack.pop() is some(id) {
+    shown.push(id)
+    if @is_opened(id) { @push_listed(edit stack, @tree.entries[id].children) }
+  }
+
+  shown
+}
+
+fn Outline.push_listed(self, edit stack: List<Id>, siblings: Siblings) {
+  for id in reverse siblings.start..siblings.end {
+    if @is_listed(id) { stack.push(id) }
+  }
+}
+
+pub fn Outline.open(edit self, id: Id) {
+  if @tree.entries[id].load is :leaf { return }
+  @opened.add(id)
+  @tree.want_children(id)
+}
+
+pub fn Outline.close(edit self, id: Id) { @opened.swap_remove(id) }
+
+pub fn Outline.take_wanted(edit self) -> Id? { @tree.take_wanted() }
+
+pub fn Outline.add_children(edit self, parent: Id, children: [Description]) {
+  @tree.add_children(parent, children)
+}
+
+pub fn Outline.fail_load(edit self, id: Id, reason: Str) { @tree.fail_load(id, reason) }

@@ -1,0 +1,60 @@
+// Asking the caller for children, and taking its answers.
+
+part of treeview
+
+// Asks for the children of one branch. Answer it with `deliver` or `report_failure`, at any time
+// and in any order.
+pub type Request { pub readonly id: NodeId, pub readonly path: List<Text> }
+
+Request is Equal
+
+// Two siblings have this key, so a path couldn't tell them apart.
+pub data DuplicateKey { key: Text }
+
+DuplicateKey is Shown {
+  fn text(self) -> Text { "two siblings have the key \"{@key}\"" }
+}
+
+// The view isn't waiting for this answer: it has had one already, or another view asked.
+pub data NotRequested {}
+
+NotRequested is Shown {
+  fn text(self) -> Text { "the tree view isn't waiting for these children" }
+}
+
+// Returns the oldest request that hasn't been handed out. After any change to the view, call this
+// until it returns none.
+pub fn TreeView.next_request(edit self) -> Request? {
+  id = try @outline.take_wanted()
+  Request { id: NodeId { index: id }, path: @outline.tree.path_of(id) }
+}
+
+// Answers a request with the branch's children, in the order to show them. If it fails, nothing
+// changes.
+pub fn TreeView.deliver(edit self, request: Request, take children: List<Node<T>>)
+    fails NotRequested | DuplicateKey {
+  if not @is_waiting_for(request) { fail NotRequested {} }
+  @outline.add_children(request.id.index, describe(children))
+  for node in take children { @values.push(node.value) }
+}
+
+// Answers a request with the reason why the children couldn't be loaded. The branch's row shows it,
+// and opening the branch again makes a new request.
+pub fn TreeView.report_failure(edit self, request: Request, reason: Str) fails NotRequested {
+  if not @is_waiting_for(request) { fail NotRequested {} }
+  @outline.fail_load(request.id.index, reason)
+}
+
+// The path is compared too, since a slow answer may be meant for a view that this one replaced.
+fn TreeView.is_waiting_for(self, request: Request) -> Bool {
+  @outline.tree.is_loading(request.id.index) and @path_of(request.id) == request.path
+}
+
+fn describe<T: Owned>(siblings: [Node<T>]) -> List<Description> fails DuplicateKey {
+  var keys = Set<Str>()
+  for node in siblings {
+    if not keys.add(node.key) { fail DuplicateKey { key: node.key } }
+  }
+
+  siblings.map(node => Description { key: node.key, label: node.label, is_branch: node.is_branch })
+}

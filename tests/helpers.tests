@@ -1,0 +1,58 @@
+import treeview { Node, NodeId, Row, TreeView, branch, leaf }
+
+// A hierarchy for tests is a list of paths, where "a/b" is a leaf and "a/c/" is an empty branch.
+// Each node's value is its path.
+pub fn children_in(paths: [Text], parent: [Text]) -> List<Node<Text>> {
+  prefix = parent.map(key => "{key}/").join("")
+  var children = List<Node<Text>>()
+  for path in paths {
+    rest = path.strip_prefix(prefix) else continue
+    (name, below) = rest.cut('/')
+    if name.is_empty() or children.any(child => child.key == name) { continue }
+    value = "{prefix}{name}"
+    children.push(if below is none { leaf(name, value) } else { branch(name, value) })
+  }
+
+  children
+}
+
+pub fn view_of(paths: [Text]) -> TreeView<Text> { TreeView<Text>.new(children_in(paths, [])) }
+
+// Answers requests until there are none, and returns the paths that were asked for.
+pub fn serve(edit view: TreeView<Text>, paths: [Text]) -> List<Text> {
+  var asked = List<Text>()
+  while view.next_request() is some(request) {
+    asked.push(request.path.join("/"))
+    view.deliver(request, children_in(paths, request.path))
+  }
+
+  asked
+}
+
+// Returns the id of the visible node that has this path.
+pub fn id_of(view: TreeView<Text>, path: Str) -> NodeId {
+  view.rows().first_where(row => view.value(row.id) == path)?.id else panic("{path} isn't visible")
+}
+
+// Opens each of these branches in turn, and loads what that asks for.
+pub fn open_each(edit view: TreeView<Text>, paths: [Text], branches: [Str]) {
+  for path in branches {
+    view.open(id_of(view, path))
+    _ = serve(edit view, paths)
+  }
+}
+
+// Returns a line for each row, with a dot for each level of depth.
+pub fn sketch(view: TreeView<Text>) -> List<Text> {
+  view.rows().map(row => "{".".repeat(row.depth)}{row.label}{state_mark(row)}")
+}
+
+fn state_mark(row: Row) -> Text {
+  match row.state {
+    :leaf => ""
+    :closed => "+"
+    :open => "-"
+    :loading => "?"
+    :failed(reason) => "!{reason}"
+  }
+}

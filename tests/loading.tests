@@ -1,0 +1,82 @@
+import treeview { DuplicateKey, Node, NotRequested, TreeView, leaf }
+
+import ./helpers { children_in, id_of, open_each, serve, sketch, view_of }
+
+const paths: List<Text> = ["a/x/1", "a/x/2", "a/y", "b/3", "b/4", "c", "empty/"]
+
+test "nothing is asked for until a branch is opened" {
+  var view = view_of(paths)
+  expect sketch(view) == ["a+", "b+", "c", "empty+"] and view.next_request() is none
+  view.open(id_of(view, "a"))
+  expect sketch(view) == ["a?", "b+", "c", "empty+"]
+  expect serve(edit view, paths) == ["a"]
+  expect sketch(view) == ["a-", ".x+", ".y", "b+", "c", "empty+"]
+}
+
+test "a leaf doesn't open, and an empty branch does" {
+  var view = view_of(paths)
+  for path in ["c", "empty"] { view.open(id_of(view, path)) }
+  expect serve(edit view, paths) == ["empty"]
+  expect sketch(view) == ["a+", "b+", "c", "empty-"]
+}
+
+test "a branch is reopened as it was left, without a second load" {
+  var view = view_of(paths)
+  open_each(edit view, paths, ["a", "a/x"])
+  before = sketch(view)
+  view.close(id_of(view, "a"))
+  expect sketch(view) == ["a+", "b+", "c", "empty+"]
+  view.open(id_of(view, "a"))
+  expect sketch(view) == before and view.next_request() is none
+}
+
+test "answers can come in any order, and don't reopen a branch that was closed meanwhile" {
+  var view = view_of(paths)
+  for path in ["a", "b"] { view.open(id_of(view, path)) }
+  first = try view.next_request()
+  second = try view.next_request()
+  view.close(first.id)
+  for request in [second, first] { view.deliver(request, children_in(paths, request.path)) }
+  expect sketch(view) == ["a+", "b-", ".3", ".4", "c", "empty+"]
+  expect view.value(first.id) == "a" and view.path_of(id_of(view, "b/4")) == ["b", "4"]
+}
+
+test "a failed load is shown, and is tried again when the branch is opened" {
+  var view = view_of(["b/3", "b/4"])
+  view.open(id_of(view, "b"))
+  view.report_failure(try view.next_request(), "offline")
+  expect sketch(view) == ["b!offline"] and view.next_request() is none
+  open_each(edit view, paths, ["b"])
+  expect sketch(view) == ["b-", ".3", ".4"]
+}
+
+test "a second answer is refused" {
+  var view = view_of(["b/"])
+  view.open(id_of(view, "b"))
+  request = try view.next_request()
+  view.deliver(request, children_in(paths, ["b"]))
+  expect view.deliver(request, [leaf("late", "")]) fails NotRequested {}
+  expect view.report_failure(request, "late") fails NotRequested {}
+  expect sketch(view) == ["b-", ".3", ".4"]
+}
+
+test "an answer that was meant for another view is refused" {
+  var replaced = view_of(each<List<Text>>(["a/"], ["x", "a/"])), view = view_of(["b/"])
+  replaced.open(id_of(replaced, "a"))
+  view.open(id_of(view, "b"))
+  expect view.deliver(try replaced.next_request(), []) fails NotRequested {}
+  expect sketch(view) == ["b?"]
+}
+
+test "siblings can share a label, but not a key" {
+  expect TreeView<Int>.new([leaf("x", 1), leaf("x", 2)]) fails DuplicateKey { key: "x" }
+
+  var view = view_of(["b/"])
+  view.open(id_of(view, "b"))
+  request = try view.next_request()
+  expect view.deliver(request, [leaf("x", ""), leaf("x", "")]) fails DuplicateKey { key: "x" }
+  expect sketch(view) == ["b?"]
+
+  view.deliver(request, ["1", "2"].map(key => Node { ..leaf("x", ""), key }))
+  expect sketch(view) == ["b-", ".x", ".x"]
+}
