@@ -2,6 +2,8 @@
 
 part of treeview
 
+pub type Guide = guides.Guide
+
 // `loading` and `failed` are open branches whose children haven't arrived.
 pub type RowState = leaf | closed | open | loading | failed(Text)
 
@@ -10,20 +12,36 @@ pub data Row {
   label: Text,
   // The top level is 0.
   depth: Size,
+  // One for each level of depth, from left to right.
+  guides: List<Guide>,
   state: RowState,
 }
 
 // Returns the visible rows, from top to bottom.
-pub fn TreeView.rows(self) -> List<Row> {
-  @outline.shown_nodes().map(id => {
-    entry = @outline.tree.entries[id]
-    Row {
+pub fn TreeView.rows(self) -> List<Row> { @window(0, @row_count()) }
+
+pub fn TreeView.row_count(self) -> Size { @outline.shown_nodes().size }
+
+// Returns up to `count` rows, beginning with the one at `first`. In a long view, that's much faster
+// than making them all.
+pub fn TreeView.window(self, first: Size, count: Size) -> List<Row> {
+  shown = @outline.shown_nodes()
+  start = min(first, shown.size)
+  end = min(first + count, shown.size)
+  depths = shown.map(id => @outline.tree.entries[id].depth)
+  var rows = List<Row>()
+  for offset, row_guides in guides.guides_between(depths, start, end) {
+    id = shown[start + offset]
+    rows.push(Row {
       id: NodeId { index: id },
-      label: entry.label,
-      depth: entry.depth,
+      label: @outline.tree.entries[id].label,
+      depth: depths[start + offset],
+      guides: row_guides,
       state: state_of(@outline, id),
-    }
-  })
+    })
+  }
+
+  rows
 }
 
 fn state_of(outline: Outline, id: Id) -> RowState {

@@ -3,6 +3,7 @@
 
 pub module
 
+import ./core/guides
 import ./core/hierarchy { Description, Hierarchy, Id }
 import ./core/outline { Outline }
 

@@ -1,0 +1,46 @@
+// The guide lines to the left of each row, which depend only on the rows' depths.
+
+// One column of a row's indentation, with a way to draw it in a terminal.
+pub table Guide | drawing: Str {
+  blank         | "   "  // The ancestor at this depth is the last of its visible siblings.
+  line          | "│  "  // That ancestor has a sibling further down.
+  tee           | "├─ "  // Leads to this row, which has a sibling further down.
+  corner        | "└─ "  // Leads to this row, which is the last of its visible siblings.
+}
+
+// Returns the guides of the rows in start..end, one for each level of a row's depth. The first row
+// has to be at depth 0, and no row more than one level below the row above it.
+pub fn guides_between(depths: [Size], start: Size, end: Size) -> List<List<Guide>> {
+  require start <= end <= depths.size
+
+  has_next = has_next_sibling(depths)
+  var guides = List<List<Guide>>()
+  var passing = List<Guide>()  // What the ancestors of the current row leave in its columns.
+  for at, depth in depths[..end] {
+    passing.truncate(max(depth - 1, 0))
+    if depth == 0 {
+      if at >= start { guides.push([]) }
+      continue
+    }
+
+    if at >= start {
+      guides.push(passing + [if has_next[at] { Guide.tee } else { Guide.corner }])
+    }
+
+    passing.push(if has_next[at] { :line } else { :blank })
+  }
+
+  guides
+}
+
+fn has_next_sibling(depths: [Size]) -> List<Bool> {
+  var has_next = List.filled(depths.size, false)
+  var lineage = List<Size>()  // The previous row and its ancestors, by depth.
+  for at, depth in depths {
+    if lineage.get(depth) is some(sibling) { has_next[sibling] = true }
+    lineage.truncate(depth)
+    lineage.push(at)
+  }
+
+  has_next
+}
