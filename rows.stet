@@ -15,6 +15,7 @@ pub data Row {
   // One for each level of depth, from left to right.
   guides: List<Guide>,
   state: RowState,
+  is_active: Bool,
 }
 
 // Returns the visible rows, from top to bottom.
@@ -38,6 +39,7 @@ pub fn TreeView.window(self, first: Size, count: Size) -> List<Row> {
       depth: depths[start + offset],
       guides: row_guides,
       state: state_of(@outline, id),
+      is_active: id == @marker,
     })
   }
 

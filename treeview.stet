@@ -7,7 +7,7 @@ import ./core/guides
 import ./core/hierarchy { Description, Hierarchy, Id }
 import ./core/outline { Outline }
 
-part loading, rows
+part loading, marker, rows
 
 // One of the caller's values, with what the view needs to know about it.
 pub data Node<T: Owned> {
@@ -38,6 +38,8 @@ pub type TreeView<T: Owned> {
   outline: Outline,
   // The caller's value for each node of the outline.
   values: List<T>,
+  // A node of the active row.
+  marker: Id = 0,
 }
 
 // Makes a view of these top-level nodes, all closed.
@@ -55,5 +57,9 @@ pub fn TreeView.path_of(self, id: NodeId) -> List<Text> { @outline.tree.path_of(
 // Opens a branch, and asks for its children if they're missing. On a leaf it does nothing.
 pub fn TreeView.open(edit self, id: NodeId) { @outline.open(id.index) }
 
-// Closes a branch. The branches inside it are as they were when it's next opened.
-pub fn TreeView.close(edit self, id: NodeId) { @outline.close(id.index) }
+// Closes a branch. The branches inside it are as they were when it's next opened. If it hides the
+// active row, the marker moves to the nearest visible ancestor.
+pub fn TreeView.close(edit self, id: NodeId) {
+  @outline.close(id.index)
+  @marker = visible_marker(@outline, @marker)
+}

@@ -13,6 +13,7 @@ pub type Load = leaf | unloaded | loading | failed(Text) | loaded
 // Siblings arrive together, so they're the ids in start..end.
 pub data Siblings { start: Id, end: Id } where start <= end
 
+pub fn Siblings.size(self) -> Size { @end - @start }
 pub fn Siblings.has(self, id: Id) -> Bool { @start <= id < @end }
 
 pub data Entry {

@@ -13,6 +13,17 @@ fn Outline.is_listed(self, id: Id) -> Bool {
   @is_opened(parent)
 }
 
+// Returns a node if it's shown, or else its nearest ancestor that is.
+pub fn Outline.nearest_shown(self, id: Id) -> Id? {
+  if id >= @tree.entries.size { return none }
+  var nearest: Id? = id, at = id
+  loop {
+    parent = @tree.entries[at].parent
+    if not @is_listed(at) { nearest = parent }
+    at = parent else return nearest
+  }
+}
+
 // Returns the nodes that are shown, from the top of the view to the bottom.
 pub fn Outline.shown_nodes(self) -> List<Id> {
   var shown = List<Id>(), stack = List<Id>()

@@ -1,4 +1,4 @@
-import treeview { Node, NodeId, Row, TreeView, branch, leaf }
+import treeview { ArrowKey, Node, NodeId, Row, TreeView, branch, leaf }
 
 // A hierarchy for tests is a list of paths, where "a/b" is a leaf and "a/c/" is an empty branch.
 // Each node's value is its path.
@@ -40,6 +40,19 @@ pub fn open_each(edit view: TreeView<Text>, paths: [Text], branches: [Str]) {
     view.open(id_of(view, path))
     _ = serve(edit view, paths)
   }
+}
+
+// Presses each key in turn, and loads what that asks for.
+pub fn press_each(edit view: TreeView<Text>, paths: [Text], keys: [ArrowKey]) {
+  for key in keys {
+    view.press(key)
+    _ = serve(edit view, paths)
+  }
+}
+
+// Returns the paths of the rows that are marked as active.
+pub fn marked(view: TreeView<Text>) -> List<Text> {
+  view.rows().filter(row => row.is_active).map(row => copy view.value(row.id))
 }
 
 // Returns a line for each row, with a dot for each level of depth.

@@ -1,0 +1,54 @@
+// The active row, and the keys that move it.
+
+part of treeview
+
+pub type ArrowKey = up | down | left | right
+
+// Returns the `id` of the active row, or none if there are no rows.
+pub fn TreeView.active(self) -> NodeId? { NodeId { index: try @outline.nearest_shown(@marker) } }
+
+// Returns where the active row is among the rows, so that it can be scrolled into sight.
+pub fn TreeView.active_position(self) -> Int? { @outline.shown_nodes().find(@marker) }
+
+// Makes a node's row the active one, as a click does. For a hidden node, that's the row of its
+// nearest visible ancestor.
+pub fn TreeView.select(edit self, id: NodeId) {
+  if @outline.nearest_shown(id.index) is some(shown) { @marker = shown }
+}
+
+// Up and Down move by one row, and stop at the ends. Right opens the active branch, or goes to its
+// first child. Left closes it, or goes to its parent.
+pub fn TreeView.press(edit self, key: ArrowKey) {
+  id = @active() else return
+  match key {
+    :up => @move_by(-1)
+    :down => @move_by(1)
+    :left => @close_or_leave(id)
+    :right => @open_or_enter(id)
+  }
+}
+
+fn TreeView.move_by(edit self, rows: Int) {
+  shown = @outline.shown_nodes()
+  position = shown.find(@marker) else panic("the marker is on a visible row")
+  if shown.get(position + rows) is some(id) { @marker = id }
+}
+
+fn TreeView.close_or_leave(edit self, id: NodeId) {
+  if @outline.is_opened(id.index) {
+    @close(id)
+  } else if @outline.tree.entries[id.index].parent is some(parent) {
+    @marker = parent
+  }
+}
+
+fn TreeView.open_or_enter(edit self, id: NodeId) {
+  match state_of(@outline, id.index) {
+    :closed | :failed(_) => @open(id)
+    :open => if @outline.tree.entries[id.index].children.size() > 0 { @move_by(1) }
+    :leaf | :loading => {}
+  }
+}
+
+// Returns where the marker belongs after a change to what's shown.
+fn visible_marker(outline: Outline, marker: Id) -> Id { outline.nearest_shown(marker) else marker }
