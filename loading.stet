@@ -34,8 +34,10 @@ pub fn TreeView.next_request(edit self) -> Request? {
 pub fn TreeView.deliver(edit self, request: Request, take children: List<Node<T>>)
     fails NotRequested | DuplicateKey {
   if not @is_waiting_for(request) { fail NotRequested {} }
-  @outline.add_children(request.id.index, describe(children))
+  id = request.id.index
+  @outline.add_children(id, describe(children))
   for node in take children { @values.push(node.value) }
+  if @outline.is_opened(id) { @outline.open_chain(id) }
 }
 
 // Answers a request with the reason why the children couldn't be loaded. The branch's row shows it,

@@ -5,10 +5,14 @@ part of treeview
 pub type ArrowKey = up | down | left | right
 
 // Returns the `id` of the active row, or none if there are no rows.
-pub fn TreeView.active(self) -> NodeId? { NodeId { index: try @outline.nearest_shown(@marker) } }
+pub fn TreeView.active(self) -> NodeId? {
+  NodeId { index: @outline.row_end(try @outline.nearest_shown(@marker)) }
+}
 
 // Returns where the active row is among the rows, so that it can be scrolled into sight.
-pub fn TreeView.active_position(self) -> Int? { @outline.shown_nodes().find(@marker) }
+pub fn TreeView.active_position(self) -> Int? {
+  chains_of(@outline, @outline.shown_nodes()).find_where(chain => chain.has(@marker))
+}
 
 // Makes a node's row the active one, as a click does. For a hidden node, that's the row of its
 // nearest visible ancestor.
@@ -30,14 +34,17 @@ pub fn TreeView.press(edit self, key: ArrowKey) {
 
 fn TreeView.move_by(edit self, rows: Int) {
   shown = @outline.shown_nodes()
-  position = shown.find(@marker) else panic("the marker is on a visible row")
-  if shown.get(position + rows) is some(id) { @marker = id }
+  chains = chains_of(@outline, shown)
+  position =
+    chains.find_where(chain => chain.has(@marker)) else panic("the marker is on a visible row")
+  if chains.get(position + rows) is some(chain) { @marker = chain[0] }
 }
 
 fn TreeView.close_or_leave(edit self, id: NodeId) {
+  row_start = @outline.tree.entries[id.index].chain
   if @outline.is_opened(id.index) {
     @close(id)
-  } else if @outline.tree.entries[id.index].parent is some(parent) {
+  } else if @outline.tree.entries[row_start].parent is some(parent) {
     @marker = parent
   }
 }

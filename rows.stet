@@ -7,9 +7,14 @@ pub type Guide = guides.Guide
 // `loading` and `failed` are open branches whose children haven't arrived.
 pub type RowState = leaf | closed | open | loading | failed(Text)
 
+// One node of a row.
+pub data Part { id: NodeId, label: Text }
+
 pub data Row {
+  // The last of the parts, which is the node that the row opens and closes.
   id: NodeId,
-  label: Text,
+  // One node, or a folded chain from its top down.
+  parts: List<Part>,
   // The top level is 0.
   depth: Size,
   // One for each level of depth, from left to right.
@@ -18,32 +23,50 @@ pub data Row {
   is_active: Bool,
 }
 
+// Returns the labels of a row's parts as one text, such as "src/main/java".
+pub fn Row.label(self, separator: Str = "/") -> Text {
+  @parts.map(part => part.label[..]).join(separator)
+}
+
 // Returns the visible rows, from top to bottom.
 pub fn TreeView.rows(self) -> List<Row> { @window(0, @row_count()) }
 
-pub fn TreeView.row_count(self) -> Size { @outline.shown_nodes().size }
+pub fn TreeView.row_count(self) -> Size { chains_of(@outline, @outline.shown_nodes()).size }
 
 // Returns up to `count` rows, beginning with the one at `first`. In a long view, that's much faster
 // than making them all.
 pub fn TreeView.window(self, first: Size, count: Size) -> List<Row> {
   shown = @outline.shown_nodes()
-  start = min(first, shown.size)
-  end = min(first + count, shown.size)
-  depths = shown.map(id => @outline.tree.entries[id].depth)
+  chains = chains_of(@outline, shown)
+  start = min(first, chains.size)
+  end = min(first + count, chains.size)
+  depths = chains.map(chain => @outline.tree.entries[chain[0]].depth)
   var rows = List<Row>()
   for offset, row_guides in guides.guides_between(depths, start, end) {
-    id = shown[start + offset]
+    chain = chains[start + offset]
+    last = chain[chain.size - 1]
     rows.push(Row {
-      id: NodeId { index: id },
-      label: @outline.tree.entries[id].label,
+      id: NodeId { index: last },
+      parts: chain.map(id => part_of(@outline, id)),
       depth: depths[start + offset],
       guides: row_guides,
-      state: state_of(@outline, id),
-      is_active: id == @marker,
+      state: state_of(@outline, last),
+      is_active: chain.has(@marker),
     })
   }
 
   rows
+}
+
+// Splits the nodes that are shown into the nodes of each row.
+fn chains_of(outline: Outline, shown: [Id]) -> List<[Id]> {
+  from shown
+
+  shown.chunks_by(id => outline.tree.entries[id].chain)
+}
+
+fn part_of(outline: Outline, id: Id) -> Part {
+  Part { id: NodeId { index: id }, label: outline.tree.entries[id].label }
 }
 
 fn state_of(outline: Outline, id: Id) -> RowState {

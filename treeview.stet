@@ -34,6 +34,8 @@ pub type NodeId { index: Id }
 
 NodeId is Equal
 
+pub type Folding = hierarchy.Folding
+
 pub type TreeView<T: Owned> {
   outline: Outline,
   // The caller's value for each node of the outline.
@@ -42,9 +44,11 @@ pub type TreeView<T: Owned> {
   marker: Id = 0,
 }
 
-// Makes a view of these top-level nodes, all closed.
-pub fn TreeView.new(take roots: List<Node<T>>) -> TreeView<T> fails DuplicateKey {
-  var view = TreeView<T> { outline: Outline(Hierarchy(describe(roots))), values: [] }
+// Makes a view of these top-level nodes, all closed. `folding` says which only children share their
+// parent's row: `:all`, just those that are `:branches`, or none if it's `:off`.
+pub fn TreeView.new(take roots: List<Node<T>>, folding: Folding = :all) -> TreeView<T>
+    fails DuplicateKey {
+  var view = TreeView<T> { outline: Outline(Hierarchy(describe(roots), folding)), values: [] }
   for node in take roots { view.values.push(node.value) }
   view
 }
@@ -54,8 +58,9 @@ pub fn TreeView.value(self, id: NodeId) -> read T { @values[id.index] }
 // Returns the keys from the top level down to a node.
 pub fn TreeView.path_of(self, id: NodeId) -> List<Text> { @outline.tree.path_of(id.index) }
 
-// Opens a branch, and asks for its children if they're missing. On a leaf it does nothing.
-pub fn TreeView.open(edit self, id: NodeId) { @outline.open(id.index) }
+// Opens a branch, and asks for its children if they're missing. A branch that's folded into its row
+// opens too, so one call opens a whole chain. On a leaf it does nothing.
+pub fn TreeView.open(edit self, id: NodeId) { @outline.open_chain(id.index) }
 
 // Closes a branch. The branches inside it are as they were when it's next opened. If it hides the
 // active row, the marker moves to the nearest visible ancestor.

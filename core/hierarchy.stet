@@ -10,6 +10,15 @@ pub data Description { key: Text, label: Text, is_branch: Bool }
 
 pub type Load = leaf | unloaded | loading | failed(Text) | loaded
 
+// Which only children share their parent's row: all of them, those that are branches, or none.
+pub type Folding = all | branches | off
+
+table Folding.joins(self, is_branch: Bool) -> Bool {
+  :all      | _    => true
+  :branches | true => true
+  _         | _    => false
+}
+
 // Siblings arrive together, so they're the ids in start..end.
 pub data Siblings { start: Id, end: Id } where start <= end
 
@@ -20,31 +29,37 @@ pub data Entry {
   key: Text,
   label: Text,
   parent: Id?,
+  // The first node of this one's row, which is itself unless it's folded into its parent's.
+  chain: Id,
+  // The depth of that row.
   depth: Size,
   load: Load,
   children: Siblings = Siblings { start: 0, end: 0 },
 }
 
 pub type Hierarchy {
+  folding: Folding,
   pub readonly entries: List<Entry>,
   pub readonly roots: Siblings,
   // The branches that are loading, but that the caller hasn't been asked about yet.
   pub readonly wanted: Deque<Id>,
 }
 
-pub fn Hierarchy.new(take roots: List<Description>) -> Hierarchy {
+pub fn Hierarchy.new(roots: [Description], folding: Folding) -> Hierarchy {
   Hierarchy {
+    folding,
+    entries: List.filled_by(roots.size, id => new_entry(roots[id], none, id, 0)),
     roots: Siblings { start: 0, end: roots.size },
-    entries: roots.map(root => new_entry(root, none, 0)),
     wanted: Deque(),
   }
 }
 
-fn new_entry(node: Description, parent: Id?, depth: Size) -> Entry {
+fn new_entry(node: Description, parent: Id?, chain: Id, depth: Size) -> Entry {
   Entry {
     key: node.key,
     label: node.label,
     parent,
+    chain,
     depth,
     load: if node.is_branch { :unloaded } else { :leaf },
   }
@@ -60,6 +75,16 @@ pub fn Hierarchy.path_of(self, id: Id) -> List<Text> {
 
   path.reverse()
   path
+}
+
+// Returns the only child that shares a node's row, if it has one.
+pub fn Hierarchy.folded_child(self, id: Id) -> Id? {
+  children = @entries[id].children
+  if children.size() == 1 and @entries[children.start].chain == @entries[id].chain {
+    children.start
+  } else {
+    none
+  }
 }
 
 // Asks for a branch's children, unless they're here or on their way.
@@ -78,8 +103,16 @@ pub fn Hierarchy.add_children(edit self, parent: Id, children: [Description]) {
   require @is_loading(parent)
 
   start = @entries.size
-  depth = @entries[parent].depth + 1
-  @entries.append(children.map(child => new_entry(child, parent, depth)))
+  chain = @entries[parent].chain
+  depth = @entries[parent].depth
+  for child in children {
+    if children.size == 1 and @folding.joins(child.is_branch) {
+      @entries.push(new_entry(child, parent, chain, depth))
+    } else {
+      @entries.push(new_entry(child, parent, @entries.size, depth + 1))
+    }
+  }
+
   @entries[parent].load = :loaded
   @entries[parent].children = Siblings { start, end: @entries.size }
 }

@@ -24,6 +24,13 @@ pub fn Outline.nearest_shown(self, id: Id) -> Id? {
   }
 }
 
+// Returns the last node in the row of one that's shown.
+pub fn Outline.row_end(self, id: Id) -> Id {
+  var last = id
+  while @tree.folded_child(last) is some(child) and @is_listed(child) { last = child }
+  last
+}
+
 // Returns the nodes that are shown, from the top of the view to the bottom.
 pub fn Outline.shown_nodes(self) -> List<Id> {
   var shown = List<Id>(), stack = List<Id>()
@@ -46,6 +53,15 @@ pub fn Outline.open(edit self, id: Id) {
   if @tree.entries[id].load is :leaf { return }
   @opened.add(id)
   @tree.want_children(id)
+}
+
+// Opens a branch and the only children that are folded after it, as far as they're loaded.
+pub fn Outline.open_chain(edit self, id: Id) {
+  var next: Id? = id
+  while next is some(link) {
+    @open(link)
+    next = @tree.folded_child(link)
+  }
 }
 
 pub fn Outline.close(edit self, id: Id) { @opened.swap_remove(id) }

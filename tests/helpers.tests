@@ -1,4 +1,4 @@
-import treeview { ArrowKey, Node, NodeId, Row, TreeView, branch, leaf }
+import treeview { ArrowKey, Folding, Node, NodeId, Row, TreeView, branch, leaf }
 
 // A hierarchy for tests is a list of paths, where "a/b" is a leaf and "a/c/" is an empty branch.
 // Each node's value is its path.
@@ -16,7 +16,9 @@ pub fn children_in(paths: [Text], parent: [Text]) -> List<Node<Text>> {
   children
 }
 
-pub fn view_of(paths: [Text]) -> TreeView<Text> { TreeView<Text>.new(children_in(paths, [])) }
+pub fn view_of(paths: [Text], folding: Folding = :all) -> TreeView<Text> {
+  TreeView<Text>.new(children_in(paths, []), folding)
+}
 
 // Answers requests until there are none, and returns the paths that were asked for.
 pub fn serve(edit view: TreeView<Text>, paths: [Text]) -> List<Text> {
@@ -31,7 +33,8 @@ pub fn serve(edit view: TreeView<Text>, paths: [Text]) -> List<Text> {
 
 // Returns the id of the visible node that has this path.
 pub fn id_of(view: TreeView<Text>, path: Str) -> NodeId {
-  view.rows().first_where(row => view.value(row.id) == path)?.id else panic("{path} isn't visible")
+  parts = view.rows().flat_map(row => row.parts)
+  parts.first_where(part => view.value(part.id) == path)?.id else panic("{path} isn't visible")
 }
 
 // Opens each of these branches in turn, and loads what that asks for.
@@ -57,7 +60,7 @@ pub fn marked(view: TreeView<Text>) -> List<Text> {
 
 // Returns a line for each row, with a dot for each level of depth.
 pub fn sketch(view: TreeView<Text>) -> List<Text> {
-  view.rows().map(row => "{".".repeat(row.depth)}{row.label}{state_mark(row)}")
+  view.rows().map(row => "{".".repeat(row.depth)}{row.label()}{state_mark(row)}")
 }
 
 fn state_mark(row: Row) -> Text {
