@@ -38,6 +38,7 @@ pub fn TreeView.deliver(edit self, request: Request, take children: List<Node<T>
   @outline.add_children(id, describe(children))
   for node in take children { @values.push(node.value) }
   if @outline.is_opened(id) { @outline.open_chain(id) }
+  @marker = visible_marker(@outline, @marker)
 }
 
 // Answers a request with the reason why the children couldn't be loaded. The branch's row shows it,

@@ -57,5 +57,8 @@ fn TreeView.open_or_enter(edit self, id: NodeId) {
   }
 }
 
-// Returns where the marker belongs after a change to what's shown.
-fn visible_marker(outline: Outline, marker: Id) -> Id { outline.nearest_shown(marker) else marker }
+// Returns where the marker belongs after a change to what's shown. While there are no rows it
+// stays put, so that a filter which matches nothing doesn't lose the user's place.
+fn visible_marker(outline: Outline, marker: Id) -> Id {
+  outline.nearest_shown(marker) else outline.first_shown() else marker
+}

@@ -8,7 +8,12 @@ pub type Guide = guides.Guide
 pub type RowState = leaf | closed | open | loading | failed(Text)
 
 // One node of a row.
-pub data Part { id: NodeId, label: Text }
+pub data Part {
+  id: NodeId,
+  label: Text,
+  // The bytes of the label that match the filter, for highlighting.
+  matches: List<text_search.Span>,
+}
 
 pub data Row {
   // The last of the parts, which is the node that the row opens and closes.
@@ -66,7 +71,16 @@ fn chains_of(outline: Outline, shown: [Id]) -> List<[Id]> {
 }
 
 fn part_of(outline: Outline, id: Id) -> Part {
-  Part { id: NodeId { index: id }, label: outline.tree.entries[id].label }
+  label = outline.tree.entries[id].label
+  Part {
+    id: NodeId { index: id },
+    label,
+    matches: if outline.filter_text() is some(text) {
+      text_search.find_all(label, text)
+    } else {
+      []
+    },
+  }
 }
 
 fn state_of(outline: Outline, id: Id) -> RowState {
@@ -74,7 +88,7 @@ fn state_of(outline: Outline, id: Id) -> RowState {
     :leaf => :leaf
     :loading if outline.is_opened(id) => :loading
     :failed(reason) if outline.is_opened(id) => :failed(reason)
-    :loaded if outline.is_opened(id) => :open
+    :loaded if outline.is_opened(id) or outline.is_held_open(id) => :open
     :unloaded | :loading | :failed(_) | :loaded => :closed
   }
 }

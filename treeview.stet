@@ -3,11 +3,14 @@
 
 pub module
 
+import text_search
+import unicode
+
 import ./core/guides
 import ./core/hierarchy { Description, Hierarchy, Id }
 import ./core/outline { Outline }
 
-part loading, marker, rows
+part filtering, loading, marker, rows
 
 // One of the caller's values, with what the view needs to know about it.
 pub data Node<T: Owned> {
@@ -63,7 +66,8 @@ pub fn TreeView.path_of(self, id: NodeId) -> List<Text> { @outline.tree.path_of(
 pub fn TreeView.open(edit self, id: NodeId) { @outline.open_chain(id.index) }
 
 // Closes a branch. The branches inside it are as they were when it's next opened. If it hides the
-// active row, the marker moves to the nearest visible ancestor.
+// active row, the marker moves to the nearest visible ancestor. Matches of the filter stay
+// visible, so a branch that has some only hides its other children.
 pub fn TreeView.close(edit self, id: NodeId) {
   @outline.close(id.index)
   @marker = visible_marker(@outline, @marker)

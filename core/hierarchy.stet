@@ -2,6 +2,8 @@
 //
 // Nodes are only ever added, and each comes after its parent. So a position is a lasting id, and a
 // walk up the tree is a loop that ends, however deep the tree is.
+import text_search
+import unicode
 
 pub type Id = Size
 
@@ -28,6 +30,8 @@ pub fn Siblings.has(self, id: Id) -> Bool { @start <= id < @end }
 pub data Entry {
   key: Text,
   label: Text,
+  // The label without case or accents, so that a keystroke doesn't have to fold every label again.
+  search_label: Text,
   parent: Id?,
   // The first node of this one's row, which is itself unless it's folded into its parent's.
   chain: Id,
@@ -55,9 +59,12 @@ pub fn Hierarchy.new(roots: [Description], folding: Folding) -> Hierarchy {
 }
 
 fn new_entry(node: Description, parent: Id?, chain: Id, depth: Size) -> Entry {
+  // Some file systems store Korean and Japanese names decomposed, which isn't how they're typed.
+  label = unicode.nfc(node.label)
   Entry {
     key: node.key,
-    label: node.label,
+    search_label: text_search.fold(label),
+    label,
     parent,
     chain,
     depth,

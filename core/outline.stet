@@ -1,16 +1,50 @@
 // Which branches are open, and so which nodes are shown.
+import ./filter { Filter }
 import ./hierarchy { Description, Hierarchy, Id, Siblings }
 
-pub type Outline { pub readonly tree: Hierarchy, pub readonly opened: Set<Id> = Set() }
+// All that a filter changes is in here, so dropping it undoes the filter.
+type Search { filter: Filter, opened: Set<Id> = Set() }
+
+pub type Outline {
+  pub readonly tree: Hierarchy,
+  // The branches that are open when there's no filter.
+  pub readonly opened: Set<Id> = Set(),
+  search: Search? = none,
+}
 
 pub fn Outline.new(take tree: Hierarchy) -> Outline { Outline { tree } }
 
-pub fn Outline.is_opened(self, id: Id) -> Bool { @opened.has(id) }
+pub fn Outline.filter_text(self) -> Str? { @search?.filter.text }
+
+// Whether a branch was opened, so that it lists all of its children.
+pub fn Outline.is_opened(self, id: Id) -> Bool {
+  if @search is some(search) { search.opened.has(id) } else { @opened.has(id) }
+}
+
+// Whether the filter holds a branch open, because there's a match inside it.
+pub fn Outline.is_held_open(self, id: Id) -> Bool {
+  search = @search else return false
+  children = @tree.entries[id].children
+  for child in children.start..children.end {
+    if search.filter.keeps(child) { return true }
+  }
+
+  false
+}
 
 // Whether a node is shown whenever its parent is.
 fn Outline.is_listed(self, id: Id) -> Bool {
-  parent = @tree.entries[id].parent else return true
+  if @search is some(search) and search.filter.keeps(id) { return true }
+  parent = @tree.entries[id].parent else return @search is none
   @is_opened(parent)
+}
+
+pub fn Outline.first_shown(self) -> Id? {
+  for id in @tree.roots.start..@tree.roots.end {
+    if @is_listed(id) { return id }
+  }
+
+  none
 }
 
 // Returns a node if it's shown, or else its nearest ancestor that is.
@@ -37,7 +71,7 @@ pub fn Outline.shown_nodes(self) -> List<Id> {
   @push_listed(edit stack, @tree.roots)
   while stack.pop() is some(id) {
     shown.push(id)
-    if @is_opened(id) { @push_listed(edit stack, @tree.entries[id].children) }
+    if @is_opened(id) or @is_held_open(id) { @push_listed(edit stack, @tree.entries[id].children) }
   }
 
   shown
@@ -51,7 +85,7 @@ fn Outline.push_listed(self, edit stack: List<Id>, siblings: Siblings) {
 
 pub fn Outline.open(edit self, id: Id) {
   if @tree.entries[id].load is :leaf { return }
-  @opened.add(id)
+  if edit @search is some(search) { search.opened.add(id) } else { @opened.add(id) }
   @tree.want_children(id)
 }
 
@@ -64,12 +98,21 @@ pub fn Outline.open_chain(edit self, id: Id) {
   }
 }
 
-pub fn Outline.close(edit self, id: Id) { @opened.swap_remove(id) }
+pub fn Outline.close(edit self, id: Id) {
+  if edit @search is some(search) { search.opened.swap_remove(id) } else { @opened.swap_remove(id) }
+}
+
+pub fn Outline.start_filter(edit self, text: Str) {
+  @search = Search { filter: Filter(text, @tree.entries) }
+}
+
+pub fn Outline.clear_filter(edit self) { @search = none }
 
 pub fn Outline.take_wanted(edit self) -> Id? { @tree.take_wanted() }
 
 pub fn Outline.add_children(edit self, parent: Id, children: [Description]) {
   @tree.add_children(parent, children)
+  if edit @search is some(search) { search.filter.catch_up(@tree.entries) }
 }
 
 pub fn Outline.fail_load(edit self, id: Id, reason: Str) { @tree.fail_load(id, reason) }

@@ -1,0 +1,24 @@
+// The filter, which changes what's open only while it's on.
+
+part of treeview
+
+// Shows just the loaded nodes whose labels contain this text, ignoring case and accents, along with
+// their ancestors. It loads nothing. Blank text clears the filter.
+//
+// Branches can still be opened and closed, but that lasts only until the text changes.
+pub fn TreeView.set_filter(edit self, text: Str) {
+  typed = unicode.nfc(unicode.trim(text))
+  if typed.is_empty() { return @clear_filter() }
+  if @outline.filter_text() == typed { return }
+  @outline.start_filter(typed)
+  @marker = visible_marker(@outline, @marker)
+}
+
+// Restores the branches that were open before the filter.
+pub fn TreeView.clear_filter(edit self) {
+  @outline.clear_filter()
+  @marker = visible_marker(@outline, @marker)
+}
+
+// Returns the filter's text without the spaces around it, or none if there's no filter.
+pub fn TreeView.filter_text(self) -> Str? { @outline.filter_text() }
