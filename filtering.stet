@@ -10,6 +10,7 @@ pub fn TreeView.set_filter(edit self, text: Str) {
   typed = unicode.nfc(unicode.trim(text))
   if typed.is_empty() { return @clear_filter() }
   if @outline.filter_text() == typed { return }
+  @cancel_reveal()
   @outline.start_filter(typed)
   @marker = visible_marker(@outline, @marker)
 }

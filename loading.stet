@@ -37,8 +37,12 @@ pub fn TreeView.deliver(edit self, request: Request, take children: List<Node<T>
   id = request.id.index
   @outline.add_children(id, describe(children))
   for node in take children { @values.push(node.value) }
-  if @outline.is_opened(id) { @outline.open_chain(id) }
   @marker = visible_marker(@outline, @marker)
+  if @path_waiting_on(id) is some(rest) {
+    @reveal_below(id, rest)
+  } else if @outline.is_opened(id) {
+    @outline.open_chain(id)
+  }
 }
 
 // Answers a request with the reason why the children couldn't be loaded. The branch's row shows it,
@@ -46,6 +50,7 @@ pub fn TreeView.deliver(edit self, request: Request, take children: List<Node<T>
 pub fn TreeView.report_failure(edit self, request: Request, reason: Str) fails NotRequested {
   if not @is_waiting_for(request) { fail NotRequested {} }
   @outline.fail_load(request.id.index, reason)
+  if @path_waiting_on(request.id.index) is not none { @revealing = :ended(:load_failed) }
 }
 
 // The path is compared too, since a slow answer may be meant for a view that this one replaced.

@@ -17,12 +17,14 @@ pub fn TreeView.active_position(self) -> Int? {
 // Makes a node's row the active one, as a click does. For a hidden node, that's the row of its
 // nearest visible ancestor.
 pub fn TreeView.select(edit self, id: NodeId) {
+  @cancel_reveal()
   if @outline.nearest_shown(id.index) is some(shown) { @marker = shown }
 }
 
 // Up and Down move by one row, and stop at the ends. Right opens the active branch, or goes to its
 // first child. Left closes it, or goes to its parent.
 pub fn TreeView.press(edit self, key: ArrowKey) {
+  @cancel_reveal()
   id = @active() else return
   match key {
     :up => @move_by(-1)

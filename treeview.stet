@@ -10,7 +10,7 @@ import ./core/guides
 import ./core/hierarchy { Description, Hierarchy, Id }
 import ./core/outline { Outline }
 
-part filtering, loading, marker, rows
+part filtering, loading, marker, revealing, rows
 
 // One of the caller's values, with what the view needs to know about it.
 pub data Node<T: Owned> {
@@ -45,6 +45,7 @@ pub type TreeView<T: Owned> {
   values: List<T>,
   // A node of the active row.
   marker: Id = 0,
+  revealing: Reveal = :idle,
 }
 
 // Makes a view of these top-level nodes, all closed. `folding` says which only children share their
@@ -69,6 +70,7 @@ pub fn TreeView.open(edit self, id: NodeId) { @outline.open_chain(id.index) }
 // active row, the marker moves to the nearest visible ancestor. Matches of the filter stay
 // visible, so a branch that has some only hides its other children.
 pub fn TreeView.close(edit self, id: NodeId) {
+  @cancel_reveal()
   @outline.close(id.index)
   @marker = visible_marker(@outline, @marker)
 }

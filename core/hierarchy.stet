@@ -84,6 +84,16 @@ pub fn Hierarchy.path_of(self, id: Id) -> List<Text> {
   path
 }
 
+// Finds a child by its key. With no parent, it looks at the top level.
+pub fn Hierarchy.find_child(self, parent: Id?, key: Str) -> Id? {
+  siblings = if parent is some(id) { @entries[id].children } else { @roots }
+  for id in siblings.start..siblings.end {
+    if @entries[id].key == key { return id }
+  }
+
+  none
+}
+
 // Returns the only child that shares a node's row, if it has one.
 pub fn Hierarchy.folded_child(self, id: Id) -> Id? {
   children = @entries[id].children

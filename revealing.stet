@@ -1,0 +1,61 @@
+// Revealing a path whose branches may not be loaded yet.
+
+part of treeview
+
+pub type RevealOutcome =
+  | found
+  // The path is empty, or one of its keys isn't there.
+  | missing
+  | load_failed
+  | canceled
+
+// `waiting` has the branch that's loading, and the keys of the path below it.
+type Reveal = idle | waiting(Id, List<Text>) | ended(RevealOutcome)
+
+// Opens the branches on the way to a path, and makes its row the active one. At each branch that
+// isn't loaded it makes one request, and goes on when that's delivered. The marker follows it down,
+// and stays on the deepest node that was found.
+//
+// It first clears the filter, which could hide the path. A key, a selection, a close or a new
+// filter cancels it, so that a slow load can't take the marker away from the user.
+pub fn TreeView.reveal_path(edit self, path: [Text]) {
+  @clear_filter()
+  @reveal_below(none, path)
+}
+
+pub fn TreeView.is_revealing(self) -> Bool { @revealing is :waiting(_, _) }
+
+// Returns how the latest reveal ended, or none if it's still waiting or there hasn't been one.
+pub fn TreeView.reveal_outcome(self) -> RevealOutcome? {
+  if @revealing is :ended(outcome) { outcome } else { none }
+}
+
+fn TreeView.reveal_below(edit self, start: Id?, path: [Text]) {
+  @revealing = :ended(:missing)
+  var parent = start
+  for at, key in path {
+    id = @outline.tree.find_child(parent, key) else return
+    @marker = id
+    if at == path.size - 1 {
+      @revealing = :ended(:found)
+      return
+    }
+
+    @outline.open(id)
+    if @outline.tree.is_loading(id) {
+      @revealing = :waiting(id, copy path[at + 1..])
+      return
+    }
+
+    parent = id
+  }
+}
+
+// Returns the rest of the path, if the reveal is waiting for this branch.
+fn TreeView.path_waiting_on(self, id: Id) -> List<Text>? {
+  if @revealing is :waiting(awaited, rest) and awaited == id { rest } else { none }
+}
+
+fn TreeView.cancel_reveal(edit self) {
+  if @is_revealing() { @revealing = :ended(:canceled) }
+}
