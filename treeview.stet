@@ -49,8 +49,8 @@ pub type TreeView<T: Owned> {
 }
 
 // Makes a view of these top-level nodes, all closed. `folding` says which only children share their
-// parent's row: `:all`, just those that are `:branches`, or none if it's `:off`.
-pub fn TreeView.new(take roots: List<Node<T>>, folding: Folding = :all) -> TreeView<T>
+// parent's row: `:everything`, just those that are `:branches`, or none if it's `:off`.
+pub fn TreeView.new(take roots: List<Node<T>>, folding: Folding = :everything) -> TreeView<T>
     fails DuplicateKey {
   var view = TreeView<T> { outline: Outline(Hierarchy(describe(roots), folding)), values: [] }
   for node in take roots { view.values.push(node.value) }

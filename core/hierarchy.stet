@@ -13,12 +13,12 @@ pub data Description { key: Text, label: Text, is_branch: Bool }
 pub type Load = leaf | unloaded | loading | failed(Text) | loaded
 
 // Which only children share their parent's row: all of them, those that are branches, or none.
-pub type Folding = all | branches | off
+pub type Folding = everything | branches | off
 
 table Folding.joins(self, is_branch: Bool) -> Bool {
-  :all      | _    => true
-  :branches | true => true
-  _         | _    => false
+  :everything | _    => true
+  :branches   | true => true
+  _           | _    => false
 }
 
 // Siblings arrive together, so they're the ids in start..end.

@@ -2,7 +2,7 @@ fn folder(key: Str) -> Description { Description { key, label: key, is_branch: t
 fn file(key: Str) -> Description { Description { key, label: key, is_branch: false } }
 
 test "children are linked to their parent" {
-  var tree = Hierarchy.new([file("a"), folder("b")], :all)
+  var tree = Hierarchy.new([file("a"), folder("b")], :everything)
   tree.want_children(1)
   tree.add_children(1, [file("c"), file("d")])
   expect tree.entries[1].children == Siblings { start: 2, end: 4 }
@@ -10,7 +10,7 @@ test "children are linked to their parent" {
 }
 
 test "a branch is wanted once, and a leaf never" {
-  var tree = Hierarchy.new([file("a"), folder("b")], :all)
+  var tree = Hierarchy.new([file("a"), folder("b")], :everything)
   for id in [0, 1, 1] { tree.want_children(id) }
   expect tree.take_wanted() == 1
   tree.add_children(1, [])
@@ -19,7 +19,7 @@ test "a branch is wanted once, and a leaf never" {
 }
 
 test "a branch whose load failed can be wanted again" {
-  var tree = Hierarchy.new([folder("a")], :all)
+  var tree = Hierarchy.new([folder("a")], :everything)
   tree.want_children(0)
   expect tree.take_wanted() == 0
   tree.fail_load(0, "offline")

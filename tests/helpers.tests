@@ -16,7 +16,7 @@ pub fn children_in(paths: [Text], parent: [Text]) -> List<Node<Text>> {
   children
 }
 
-pub fn view_of(paths: [Text], folding: Folding = :all) -> TreeView<Text> {
+pub fn view_of(paths: [Text], folding: Folding = :everything) -> TreeView<Text> {
   TreeView<Text>.new(children_in(paths, []), folding)
 }
 

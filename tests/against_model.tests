@@ -1,0 +1,143 @@
+import random
+import treeview { ArrowKey, Folding, Node, NodeId, Request, TreeView }
+
+import ./model { Model, ModelRow, label_of }
+
+// Each number picks from what there is at the time: a node that has been seen, a request that
+// hasn't been answered, some children, a filter or a path.
+type Step =
+  | press(ArrowKey)
+  | open(u8)
+  | close(u8)
+  | select(u8)
+  | deliver(u8, u8)
+  | report_failure(u8)
+  | set_filter(u8)
+  | reveal_path(u8)
+
+// A capital is a branch, and a small letter is a leaf.
+const families: List<Text> = ["A", "B", "c", "AB", "Ba", "CbA", "ABC", "bc", ""]
+const filters: List<Text> = ["", "", "a", "b", "z", "x", "y", "nothing"]
+const targets: List<Text> = ["", "a", "ab", "bb", "aab", "bac", "aba", "abab", "baaba", "cc"]
+
+type Pair {
+  view: TreeView<Text>,
+  model: Model,
+  seen: Map<Text, NodeId> = Map(),
+  unanswered: List<Request> = [],
+}
+
+fn nodes_of(parent: Str, family: Str) -> List<Node<Text>> {
+  family.char_list().map(letter => {
+    key = "{letter.lower_ascii()}"
+    Node { key, label: label_of(key), is_branch: letter is 'A'..='Z', value: "{parent}{key}" }
+  })
+}
+
+fn Pair.new(folding: Folding) -> Pair {
+  roots = nodes_of("", "ABc")
+  var model = Model { folding, leaves: Set.of(["c"]) }
+  model.deliver("", roots.map(root => root.value))
+  var pair = Pair { view: TreeView<Text>.new(roots, folding), model }
+  pair.compare()
+  pair
+}
+
+fn Pair.apply(edit self, step: Step) {
+  match step {
+    :press(key) => {
+      @view.press(key)
+      @model.press(key)
+    }
+    :open(pick) => {
+      @view.open(@seen.value_at(pick % @seen.size))
+      @model.open_chain(@seen.key_at(pick % @seen.size))
+    }
+    :close(pick) => {
+      @view.close(@seen.value_at(pick % @seen.size))
+      @model.close(@seen.key_at(pick % @seen.size))
+    }
+    :select(pick) => {
+      @view.select(@seen.value_at(pick % @seen.size))
+      @model.select(@seen.key_at(pick % @seen.size))
+    }
+    :deliver(pick, family) => if @take_request(pick) is some(request) {
+      parent = request.path.join("")
+      nodes = nodes_of(parent, families[family % families.size])
+      @view.deliver(request, nodes)
+      @model.leaves.extend(nodes.filter(node => not node.is_branch).map(node => node.value))
+      @model.deliver(parent, nodes.map(node => node.value))
+    }
+    :report_failure(pick) => if @take_request(pick) is some(request) {
+      @view.report_failure(request, "no")
+      @model.report_failure(request.path.join(""))
+    }
+    :set_filter(pick) => {
+      @view.set_filter(filters[pick % filters.size])
+      @model.set_filter(filters[pick % filters.size])
+    }
+    :reveal_path(pick) => {
+      target = targets[pick % targets.size]
+      @view.reveal_path(target.char_list().map(key => "{key}"))
+      @model.reveal_path(target)
+    }
+  }
+
+  @compare()
+}
+
+fn Pair.take_request(edit self, pick: u8) -> Request? {
+  if @unanswered.is_empty() { none } else { @unanswered.remove(pick % @unanswered.size) }
+}
+
+fn Pair.compare(edit self) {
+  @model.settle()
+  var requested = List<Text>()
+  while @view.next_request() is some(request) {
+    requested.push(request.path.join(""))
+    @unanswered.push(request)
+  }
+
+  expect requested == replace(edit @model.requests, [])
+  expect @view.reveal_outcome() == @model.outcome
+  expect @view.is_revealing() == (@model.target is not none)
+
+  rows = @view.rows()
+  expect @model.rows() == rows.map(row => ModelRow {
+    nodes: row.parts.map(part => copy @view.value(part.id)),
+    guides: row.guides,
+    state: row.state,
+    is_active: row.is_active,
+  })
+
+  expect rows.count(row => row.is_active) == min(rows.size, 1)
+  expect @view.active_position() == rows.find_where(row => row.is_active)
+  expect @view.active() == rows.first_where(row => row.is_active)?.id
+  for row in rows {
+    expect row.depth == row.guides.size and row.id == row.parts.last()?.id
+    for part in row.parts { @seen[@view.value(part.id)] = part.id }
+  }
+}
+
+test "the view agrees with the model" (folding: Folding, steps: List<Step>) {
+  var pair = Pair(folding)
+  for step in steps { pair.apply(step) }
+}
+
+// Generated lists are too short to grow a deep tree, and these runs lean toward loading.
+test "the view agrees with the model over long sessions" {
+  var pair = Pair(each(Folding.all)), rng = random.new(each(0..20))
+  for _ in 0..300 {
+    pick = u8(rng.below(256))
+    pair.apply(match rng.below(16) {
+      0..=3 => :press(ArrowKey.all[pick % 4])
+      4..=6 => :open(pick)
+      7 => :close(pick)
+      8 => :select(pick)
+      9..=12 => :deliver(pick, u8(rng.below(256)))
+      13 => :report_failure(pick)
+      14 => :set_filter(pick)
+      else => :reveal_path(pick)
+    })
+  }
+}

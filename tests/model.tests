@@ -1,0 +1,185 @@
+// A slow, plain tree view, written from SPEC.md and NOTES.md. It names a node by its path, in which
+// each key is one letter, so "ab" is the child "b" of "a", and "" is above the top level.
+import treeview { ArrowKey, Folding, Guide, RevealOutcome, RowState }
+
+pub data ModelRow { nodes: List<Text>, guides: List<Guide>, state: RowState, is_active: Bool }
+
+pub data Model {
+  folding: Folding,
+  children: Map<Text, List<Text>> = Map(),
+  leaves: Set<Text> = Set(),
+  loading: Set<Text> = Set(),
+  failed: Set<Text> = Set(),
+  requests: List<Text> = [],
+  open: Set<Text> = Set(),
+  filter: Text? = none,
+  open_before_filter: Set<Text> = Set(),
+  marker: Text = "",
+  target: Text? = none,
+  outcome: RevealOutcome? = none,
+}
+
+fn parent_of(node: Str) -> Text { node[..node.size - 1] }
+
+// Labels are made so that a filter can match one key, two or all three.
+pub fn label_of(node: Str) -> Text {
+  if node.ends_with("a") { "Ax" } else if node.ends_with("b") { "Bxy" } else { "Cyz." }
+}
+
+pub fn Model.children_of(self, node: Str) -> List<Text> { @children.get(node) else [] }
+
+fn Model.leads_to_match(self, node: Str) -> Bool {
+  text = @filter else return false
+  label_of(node).lower_ascii().contains(text) or @holds_match(node)
+}
+
+fn Model.holds_match(self, node: Str) -> Bool {
+  @children_of(node).any(child => @leads_to_match(child))
+}
+
+fn Model.visible_children(self, node: Str) -> List<Text> {
+  lists_all = if node.is_empty() { @filter is none } else { @open.has(node) }
+  @children_of(node).filter(child => lists_all or @leads_to_match(child))
+}
+
+fn Model.joined_child(self, node: Str) -> Text? {
+  children = @children_of(node)
+  if children.size != 1 or @folding == :off { return none }
+  if @folding == :branches and @leaves.has(children[0]) { none } else { children[0] }
+}
+
+fn Model.state(self, node: Str) -> RowState {
+  if @leaves.has(node) { return :leaf }
+  if not @open.has(node) and not @holds_match(node) { return :closed }
+  if @loading.has(node) { :loading } else if @failed.has(node) { :failed("no") } else { :open }
+}
+
+pub fn Model.rows(self) -> List<ModelRow> { @rows_below("", []) }
+
+fn Model.rows_below(self, parent: Str, indent: List<Guide>) -> List<ModelRow> {
+  var rows = List<ModelRow>()
+  siblings = @visible_children(parent)
+  for at, first in siblings {
+    var nodes: List<Text> = [first], last = copy first
+    while @joined_child(last) is some(child) and @visible_children(last).has(child) {
+      nodes.push(child)
+      last = child
+    }
+
+    var guides = copy indent, below = copy indent
+    if not parent.is_empty() {
+      guides.push(if at == siblings.size - 1 { :corner } else { :tee })
+      below.push(if at == siblings.size - 1 { :blank } else { :line })
+    }
+
+    rows.push(ModelRow { is_active: nodes.has(@marker), nodes, guides, state: @state(last) })
+    rows.append(@rows_below(last, below))
+  }
+
+  rows
+}
+
+fn Model.nearest_visible(self, node: Str) -> Text? {
+  @rows().flat_map(row => row.nodes).filter(shown => node.starts_with(shown)).max_by(n => n.size)
+}
+
+pub fn Model.settle(edit self) {
+  first = @rows().first()?.nodes[0] else return
+  @marker = @nearest_visible(@marker) else first
+}
+
+fn Model.open_one(edit self, node: Str) {
+  if @leaves.has(node) { return }
+  @open.add(node)
+  if not @children.has(node) and @loading.add(node) { @requests.push(node) }
+  @failed.swap_remove(node)
+}
+
+pub fn Model.open_chain(edit self, node: Str) {
+  @open_one(node)
+  if @joined_child(node) is some(child) { @open_chain(child) }
+}
+
+fn Model.end_reveal(edit self, outcome: RevealOutcome) {
+  if @target.take() is not none { @outcome = outcome }
+}
+
+pub fn Model.close(edit self, node: Str) {
+  @end_reveal(:canceled)
+  @open.swap_remove(node)
+}
+
+pub fn Model.select(edit self, node: Str) {
+  @end_reveal(:canceled)
+  if @nearest_visible(node) is some(shown) { @marker = shown }
+}
+
+pub fn Model.press(edit self, key: ArrowKey) {
+  @end_reveal(:canceled)
+  rows = @rows()
+  at = rows.find_where(row => row.is_active) else return
+  row = rows[at]
+  last = row.nodes[row.nodes.size - 1]
+  match key {
+    :up => if at > 0 { @marker = rows[at - 1].nodes[0] }
+    :down => if at + 1 < rows.size { @marker = rows[at + 1].nodes[0] }
+    :left if @open.has(last) => @close(last)
+    :left => if row.nodes[0].size > 1 { @marker = parent_of(row.nodes[0]) }
+    :right if row.state is :closed | :failed(_) => @open_chain(last)
+    :right => if @visible_children(last).first() is some(child) { @marker = child }
+  }
+}
+
+pub fn Model.set_filter(edit self, text: Str) {
+  if text.is_empty() {
+    if @filter.take() is not none { @open = @open_before_filter }
+  } else if @filter != text {
+    @end_reveal(:canceled)
+    if @filter is none { @open_before_filter = @open }
+    @open = Set()
+    @filter = text
+  }
+}
+
+pub fn Model.reveal_path(edit self, node: Str) {
+  @set_filter("")
+  @settle()
+  @target = node
+  @outcome = none
+  @walk_to(node)
+}
+
+fn Model.walk_to(edit self, target: Str) {
+  for size in 1..=target.size {
+    node = target[..size]
+    if not @children_of(parent_of(node)).has(node) { break }
+    @marker = node
+    if node == target { return @end_reveal(:found) }
+    @open_one(node)
+    if @loading.has(node) { return }
+  }
+
+  @end_reveal(:missing)
+}
+
+// Whether the reveal's path goes through a branch, which is then the one that it's waiting for.
+fn Model.target_below(self, node: Str) -> Text? {
+  target = try @target
+  if target.starts_with(node) and target != node { target } else { none }
+}
+
+pub fn Model.deliver(edit self, node: Str, children: [Text]) {
+  @loading.swap_remove(node)
+  @children[node] = copy children
+  if @target_below(node) is some(target) {
+    @walk_to(target)
+  } else if @open.has(node) {
+    @open_chain(node)
+  }
+}
+
+pub fn Model.report_failure(edit self, node: Str) {
+  @loading.swap_remove(node)
+  @failed.add(node)
+  if @target_below(node) is not none { @end_reveal(:load_failed) }
+}
