@@ -48,6 +48,23 @@ pub type Hierarchy {
   // The branches that are loading, but that the caller hasn't been asked about yet.
   pub readonly wanted: Deque<Id>,
 }
+  claim @roots.end <= @entries.size
+  claim every id in @roots.start..@roots.end { @entries[id].parent is none }
+  // The links up and the links down agree.
+  claim every id, entry in @entries {
+    if entry.parent is some(parent) {
+      parent < id and @entries[parent].children.has(id)
+    } else {
+      @roots.has(id)
+    }
+  }
+  claim every id, entry in @entries {
+    entry.children.end <= @entries.size
+      and every child in entry.children.start..entry.children.end { @entries[child].parent == id }
+  }
+  // Only a loaded branch has children, so a delivery never replaces any.
+  claim every entry in @entries { entry.load is :loaded or entry.children.size() == 0 }
+  claim every entry in @entries { entry.search_label == text_search.fold(entry.label) }
 
 pub fn Hierarchy.new(roots: [Description], folding: Folding) -> Hierarchy {
   Hierarchy {
@@ -119,10 +136,23 @@ pub fn Hierarchy.is_loading(self, id: Id) -> Bool { @entries.get(id)?.load == :l
 pub fn Hierarchy.add_children(edit self, parent: Id, children: [Description]) {
   require @is_loading(parent)
 
+  claim @entries.size == old @entries.size + children.size
+  claim @entries[parent].children.start == old @entries.size
+  claim @entries[parent].children.end == @entries.size
+  claim every at, child in children { @entries[old @entries.size + at].key == child.key }
+  claim extends(old @entries, @entries)
+
   start = @entries.size
   chain = @entries[parent].chain
   depth = @entries[parent].depth
-  for child in children {
+  for at, child in children {
+    invariant @entries.size == start + at and identical(@entries[..start], old @entries)
+    invariant every done in 0..at {
+      entry = @entries[start + done]
+      entry.parent == parent and entry.children.end == 0 and entry.key == children[done].key
+        and entry.search_label == text_search.fold(entry.label)
+    }
+
     if children.size == 1 and @folding.joins(child.is_branch) {
       @entries.push(new_entry(child, parent, chain, depth))
     } else {
@@ -138,4 +168,12 @@ pub fn Hierarchy.fail_load(edit self, id: Id, reason: Str) {
   require @is_loading(id)
 
   @entries[id].load = :failed(reason)
+}
+
+// Whether every node of `before` is in `after`, with the same names and the same parent.
+pub spec fn extends(before: [Entry], after: [Entry]) -> Bool {
+  before.size <= after.size and every id, entry in before {
+    after[id].parent == entry.parent and after[id].key == entry.key
+      and after[id].search_label == entry.search_label
+  }
 }
