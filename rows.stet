@@ -34,38 +34,74 @@ pub fn Row.label(self, separator: Str = "/") -> Text {
 }
 
 // Returns the visible rows, from top to bottom.
-pub fn TreeView.rows(self) -> List<Row> { @window(0, @row_count()) }
+pub fn TreeView.rows(self) -> List<Row> {
+  claim nodes_in(result).all_distinct(id => id)
+  claim every id: Id { nodes_in(result).has(id) == @outline.is_shown(id) }
+
+  // Every loaded match appears, with all of its ancestors.
+  claim every id: Id {
+    every upper: Id {
+      if @outline.is_match(id) and @outline.tree.leads_to(upper, id) { nodes_in(result).has(upper) }
+    }
+  }
+
+  prove every id: Id {
+    every upper: Id {
+      if @outline.is_match(id) and @outline.tree.leads_to(upper, id) { @outline.is_shown(upper) }
+    }
+  } by {
+    outline.matches_are_shown(@outline, id, upper)
+  }
+
+  @window(0, @outline.tree.entries.size)
+}
 
 pub fn TreeView.row_count(self) -> Size { chains_of(@outline, @outline.shown_nodes()).size }
 
 // Returns up to `count` rows, beginning with the one at `first`. In a long view, that's much faster
 // than making them all.
 pub fn TreeView.window(self, first: Size, count: Size) -> List<Row> {
+  claim if first == 0 and count >= @outline.tree.entries.size {
+    nodes_in(result) == @outline.shown_nodes()
+  }
+
   shown = @outline.shown_nodes()
   chains = chains_of(@outline, shown)
   start = min(first, chains.size)
   end = min(first + count, chains.size)
   depths = chains.map(chain => @outline.tree.entries[chain[0]].depth)
-  var rows = List<Row>()
-  for offset, row_guides in guides.guides_between(depths, start, end) {
-    chain = chains[start + offset]
-    last = chain[chain.size - 1]
-    rows.push(Row {
-      id: NodeId { index: last },
-      parts: chain.map(id => part_of(@outline, id)),
-      depth: depths[start + offset],
-      guides: row_guides,
-      state: state_of(@outline, last),
-      is_active: chain.has(@marker),
-    })
+  row_guides = guides.guides_between(depths, start, end)
+  rows = List.filled_by(end - start, at => {
+    row_of(@outline, chains[start + at], row_guides[at], @marker)
+  })
+
+  prove if rows.size == chains.size { nodes_in(rows) == shown } by {
+    flat_map_same(rows, row => row.parts.map(part => part.id.index), chains, chain => chain)
   }
 
   rows
 }
 
+fn row_of(outline: Outline, chain: [Id], row_guides: [Guide], marker: Id) -> Row {
+  claim result.parts.map(part => part.id.index) == chain
+  claim result.is_active == chain.has(marker)
+
+  last = chain[chain.size - 1]
+  Row {
+    id: NodeId { index: last },
+    parts: chain.map(id => part_of(outline, id)),
+    depth: outline.tree.entries[last].depth,
+    guides: copy row_guides,
+    state: state_of(outline, last),
+    is_active: chain.has(marker),
+  }
+}
+
 // Splits the nodes that are shown into the nodes of each row.
 fn chains_of(outline: Outline, shown: [Id]) -> List<[Id]> {
   from shown
+  claim result.size <= shown.size
+  claim result.flat_map(chain => chain) == shown
 
   shown.chunks_by(id => outline.tree.entries[id].chain)
 }
@@ -92,3 +128,5 @@ fn state_of(outline: Outline, id: Id) -> RowState {
     :unloaded | :loading | :failed(_) | :loaded => :closed
   }
 }
+
+spec fn nodes_in(rows: [Row]) -> [Id] { rows.flat_map(row => row.parts.map(part => part.id.index)) }

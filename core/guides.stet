@@ -12,11 +12,14 @@ pub table Guide | drawing: Str {
 // has to be at depth 0, and no row more than one level below the row above it.
 pub fn guides_between(depths: [Size], start: Size, end: Size) -> List<List<Guide>> {
   require start <= end <= depths.size
+  claim result.size == end - start
 
   has_next = has_next_sibling(depths)
   var guides = List<List<Guide>>()
   var passing = List<Guide>()  // What the ancestors of the current row leave in its columns.
   for at, depth in depths[..end] {
+    invariant guides.size == max(at - start, 0)
+
     passing.truncate(max(depth - 1, 0))
     if depth == 0 {
       if at >= start { guides.push([]) }

@@ -149,7 +149,9 @@ pub fn Hierarchy.add_children(edit self, parent: Id, children: [Description]) {
     invariant @entries.size == start + at and identical(@entries[..start], old @entries)
     invariant every done in 0..at {
       entry = @entries[start + done]
-      entry.parent == parent and entry.children.end == 0 and entry.key == children[done].key
+      entry.parent == parent
+        and entry.children.end == 0
+        and entry.key == children[done].key
         and entry.search_label == text_search.fold(entry.label)
     }
 
@@ -173,7 +175,15 @@ pub fn Hierarchy.fail_load(edit self, id: Id, reason: Str) {
 // Whether every node of `before` is in `after`, with the same names and the same parent.
 pub spec fn extends(before: [Entry], after: [Entry]) -> Bool {
   before.size <= after.size and every id, entry in before {
-    after[id].parent == entry.parent and after[id].key == entry.key
+    after[id].parent == entry.parent
+      and after[id].key == entry.key
       and after[id].search_label == entry.search_label
   }
+}
+
+// Whether `upper` is on the way from the top level down to `id`, counting `id` itself.
+pub spec fn Hierarchy.leads_to(self, upper: Id, id: Id) -> Bool {
+  decreases id
+
+  upper == id or (@entries.get(id)?.parent is some(parent) and @leads_to(upper, parent))
 }

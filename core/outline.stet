@@ -1,6 +1,10 @@
 // Which branches are open, and so which nodes are shown.
+import text_search
+
 import ./filter { Filter }
 import ./hierarchy { Description, Hierarchy, Id, Siblings }
+
+part outline_lemmas
 
 // All that a filter changes is in here, so dropping it undoes the filter.
 type Search { filter: Filter, opened: Set<Id> = Set() }
@@ -11,6 +15,10 @@ pub type Outline {
   pub readonly opened: Set<Id> = Set(),
   search: Search? = none,
 }
+  // The filter is never out of date.
+  claim if @search is some(search) {
+    search.filter.is_kept.size == @tree.entries.size and search.filter.is_sound(@tree)
+  }
 
 pub fn Outline.new(take tree: Hierarchy) -> Outline { Outline { tree } }
 
@@ -23,6 +31,11 @@ pub fn Outline.is_opened(self, id: Id) -> Bool {
 
 // Whether the filter holds a branch open, because there's a match inside it.
 pub fn Outline.is_held_open(self, id: Id) -> Bool {
+  claim result
+    == (@search is some(search) and any child in 0..@tree.entries.size {
+      @tree.entries[id].children.has(child) and search.filter.keeps(child)
+    })
+
   search = @search else return false
   children = @tree.entries[id].children
   for child in children.start..children.end {
@@ -49,9 +62,15 @@ pub fn Outline.first_shown(self) -> Id? {
 
 // Returns a node if it's shown, or else its nearest ancestor that is.
 pub fn Outline.nearest_shown(self, id: Id) -> Id? {
+  claim result == @first_shown_from(id)
+
   if id >= @tree.entries.size { return none }
   var nearest: Id? = id, at = id
   loop {
+    invariant at < @tree.entries.size
+    invariant @first_shown_from(id) == if @is_shown(at) { nearest } else { @first_shown_from(at) }
+    decreases at
+
     parent = @tree.entries[at].parent
     if not @is_listed(at) { nearest = parent }
     at = parent else return nearest
@@ -67,18 +86,55 @@ pub fn Outline.row_end(self, id: Id) -> Id {
 
 // Returns the nodes that are shown, from the top of the view to the bottom.
 pub fn Outline.shown_nodes(self) -> List<Id> {
+  claim terminates
+  claim result.size <= @tree.entries.size
+  claim result.all_distinct(id => id)
+  claim every id in result { @is_shown(id) }
+  claim every id: Id {
+    if @is_shown(id) { result.has(id) }
+  }
+
   var shown = List<Id>(), stack = List<Id>()
   @push_listed(edit stack, @tree.roots)
   while stack.pop() is some(id) {
+    invariant every each in shown { @is_shown(each) and @has_parent_among(each, shown) }
+    invariant every each in stack { @is_shown(each) and @has_parent_among(each, shown) }
+    invariant shown.all_distinct(each => each) and stack.all_distinct(each => each)
+    invariant every each in stack { not shown.has(each) }
+    invariant every each in 0..@tree.entries.size {
+      if @is_listed(each) and @has_parent_among(each, shown) { shown.has(each) or stack.has(each) }
+    }
+
+    decreases @tree.entries.size - shown.size
+
     shown.push(id)
+    proof pigeonhole_in_range(shown, each => each, 0, @tree.entries.size)
     if @is_opened(id) or @is_held_open(id) { @push_listed(edit stack, @tree.entries[id].children) }
+  }
+
+  prove every id: Id {
+    if @is_shown(id) { shown.has(id) }
+  } by {
+    reaches_all(self, shown, id)
   }
 
   shown
 }
 
 fn Outline.push_listed(self, edit stack: List<Id>, siblings: Siblings) {
+  proved require siblings.end <= @tree.entries.size
+  proved require stack.all_distinct(id => id), every id in stack { not siblings.has(id) }
+  claim stack.all_distinct(id => id)
+  claim every id in stack { (old stack).has(id) or (siblings.has(id) and @is_listed(id)) }
+  claim every id in old stack { stack.has(id) }
+  claim every id in siblings.start..siblings.end {
+    if @is_listed(id) { stack.has(id) }
+  }
+
   for id in reverse siblings.start..siblings.end {
+    invariant stack.all_distinct(each => each)
+    invariant every each in stack { not siblings.start <= each < id }
+
     if @is_listed(id) { stack.push(id) }
   }
 }
@@ -103,7 +159,7 @@ pub fn Outline.close(edit self, id: Id) {
 }
 
 pub fn Outline.start_filter(edit self, text: Str) {
-  @search = Search { filter: Filter(text, @tree.entries) }
+  @search = Search { filter: Filter(text, @tree) }
 }
 
 pub fn Outline.clear_filter(edit self) { @search = none }
@@ -112,7 +168,32 @@ pub fn Outline.take_wanted(edit self) -> Id? { @tree.take_wanted() }
 
 pub fn Outline.add_children(edit self, parent: Id, children: [Description]) {
   @tree.add_children(parent, children)
-  if edit @search is some(search) { search.filter.catch_up(@tree.entries) }
+  if edit @search is some(search) { search.filter.catch_up(@tree) }
 }
 
 pub fn Outline.fail_load(edit self, id: Id, reason: Str) { @tree.fail_load(id, reason) }
+
+// A node is shown if it and all of its ancestors are listed.
+pub spec fn Outline.is_shown(self, id: Id) -> Bool {
+  decreases id
+
+  id < @tree.entries.size
+    and @is_listed(id)
+    and if @tree.entries[id].parent is some(parent) { @is_shown(parent) }
+}
+
+// The first node that's shown on the way from `id` up to the top level.
+pub spec fn Outline.first_shown_from(self, id: Id) -> Id? {
+  claim if result is some(found) { @is_shown(found) }
+  decreases id
+
+  if @is_shown(id) { return id }
+  @first_shown_from(try @tree.entries.get(id)?.parent)
+}
+
+// Whether there's a filter, and a loaded node's label contains its text.
+pub spec fn Outline.is_match(self, id: Id) -> Bool {
+  @filter_text() is some(text)
+    and @tree.entries.get(id) is some(entry)
+    and text_search.fold(entry.label).contains(text_search.fold(text))
+}

@@ -1,0 +1,44 @@
+part of outline
+
+// A node at the top level counts as having its parent among any nodes.
+spec fn Outline.has_parent_among(self, id: Id, nodes: [Id]) -> Bool {
+  if @tree.entries.get(id)?.parent is some(parent) { nodes.has(parent) }
+}
+
+// A walk that has taken in the listed children of all of its nodes has found all that's shown.
+proof fn reaches_all(outline: Outline, walked: [Id], id: Id) {
+  require every each in 0..outline.tree.entries.size {
+    if outline.is_listed(each) and outline.has_parent_among(each, walked) { walked.has(each) }
+  }
+
+  claim if outline.is_shown(id) { walked.has(id) }
+  decreases id
+
+  if outline.tree.entries.get(id)?.parent is some(parent) { reaches_all(outline, walked, parent) }
+}
+
+pub proof fn matches_are_shown(outline: Outline, id: Id, upper: Id) {
+  claim if outline.is_match(id) and outline.tree.leads_to(upper, id) { outline.is_shown(upper) }
+
+  kept_is_shown(outline, id)
+  ancestors_are_shown(outline, id, upper)
+}
+
+proof fn kept_is_shown(outline: Outline, id: Id) {
+  claim if outline.search is some(search) and search.filter.is_kept.get(id) == true {
+    outline.is_shown(id)
+  }
+
+  decreases id
+
+  if outline.tree.entries.get(id)?.parent is some(parent) { kept_is_shown(outline, parent) }
+}
+
+proof fn ancestors_are_shown(outline: Outline, id: Id, upper: Id) {
+  claim if outline.is_shown(id) and outline.tree.leads_to(upper, id) { outline.is_shown(upper) }
+  decreases id
+
+  if outline.tree.entries.get(id)?.parent is some(parent) {
+    ancestors_are_shown(outline, parent, upper)
+  }
+}
