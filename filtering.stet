@@ -7,6 +7,8 @@ part of treeview
 //
 // Branches can still be opened and closed, but that lasts only until the text changes.
 pub fn TreeView.set_filter(edit self, text: Str) {
+  claim identical(@outline.opened, old @outline.opened)
+
   typed = unicode.nfc(unicode.trim(text))
   if typed.is_empty() { return @clear_filter() }
   if @outline.filter_text() == typed { return }
@@ -17,9 +19,15 @@ pub fn TreeView.set_filter(edit self, text: Str) {
 
 // Restores the branches that were open before the filter.
 pub fn TreeView.clear_filter(edit self) {
+  claim @filter_text() is none and identical(@outline.opened, old @outline.opened)
+
   @outline.clear_filter()
   @marker = visible_marker(@outline, @marker)
 }
 
 // Returns the filter's text without the spaces around it, or none if there's no filter.
 pub fn TreeView.filter_text(self) -> Str? { @outline.filter_text() }
+
+pub spec fn TreeView.is_open_without_filter(self, id: NodeId) -> Bool {
+  @outline.opened.has(id.index)
+}

@@ -31,9 +31,13 @@ pub fn TreeView.reveal_outcome(self) -> RevealOutcome? {
 }
 
 fn TreeView.reveal_below(edit self, start: Id?, path: [Text]) {
+  claim filter_shields(old @outline, @outline)
+
   @revealing = :ended(:missing)
   var parent = start
   for at, key in path {
+    invariant filter_shields(old @outline, @outline)
+
     id = @outline.tree.find_child(parent, key) else return
     @marker = id
     if at == path.size - 1 {

@@ -124,7 +124,7 @@ fn state_of(outline: Outline, id: Id) -> RowState {
     :leaf => :leaf
     :loading if outline.is_opened(id) => :loading
     :failed(reason) if outline.is_opened(id) => :failed(reason)
-    :loaded if outline.is_opened(id) or outline.is_held_open(id) => :open
+    :loaded if outline.is_open(id) => :open
     :unloaded | :loading | :failed(_) | :loaded => :closed
   }
 }

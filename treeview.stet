@@ -8,7 +8,7 @@ import unicode
 
 import ./core/guides
 import ./core/hierarchy { Description, Hierarchy, Id }
-import ./core/outline { Outline }
+import ./core/outline { Outline, filter_shields }
 
 part filtering, loading, marker, revealing, rows
 
@@ -47,6 +47,9 @@ pub type TreeView<T: Owned> {
   marker: Id = 0,
   revealing: Reveal = :idle,
 }
+  claim every pub method except [set_filter, clear_filter, reveal_path] {
+    filter_shields(old @outline, @outline)
+  }
 
 // Makes a view of these top-level nodes, all closed. `folding` says which only children share their
 // parent's row: `:everything`, just those that are `:branches`, or none if it's `:off`.
@@ -61,6 +64,9 @@ pub fn TreeView.value(self, id: NodeId) -> read T { @values[id.index] }
 
 // Returns the keys from the top level down to a node.
 pub fn TreeView.path_of(self, id: NodeId) -> List<Text> { @outline.tree.path_of(id.index) }
+
+// Whether a branch is open, even if it's inside one that's closed.
+pub fn TreeView.is_open(self, id: NodeId) -> Bool { @outline.is_open(id.index) }
 
 // Opens a branch, and asks for its children if they're missing. A branch that's folded into its row
 // opens too, so one call opens a whole chain. On a leaf it does nothing.

@@ -30,7 +30,7 @@ pub fn Outline.is_opened(self, id: Id) -> Bool {
 }
 
 // Whether the filter holds a branch open, because there's a match inside it.
-pub fn Outline.is_held_open(self, id: Id) -> Bool {
+fn Outline.is_held_open(self, id: Id) -> Bool {
   claim result
     == (@search is some(search) and any child in 0..@tree.entries.size {
       @tree.entries[id].children.has(child) and search.filter.keeps(child)
@@ -44,6 +44,8 @@ pub fn Outline.is_held_open(self, id: Id) -> Bool {
 
   false
 }
+
+pub fn Outline.is_open(self, id: Id) -> Bool { @is_opened(id) or @is_held_open(id) }
 
 // Whether a node is shown whenever its parent is.
 fn Outline.is_listed(self, id: Id) -> Bool {
@@ -109,7 +111,7 @@ pub fn Outline.shown_nodes(self) -> List<Id> {
 
     shown.push(id)
     proof pigeonhole_in_range(shown, each => each, 0, @tree.entries.size)
-    if @is_opened(id) or @is_held_open(id) { @push_listed(edit stack, @tree.entries[id].children) }
+    if @is_open(id) { @push_listed(edit stack, @tree.entries[id].children) }
   }
 
   prove every id: Id {
@@ -147,8 +149,12 @@ pub fn Outline.open(edit self, id: Id) {
 
 // Opens a branch and the only children that are folded after it, as far as they're loaded.
 pub fn Outline.open_chain(edit self, id: Id) {
+  claim filter_shields(old self, self)
+
   var next: Id? = id
   while next is some(link) {
+    invariant filter_shields(old self, self)
+
     @open(link)
     next = @tree.folded_child(link)
   }
@@ -196,4 +202,10 @@ pub spec fn Outline.is_match(self, id: Id) -> Bool {
   @filter_text() is some(text)
     and @tree.entries.get(id) is some(entry)
     and text_search.fold(entry.label).contains(text_search.fold(text))
+}
+
+// A change that's made under a filter keeps that filter, and leaves alone what's open without it.
+pub spec fn filter_shields(before: Outline, after: Outline) -> Bool {
+  after.filter_text() == before.filter_text()
+    and if before.filter_text() is not none { identical(after.opened, before.opened) }
 }

@@ -30,6 +30,7 @@ test "a filter shows the loaded matches with their ancestors, and loads nothing"
   expect view.rows()[3].guides == [:corner]
   view.set_filter("blue")
   expect sketch(view) == ["fruit-", ".berries-", "..blueberry"]
+  expect view.is_open(id_of(view, "fruit/berries"))
 }
 
 test "clearing the filter undoes what was opened and closed under it" {
