@@ -8,18 +8,19 @@ part of treeview
 // Branches can still be opened and closed, but that lasts only until the text changes.
 pub fn TreeView.set_filter(edit self, text: Str) {
   claim identical(@outline.opened, old @outline.opened)
+  claim @outline.is_nearest_shown(@marker, old @marker)
 
   typed = unicode.nfc(unicode.trim(text))
   if typed.is_empty() { return @clear_filter() }
-  if @outline.filter_text() == typed { return }
   @cancel_reveal()
-  @outline.start_filter(typed)
+  if @outline.filter_text() != typed { @outline.start_filter(typed) }
   @marker = visible_marker(@outline, @marker)
 }
 
 // Restores the branches that were open before the filter.
 pub fn TreeView.clear_filter(edit self) {
   claim @filter_text() is none and identical(@outline.opened, old @outline.opened)
+  claim @outline.is_nearest_shown(@marker, old @marker)
 
   @outline.clear_filter()
   @marker = visible_marker(@outline, @marker)

@@ -35,6 +35,8 @@ pub fn TreeView.press(edit self, key: ArrowKey) {
 }
 
 fn TreeView.move_by(edit self, rows: Int) {
+  proved require not @is_revealing()
+
   shown = @outline.shown_nodes()
   chains = chains_of(@outline, shown)
   position =
@@ -47,11 +49,13 @@ fn TreeView.close_or_leave(edit self, id: NodeId) {
   if @outline.is_opened(id.index) {
     @close(id)
   } else if @outline.tree.entries[row_start].parent is some(parent) {
-    @marker = parent
+    @select(NodeId { index: parent })
   }
 }
 
 fn TreeView.open_or_enter(edit self, id: NodeId) {
+  proved require not @is_revealing()
+
   match state_of(@outline, id.index) {
     :closed | :failed(_) => @open(id)
     :open => if @outline.tree.entries[id.index].children.size() > 0 { @move_by(1) }
@@ -62,5 +66,19 @@ fn TreeView.open_or_enter(edit self, id: NodeId) {
 // Returns where the marker belongs after a change to what's shown. While there are no rows it
 // stays put, so that a filter which matches nothing doesn't lose the user's place.
 fn visible_marker(outline: Outline, marker: Id) -> Id {
+  claim outline.is_shown(result) or outline.is_blank()
+  claim if outline.is_shown(marker) { result == marker }
+  claim outline.is_nearest_shown(result, marker)
+
+  prove every upper: Id {
+    if outline.tree.leads_to(upper, marker) and outline.is_shown(upper) {
+      outline.first_shown_from(marker) is some(found)
+        and outline.tree.leads_to(found, marker)
+        and outline.tree.leads_to(upper, found)
+    }
+  } by {
+    first_shown_is_nearest(outline, marker, upper)
+  }
+
   outline.nearest_shown(marker) else outline.first_shown() else marker
 }

@@ -31,12 +31,19 @@ pub fn TreeView.reveal_outcome(self) -> RevealOutcome? {
 }
 
 fn TreeView.reveal_below(edit self, start: Id?, path: [Text]) {
+  proved require @filter_text() is none
+  proved require if start is some(id) { @outline.is_shown(id) and @outline.is_opened(id) }
   claim filter_shields(old @outline, @outline)
 
   @revealing = :ended(:missing)
   var parent = start
   for at, key in path {
     invariant filter_shields(old @outline, @outline)
+    invariant @outline.is_shown(@marker) or @outline.is_blank()
+    invariant if parent is some(above) {
+      @outline.is_shown(above)
+        and (@outline.is_opened(above) or @outline.tree.entries[above].load is :leaf)
+    }
 
     id = @outline.tree.find_child(parent, key) else return
     @marker = id

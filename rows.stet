@@ -38,6 +38,9 @@ pub fn TreeView.rows(self) -> List<Row> {
   claim nodes_in(result).all_distinct(id => id)
   claim every id: Id { nodes_in(result).has(id) == @outline.is_shown(id) }
 
+  claim result.is_empty() or result.count(row => row.is_active) == 1
+  claim marks(result, @marker)
+
   // Every loaded match appears, with all of its ancestors.
   claim every id: Id {
     every upper: Id {
@@ -53,7 +56,13 @@ pub fn TreeView.rows(self) -> List<Row> {
     outline.matches_are_shown(@outline, id, upper)
   }
 
-  @window(0, @outline.tree.entries.size)
+  rows = @window(0, @outline.tree.entries.size)
+  proof active_rows_have_the_marker(rows, @marker)
+  prove rows.is_empty() or @outline.is_shown(@marker) by {
+    if rows.first() is some(row) { outline.blank_shows_nothing(@outline, row.parts[0].id.index) }
+  }
+
+  rows
 }
 
 pub fn TreeView.row_count(self) -> Size { chains_of(@outline, @outline.shown_nodes()).size }
@@ -61,6 +70,8 @@ pub fn TreeView.row_count(self) -> Size { chains_of(@outline, @outline.shown_nod
 // Returns up to `count` rows, beginning with the one at `first`. In a long view, that's much faster
 // than making them all.
 pub fn TreeView.window(self, first: Size, count: Size) -> List<Row> {
+  claim marks(result, @marker)
+  claim every row in result { not row.parts.is_empty() }
   claim if first == 0 and count >= @outline.tree.entries.size {
     nodes_in(result) == @outline.shown_nodes()
   }
@@ -130,3 +141,17 @@ fn state_of(outline: Outline, id: Id) -> RowState {
 }
 
 spec fn nodes_in(rows: [Row]) -> [Id] { rows.flat_map(row => row.parts.map(part => part.id.index)) }
+
+spec fn marks(rows: [Row], marker: Id) -> Bool {
+  every row in rows {
+    row.is_active == row.parts.map(part => part.id.index).has(marker)
+  }
+}
+
+proof fn active_rows_have_the_marker(rows: [Row], marker: Id) {
+  require marks(rows, marker)
+  claim rows.count(row => row.is_active) <= nodes_in(rows).count_of(marker)
+  claim if nodes_in(rows).has(marker) { rows.count(row => row.is_active) >= 1 }
+
+  if rows.size > 0 { active_rows_have_the_marker(rows[..rows.size - 1], marker) }
+}

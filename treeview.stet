@@ -8,7 +8,7 @@ import unicode
 
 import ./core/guides
 import ./core/hierarchy { Description, Hierarchy, Id }
-import ./core/outline { Outline, filter_shields }
+import ./core/outline { Outline, filter_shields, first_shown_is_nearest }
 
 part filtering, loading, marker, revealing, rows
 
@@ -47,6 +47,11 @@ pub type TreeView<T: Owned> {
   marker: Id = 0,
   revealing: Reveal = :idle,
 }
+  claim @outline.is_shown(@marker) or @outline.is_blank()
+  // A reveal that's waiting can go on from its branch, which nothing has hidden or closed.
+  claim if @revealing is :waiting(id, _) {
+    @outline.filter_text() is none and @outline.is_shown(id) and @outline.is_opened(id)
+  }
   claim every pub method except [set_filter, clear_filter, reveal_path] {
     filter_shields(old @outline, @outline)
   }
@@ -76,6 +81,8 @@ pub fn TreeView.open(edit self, id: NodeId) { @outline.open_chain(id.index) }
 // active row, the marker moves to the nearest visible ancestor. Matches of the filter stay
 // visible, so a branch that has some only hides its other children.
 pub fn TreeView.close(edit self, id: NodeId) {
+  claim not @outline.is_opened(id.index) and @outline.is_nearest_shown(@marker, old @marker)
+
   @cancel_reveal()
   @outline.close(id.index)
   @marker = visible_marker(@outline, @marker)

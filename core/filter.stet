@@ -26,9 +26,15 @@ pub fn Filter.keeps(self, id: Id) -> Bool { @is_kept[id] }
 pub fn Filter.catch_up(edit self, tree: Hierarchy) {
   proved require @is_sound(tree)
   claim @text == old @text and @is_kept.size == tree.entries.size and @is_sound(tree)
+  claim every id, was_kept in old @is_kept {
+    if was_kept { @is_kept[id] }
+  }
 
   for id in @is_kept.size..tree.entries.size {
     invariant @is_kept.size == id and @is_sound(tree)
+    invariant every seen, was_kept in old @is_kept {
+      if was_kept { @is_kept[seen] }
+    }
 
     @is_kept.push(false)
     if tree.entries[id].search_label.contains(@query) {

@@ -48,7 +48,7 @@ pub type Hierarchy {
   // The branches that are loading, but that the caller hasn't been asked about yet.
   pub readonly wanted: Deque<Id>,
 }
-  claim @roots.end <= @entries.size
+  claim @roots.start == 0 and @roots.end <= @entries.size
   claim every id in @roots.start..@roots.end { @entries[id].parent is none }
   // The links up and the links down agree.
   claim every id, entry in @entries {
@@ -103,6 +103,10 @@ pub fn Hierarchy.path_of(self, id: Id) -> List<Text> {
 
 // Finds a child by its key. With no parent, it looks at the top level.
 pub fn Hierarchy.find_child(self, parent: Id?, key: Str) -> Id? {
+  claim if result is some(id) {
+    id < @entries.size and @entries[id].parent == parent and @entries[id].key == key
+  }
+
   siblings = if parent is some(id) { @entries[id].children } else { @roots }
   for id in siblings.start..siblings.end {
     if @entries[id].key == key { return id }

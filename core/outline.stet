@@ -2,7 +2,7 @@
 import text_search
 
 import ./filter { Filter }
-import ./hierarchy { Description, Hierarchy, Id, Siblings }
+import ./hierarchy { Description, Hierarchy, Id, Siblings, extends }
 
 part outline_lemmas
 
@@ -55,6 +55,8 @@ fn Outline.is_listed(self, id: Id) -> Bool {
 }
 
 pub fn Outline.first_shown(self) -> Id? {
+  claim if result is some(id) { @is_shown(id) } else { @is_blank() }
+
   for id in @tree.roots.start..@tree.roots.end {
     if @is_listed(id) { return id }
   }
@@ -142,6 +144,10 @@ fn Outline.push_listed(self, edit stack: List<Id>, siblings: Siblings) {
 }
 
 pub fn Outline.open(edit self, id: Id) {
+  claim hides_nothing(old self, self) and @is_blank() == (old self).is_blank() by {
+    listing_more_hides_nothing(old self, self)
+  }
+
   if @tree.entries[id].load is :leaf { return }
   if edit @search is some(search) { search.opened.add(id) } else { @opened.add(id) }
   @tree.want_children(id)
@@ -149,11 +155,13 @@ pub fn Outline.open(edit self, id: Id) {
 
 // Opens a branch and the only children that are folded after it, as far as they're loaded.
 pub fn Outline.open_chain(edit self, id: Id) {
-  claim filter_shields(old self, self)
+  claim filter_shields(old self, self) and closes_nothing(old self, self)
+  claim hides_nothing(old self, self) and @is_blank() == (old self).is_blank()
 
   var next: Id? = id
   while next is some(link) {
-    invariant filter_shields(old self, self)
+    invariant filter_shields(old self, self) and closes_nothing(old self, self)
+    invariant hides_nothing(old self, self) and @is_blank() == (old self).is_blank()
 
     @open(link)
     next = @tree.folded_child(link)
@@ -170,14 +178,25 @@ pub fn Outline.start_filter(edit self, text: Str) {
 
 pub fn Outline.clear_filter(edit self) { @search = none }
 
-pub fn Outline.take_wanted(edit self) -> Id? { @tree.take_wanted() }
+pub fn Outline.take_wanted(edit self) -> Id? {
+  claim hides_nothing(old self, self) by { listing_more_hides_nothing(old self, self) }
+
+  @tree.take_wanted()
+}
 
 pub fn Outline.add_children(edit self, parent: Id, children: [Description]) {
+  claim filter_shields(old self, self) and closes_nothing(old self, self)
+  claim hides_nothing(old self, self) by { listing_more_hides_nothing(old self, self) }
+
   @tree.add_children(parent, children)
   if edit @search is some(search) { search.filter.catch_up(@tree) }
 }
 
-pub fn Outline.fail_load(edit self, id: Id, reason: Str) { @tree.fail_load(id, reason) }
+pub fn Outline.fail_load(edit self, id: Id, reason: Str) {
+  claim hides_nothing(old self, self) by { listing_more_hides_nothing(old self, self) }
+
+  @tree.fail_load(id, reason)
+}
 
 // A node is shown if it and all of its ancestors are listed.
 pub spec fn Outline.is_shown(self, id: Id) -> Bool {
@@ -208,4 +227,30 @@ pub spec fn Outline.is_match(self, id: Id) -> Bool {
 pub spec fn filter_shields(before: Outline, after: Outline) -> Bool {
   after.filter_text() == before.filter_text()
     and if before.filter_text() is not none { identical(after.opened, before.opened) }
+}
+
+// Whether nothing at the top level is shown, and so nothing at all.
+pub spec fn Outline.is_blank(self) -> Bool {
+  every id in @tree.roots.start..@tree.roots.end { not @is_listed(id) }
+}
+
+pub spec fn closes_nothing(before: Outline, after: Outline) -> Bool {
+  every id: Id {
+    if before.is_opened(id) { after.is_opened(id) }
+  }
+}
+
+pub spec fn hides_nothing(before: Outline, after: Outline) -> Bool {
+  every id: Id {
+    if before.is_shown(id) { after.is_shown(id) }
+  }
+}
+
+// If anything is shown on the way from the top level down to `id`, `found` is the deepest of it.
+pub spec fn Outline.is_nearest_shown(self, found: Id, id: Id) -> Bool {
+  every upper: Id {
+    if @tree.leads_to(upper, id) and @is_shown(upper) {
+      @is_shown(found) and @tree.leads_to(found, id) and @tree.leads_to(upper, found)
+    }
+  }
 }

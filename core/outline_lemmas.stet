@@ -42,3 +42,49 @@ proof fn ancestors_are_shown(outline: Outline, id: Id, upper: Id) {
     ancestors_are_shown(outline, parent, upper)
   }
 }
+
+proof fn listing_more_hides_nothing(before: Outline, after: Outline) {
+  require lists_more(before, after)
+  claim hides_nothing(before, after)
+
+  prove every id: Id {
+    if before.is_shown(id) { after.is_shown(id) }
+  } by {
+    stays_shown(before, after, id)
+  }
+}
+
+spec fn lists_more(before: Outline, after: Outline) -> Bool {
+  extends(before.tree.entries, after.tree.entries) and every id in 0..before.tree.entries.size {
+    if before.is_listed(id) { after.is_listed(id) }
+  }
+}
+
+proof fn stays_shown(before: Outline, after: Outline, id: Id) {
+  require lists_more(before, after)
+  claim if before.is_shown(id) { after.is_shown(id) }
+  decreases id
+
+  if before.tree.entries.get(id)?.parent is some(parent) { stays_shown(before, after, parent) }
+}
+
+pub proof fn first_shown_is_nearest(outline: Outline, id: Id, upper: Id) {
+  claim if outline.tree.leads_to(upper, id) and outline.is_shown(upper) {
+    outline.first_shown_from(id) is some(found)
+      and outline.tree.leads_to(found, id)
+      and outline.tree.leads_to(upper, found)
+  }
+
+  decreases id
+
+  if outline.tree.entries.get(id)?.parent is some(parent) {
+    first_shown_is_nearest(outline, parent, upper)
+  }
+}
+
+pub proof fn blank_shows_nothing(outline: Outline, id: Id) {
+  claim if outline.is_blank() { not outline.is_shown(id) }
+  decreases id
+
+  if outline.tree.entries.get(id)?.parent is some(parent) { blank_shows_nothing(outline, parent) }
+}
