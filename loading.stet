@@ -33,6 +33,9 @@ pub fn TreeView.next_request(edit self) -> Request? {
 // changes.
 pub fn TreeView.deliver(edit self, request: Request, take children: List<Node<T>>)
     fails NotRequested | DuplicateKey {
+  claim if fails { identical(self, old self) } else { (old self).is_waiting_for(request) }
+  claim @outline.tree.wanted.size <= old @outline.tree.wanted.size + 1
+
   if not @is_waiting_for(request) { fail NotRequested {} }
   id = request.id.index
   @outline.add_children(id, describe(children))

@@ -19,6 +19,8 @@ type Reveal = idle | waiting(Id, List<Text>) | ended(RevealOutcome)
 // It first clears the filter, which could hide the path. A key, a selection, a close or a new
 // filter cancels it, so that a slow load can't take the marker away from the user.
 pub fn TreeView.reveal_path(edit self, path: [Text]) {
+  claim @outline.tree.wanted.size <= old @outline.tree.wanted.size + 1
+
   @clear_filter()
   @reveal_below(none, path)
 }
@@ -34,11 +36,13 @@ fn TreeView.reveal_below(edit self, start: Id?, path: [Text]) {
   proved require @filter_text() is none
   proved require if start is some(id) { @outline.is_shown(id) and @outline.is_opened(id) }
   claim filter_shields(old @outline, @outline)
+  claim @outline.tree.wanted.size <= old @outline.tree.wanted.size + 1
 
   @revealing = :ended(:missing)
   var parent = start
   for at, key in path {
     invariant filter_shields(old @outline, @outline)
+    invariant @outline.tree.wanted.size == old @outline.tree.wanted.size
     invariant @outline.is_shown(@marker) or @outline.is_blank()
     invariant if parent is some(above) {
       @outline.is_shown(above)
