@@ -7,6 +7,7 @@ part of treeview
 //
 // Branches can still be opened and closed, but that lasts only until the text changes.
 pub fn TreeView.set_filter(edit self, text: Str) {
+  claim (@filter_text() else "") == unicode.nfc(unicode.trim(text))
   claim identical(@outline.opened, old @outline.opened)
   claim @outline.is_nearest_shown(@marker, old @marker)
 

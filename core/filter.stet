@@ -46,6 +46,7 @@ pub fn Filter.catch_up(edit self, tree: Hierarchy) {
 // The climb stops at a node that's already kept, so all the climbs together visit each node once.
 fn keep_with_ancestors(edit is_kept: [Bool], tree: Hierarchy, id: Id) {
   proved require id < is_kept.size <= tree.entries.size and keeps_parents(is_kept, tree)
+  claim terminates
   claim is_kept[id] and keeps_parents(is_kept, tree)
   claim every other, was_kept in old is_kept {
     if was_kept { is_kept[other] }

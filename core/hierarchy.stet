@@ -91,6 +91,8 @@ fn new_entry(node: Description, parent: Id?, chain: Id, depth: Size) -> Entry {
 
 // Returns the keys from the top level down to a node.
 pub fn Hierarchy.path_of(self, id: Id) -> List<Text> {
+  claim terminates
+
   var path: List<Text> = [@entries[id].key], at = id
   while @entries[at].parent is some(parent) {
     path.push(@entries[parent].key)

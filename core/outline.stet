@@ -66,6 +66,7 @@ pub fn Outline.first_shown(self) -> Id? {
 
 // Returns a node if it's shown, or else its nearest ancestor that is.
 pub fn Outline.nearest_shown(self, id: Id) -> Id? {
+  claim terminates
   claim result == @first_shown_from(id)
 
   if id >= @tree.entries.size { return none }
@@ -83,8 +84,15 @@ pub fn Outline.nearest_shown(self, id: Id) -> Id? {
 
 // Returns the last node in the row of one that's shown.
 pub fn Outline.row_end(self, id: Id) -> Id {
+  claim terminates
+
   var last = id
-  while @tree.folded_child(last) is some(child) and @is_listed(child) { last = child }
+  while @tree.folded_child(last) is some(child) and @is_listed(child) {
+    decreases @tree.entries.size - last
+
+    last = child
+  }
+
   last
 }
 
@@ -144,6 +152,7 @@ fn Outline.push_listed(self, edit stack: List<Id>, siblings: Siblings) {
 }
 
 pub fn Outline.open(edit self, id: Id) {
+  claim @is_opened(id) or @tree.entries[id].load is :leaf
   claim hides_nothing(old self, self) and @is_blank() == (old self).is_blank() by {
     listing_more_hides_nothing(old self, self)
   }
@@ -155,6 +164,7 @@ pub fn Outline.open(edit self, id: Id) {
 
 // Opens a branch and the only children that are folded after it, as far as they're loaded.
 pub fn Outline.open_chain(edit self, id: Id) {
+  claim terminates
   claim @tree.wanted.size <= old @tree.wanted.size + 1
   claim filter_shields(old self, self) and closes_nothing(old self, self)
   claim hides_nothing(old self, self) and @is_blank() == (old self).is_blank()
@@ -164,6 +174,7 @@ pub fn Outline.open_chain(edit self, id: Id) {
     invariant @tree.wanted.size <= old @tree.wanted.size + if next is none { 1 } else { 0 }
     invariant filter_shields(old self, self) and closes_nothing(old self, self)
     invariant hides_nothing(old self, self) and @is_blank() == (old self).is_blank()
+    decreases if next is some(pending) { @tree.entries.size - pending } else { 0 }
 
     @open(link)
     next = @tree.folded_child(link)
