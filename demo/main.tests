@@ -1,0 +1,26 @@
+import system { FakeLog, FakeStdin, FakeStdout }
+
+// Returns the lines that are drawn after the last command.
+fn last_screen(commands: Str) -> List<Text> {
+  var stdout = FakeStdout.new()
+  code = with Console = edit stdout, Log = FakeLog.new(), Stdin = FakeStdin.new(commands) { main() }
+  expect code == 0
+  output = stdout.out.utf8_lossy()
+  screen = output.trim_end().split_text("\n\n").last() else panic("a split has a part")
+  screen.lines().map(line => copy line)
+}
+
+test "a filter finds what was revealed" {
+  expect last_screen("reveal Kitchen/Coffee/Machines/Espresso\nfilter cafe\n")
+    == ["  ▾ Kitchen", "> └─ ▾ Coffee / Machines", "     └─ [Cafe]tières (9)"]
+}
+
+test "the keys open a chain, and a branch that can't be loaded" {
+  expect last_screen("down\ndown\nright\nup\nright\n") == [
+    "  ▸ Kitchen",
+    "> ▾ Garden / Tools",
+    "  ├─ Rakes (6)",
+    "  └─ Spades (11)",
+    "  ▾ Clearance: not available",
+  ]
+}
