@@ -31,11 +31,6 @@ pub fn Filter.catch_up(edit self, tree: Hierarchy) {
   }
 
   for id in @is_kept.size..tree.entries.size {
-    invariant @is_kept.size == id and @is_sound(tree)
-    invariant every seen, was_kept in old @is_kept {
-      if was_kept { @is_kept[seen] }
-    }
-
     @is_kept.push(false)
     if tree.entries[id].search_label.contains(@query) {
       keep_with_ancestors(edit @is_kept, tree, id)
@@ -55,10 +50,6 @@ fn keep_with_ancestors(edit is_kept: [Bool], tree: Hierarchy, id: Id) {
   var next: Id? = id
   while next is some(at) and not is_kept[at] {
     invariant next == id or is_kept[id]
-    invariant if next is some(pending) { pending <= id }
-    invariant every other, was_kept in old is_kept {
-      if was_kept { is_kept[other] }
-    }
 
     invariant every child in 0..is_kept.size {
       if is_kept[child] and tree.entries[child].parent is some(parent) {

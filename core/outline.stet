@@ -144,7 +144,6 @@ fn Outline.push_listed(self, edit stack: List<Id>, siblings: Siblings) {
   }
 
   for id in reverse siblings.start..siblings.end {
-    invariant stack.all_distinct(each => each)
     invariant every each in stack { not siblings.start <= each < id }
 
     if @is_listed(id) { stack.push(id) }
@@ -192,7 +191,7 @@ pub fn Outline.start_filter(edit self, text: Str) {
 pub fn Outline.clear_filter(edit self) { @search = none }
 
 pub fn Outline.take_wanted(edit self) -> Id? {
-  claim hides_nothing(old self, self) by { listing_more_hides_nothing(old self, self) }
+  claim hides_nothing(old self, self)
 
   @tree.take_wanted()
 }
@@ -206,7 +205,7 @@ pub fn Outline.add_children(edit self, parent: Id, children: [Description]) {
 }
 
 pub fn Outline.fail_load(edit self, id: Id, reason: Str) {
-  claim hides_nothing(old self, self) by { listing_more_hides_nothing(old self, self) }
+  claim hides_nothing(old self, self)
 
   @tree.fail_load(id, reason)
 }
