@@ -14,3 +14,17 @@
 5. What's in an open branch appears once and in the order it was delivered, whether or not it's folded into a chain.
 6. Children only go to the branch that asked for them, and only once.
 7. Revealing a path asks for one load at a time, and only for branches on that path.
+
+## Other rules
+- Top-level nodes have no guides, and are never folded into each other.
+- A chain is folded by the children that were delivered, and not by those that the filter leaves. Its row has only the nodes that are visible, and the keys open and close the last of them.
+- Opening a chain keeps asking for its next link until it ends or is closed, so a cycle of only children never stops asking.
+- A closed branch remembers which branches inside it were open.
+- A branch whose load failed stays open and shows why. Opening it again, by Right or by a reveal, makes a new request.
+- Up and Down stop at the ends. Right does nothing on a leaf, an empty branch or one that's loading.
+- The filter ignores the spaces around its text, and blank text clears it. It looks at one label at a time, so it doesn't match across a chain.
+- Under a filter, a branch that matches stays closed unless there's a match inside it. Opening a branch shows all of its children until it's closed or the text changes.
+- If the filter hides the active row and all of its ancestors, the marker goes to the first row. If there are no rows, it keeps its place for when there are.
+- The marker follows a reveal down its path, and stays on the deepest node that was found. The path's last node isn't opened.
+- A key, a selection, a close or a filter cancels a reveal that's waiting, and another reveal replaces it.
+- Labels are returned in Unicode's composed form (NFC). Keys are compared exactly as they were given.
