@@ -35,13 +35,11 @@ pub fn TreeView.press(edit self, key: ArrowKey) {
 }
 
 fn TreeView.move_by(edit self, rows: Int) {
-  proved require not @is_revealing()
-
   shown = @outline.shown_nodes()
   chains = chains_of(@outline, shown)
   position =
     chains.find_where(chain => chain.has(@marker)) else panic("the marker is on a visible row")
-  if chains.get(position + rows) is some(chain) { @marker = chain[0] }
+  if chains.get(position + rows) is some(chain) { @select(NodeId { index: chain[0] }) }
 }
 
 fn TreeView.close_or_leave(edit self, id: NodeId) {
@@ -54,8 +52,6 @@ fn TreeView.close_or_leave(edit self, id: NodeId) {
 }
 
 fn TreeView.open_or_enter(edit self, id: NodeId) {
-  proved require not @is_revealing()
-
   match state_of(@outline, id.index) {
     :closed | :failed(_) => @open(id)
     :open => if @outline.tree.entries[id.index].children.size() > 0 { @move_by(1) }

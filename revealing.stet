@@ -33,8 +33,8 @@ pub fn TreeView.reveal_outcome(self) -> RevealOutcome? {
 }
 
 fn TreeView.reveal_below(edit self, start: Id?, path: [Text]) {
-  proved require @filter_text() is none
-  proved require if start is some(id) { @outline.is_shown(id) and @outline.is_opened(id) }
+  require @filter_text() is none
+  require if start is some(id) { @outline.nearest_shown(id) == id and @outline.is_opened(id) }
   claim filter_shields(old @outline, @outline)
   claim @outline.tree.wanted.size <= old @outline.tree.wanted.size + 1
 
