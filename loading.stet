@@ -4,7 +4,7 @@ part of treeview
 
 // Asks for the children of one branch. Answer it with `deliver` or `report_failure`, at any time
 // and in any order.
-pub type Request { pub readonly id: NodeId, pub readonly path: List<Text> }
+pub type Request { pub readonly id: NodeId, pub readonly path: List<Text>, number: RequestNumber }
 
 Request is Equal
 
@@ -25,8 +25,8 @@ NotRequested is Shown {
 // Returns the oldest request that hasn't been handed out. After any change to the view, call this
 // until it returns none.
 pub fn TreeView.next_request(edit self) -> Request? {
-  id = try @outline.take_wanted()
-  Request { id: NodeId { index: id }, path: @outline.tree.path_of(id) }
+  (id, number) = try @outline.take_wanted()
+  Request { id: NodeId { index: id }, path: @outline.tree.path_of(id), number }
 }
 
 // Answers a request with the branch's children, in the order to show them. If it fails, nothing
@@ -58,7 +58,7 @@ pub fn TreeView.report_failure(edit self, request: Request, reason: Str) fails N
 
 // The path is compared too, since a slow answer may be meant for a view that this one replaced.
 fn TreeView.is_waiting_for(self, request: Request) -> Bool {
-  @outline.tree.is_loading(request.id.index) and @path_of(request.id) == request.path
+  @outline.tree.awaits(request.id.index, request.number) and @path_of(request.id) == request.path
 }
 
 fn describe<T: Owned>(siblings: [Node<T>]) -> List<Description> fails DuplicateKey {

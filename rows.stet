@@ -133,10 +133,10 @@ fn part_of(outline: Outline, id: Id) -> Part {
 fn state_of(outline: Outline, id: Id) -> RowState {
   match outline.tree.entries[id].load {
     :leaf => :leaf
-    :loading if outline.is_opened(id) => :loading
+    :queued | :requested(_) if outline.is_opened(id) => :loading
     :failed(reason) if outline.is_opened(id) => :failed(reason)
     :loaded if outline.is_open(id) => :open
-    :unloaded | :loading | :failed(_) | :loaded => :closed
+    :unloaded | :queued | :requested(_) | :failed(_) | :loaded => :closed
   }
 }
 

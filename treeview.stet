@@ -7,7 +7,7 @@ import text_search
 import unicode
 
 import ./core/guides
-import ./core/hierarchy { Description, Hierarchy, Id }
+import ./core/hierarchy { Description, Hierarchy, Id, RequestNumber }
 import ./core/outline { Outline, filter_shields, first_shown_is_nearest }
 
 part filtering, loading, marker, revealing, rows

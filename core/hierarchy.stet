@@ -10,7 +10,11 @@ pub type Id = Size
 // What's known of a node before it has a place in the hierarchy.
 pub data Description { key: Text, label: Text, is_branch: Bool }
 
-pub type Load = leaf | unloaded | loading | failed(Text) | loaded
+// Tells a request from all the others, including those for the same branch.
+pub type RequestNumber = Size
+
+// A load is `queued` until the caller collects its request, and then `requested` until the answer.
+pub type Load = leaf | unloaded | queued | requested(RequestNumber) | failed(Text) | loaded
 
 // Which only children share their parent's row: all of them, those that are branches, or none.
 pub type Folding = everything | branches | off
@@ -47,6 +51,7 @@ pub type Hierarchy {
   pub readonly roots: Siblings,
   // The branches that are loading, but that the caller hasn't been asked about yet.
   pub readonly wanted: Deque<Id>,
+  pub readonly next_number: RequestNumber,
 }
   claim @roots.start == 0 and @roots.end <= @entries.size
   claim every id in @roots.start..@roots.end { @entries[id].parent is none }
@@ -65,6 +70,12 @@ pub type Hierarchy {
   // Only a loaded branch has children, so a delivery never replaces any.
   claim every entry in @entries { entry.load is :loaded or entry.children.size() == 0 }
   claim every entry in @entries { entry.search_label == text_search.fold(entry.label) }
+  // Each queued branch is asked about once, and no other branch is.
+  claim @wanted.items().all_distinct(id => id)
+  claim every id in @wanted { id < @entries.size and @entries[id].load is :queued }
+  claim every id, entry in @entries {
+    if entry.load is :queued { @wanted.has(id) }
+  }
 
 pub fn Hierarchy.new(roots: [Description], folding: Folding) -> Hierarchy {
   Hierarchy {
@@ -72,6 +83,7 @@ pub fn Hierarchy.new(roots: [Description], folding: Folding) -> Hierarchy {
     entries: List.filled_by(roots.size, id => new_entry(roots[id], none, id, 0)),
     roots: Siblings { start: 0, end: roots.size },
     wanted: Deque(),
+    next_number: 0,
   }
 }
 
@@ -130,17 +142,30 @@ pub fn Hierarchy.folded_child(self, id: Id) -> Id? {
 // Asks for a branch's children, unless they're here or on their way.
 pub fn Hierarchy.want_children(edit self, id: Id) {
   if @entries[id].load is :unloaded | :failed(_) {
-    @entries[id].load = :loading
+    @entries[id].load = :queued
     @wanted.push_back(id)
   }
 }
 
-pub fn Hierarchy.take_wanted(edit self) -> Id? { @wanted.pop_front() }
+// Returns the branch that has been queued the longest, and a new number for its request.
+pub fn Hierarchy.take_wanted(edit self) -> (Id, RequestNumber)? {
+  id = try @wanted.pop_front()
+  number = @next_number
+  @next_number += 1
+  @entries[id].load = :requested(number)
+  (id, number)
+}
 
-pub fn Hierarchy.is_loading(self, id: Id) -> Bool { @entries.get(id)?.load == :loading }
+pub fn Hierarchy.is_loading(self, id: Id) -> Bool {
+  @entries.get(id) is some(entry) and entry.load is :queued | :requested(_)
+}
+
+pub fn Hierarchy.awaits(self, id: Id, number: RequestNumber) -> Bool {
+  @entries.get(id)?.load == :requested(number)
+}
 
 pub fn Hierarchy.add_children(edit self, parent: Id, children: [Description]) {
-  require @is_loading(parent)
+  require @entries[parent].load is :requested(_)
 
   claim @entries.size == old @entries.size + children.size
   claim @entries[parent].children.start == old @entries.size
@@ -157,6 +182,7 @@ pub fn Hierarchy.add_children(edit self, parent: Id, children: [Description]) {
       entry = @entries[start + done]
       entry.parent == parent
         and entry.children.end == 0
+        and entry.load is :unloaded | :leaf
         and entry.key == children[done].key
         and entry.search_label == text_search.fold(entry.label)
     }
@@ -173,7 +199,7 @@ pub fn Hierarchy.add_children(edit self, parent: Id, children: [Description]) {
 }
 
 pub fn Hierarchy.fail_load(edit self, id: Id, reason: Str) {
-  require @is_loading(id)
+  require @entries[id].load is :requested(_)
 
   @entries[id].load = :failed(reason)
 }

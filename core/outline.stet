@@ -2,7 +2,7 @@
 import text_search
 
 import ./filter { Filter }
-import ./hierarchy { Description, Hierarchy, Id, Siblings, extends }
+import ./hierarchy { Description, Hierarchy, Id, RequestNumber, Siblings, extends }
 
 part outline_lemmas
 
@@ -190,8 +190,8 @@ pub fn Outline.start_filter(edit self, text: Str) {
 
 pub fn Outline.clear_filter(edit self) { @search = none }
 
-pub fn Outline.take_wanted(edit self) -> Id? {
-  claim hides_nothing(old self, self)
+pub fn Outline.take_wanted(edit self) -> (Id, RequestNumber)? {
+  claim hides_nothing(old self, self) by { listing_more_hides_nothing(old self, self) }
 
   @tree.take_wanted()
 }

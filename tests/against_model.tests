@@ -1,10 +1,10 @@
 import random
-import treeview { ArrowKey, Folding, Node, NodeId, Request, TreeView }
+import treeview { ArrowKey, Folding, Node, NodeId, NotRequested, Request, TreeView }
 
 import ./model { Model, ModelRow, label_of }
 
-// Each number picks from what there is at the time: a node that has been seen, a request that
-// hasn't been answered, some children, a filter or a path.
+// Each number picks from what there is at the time: a node that has been seen, a request, some
+// children, a filter or a path.
 type Step =
   | press(ArrowKey)
   | open(u8)
@@ -12,6 +12,7 @@ type Step =
   | select(u8)
   | deliver(u8, u8)
   | report_failure(u8)
+  | answer_again(u8)
   | set_filter(u8)
   | reveal_path(u8)
 
@@ -25,6 +26,7 @@ type Pair {
   model: Model,
   seen: Map<Text, NodeId> = Map(),
   unanswered: List<Request> = [],
+  answered: List<Request> = [],
 }
 
 fn nodes_of(parent: Str, family: Str) -> List<Node<Text>> {
@@ -72,6 +74,11 @@ fn Pair.apply(edit self, step: Step) {
       @view.report_failure(request, "no")
       @model.report_failure(request.path.join(""))
     }
+    :answer_again(pick) => if not @answered.is_empty() {
+      request = @answered[pick % @answered.size]
+      expect @view.deliver(request, nodes_of("stale", "c")) fails NotRequested {}
+      expect @view.report_failure(request, "stale") fails NotRequested {}
+    }
     :set_filter(pick) => {
       @view.set_filter(filters[pick % filters.size])
       @model.set_filter(filters[pick % filters.size])
@@ -87,7 +94,10 @@ fn Pair.apply(edit self, step: Step) {
 }
 
 fn Pair.take_request(edit self, pick: u8) -> Request? {
-  if @unanswered.is_empty() { none } else { @unanswered.remove(pick % @unanswered.size) }
+  if @unanswered.is_empty() { return none }
+  request = @unanswered.remove(pick % @unanswered.size)
+  @answered.push(request)
+  request
 }
 
 fn Pair.compare(edit self) {
@@ -129,7 +139,7 @@ test "the view agrees with the model over long sessions" {
   var pair = Pair(each(Folding.all)), rng = random.new(each(0..20))
   for _ in 0..300 {
     pick = u8(rng.below(256))
-    pair.apply(match rng.below(16) {
+    pair.apply(match rng.below(17) {
       0..=3 => :press(ArrowKey.all[pick % 4])
       4..=6 => :open(pick)
       7 => :close(pick)
@@ -137,6 +147,7 @@ test "the view agrees with the model over long sessions" {
       9..=12 => :deliver(pick, u8(rng.below(256)))
       13 => :report_failure(pick)
       14 => :set_filter(pick)
+      15 => :answer_again(pick)
       else => :reveal_path(pick)
     })
   }

@@ -60,11 +60,29 @@ test "a second answer is refused" {
   expect sketch(view) == ["b-", ".3", ".4"]
 }
 
+test "a late answer to a failed request isn't taken for the retry" {
+  var view = view_of(["a/"])
+  view.open(id_of(view, "a"))
+  failed = try view.next_request()
+  view.report_failure(failed, "timed out")
+  view.open(failed.id)
+  expect view.deliver(failed, [leaf("stale", "")]) fails NotRequested {}
+
+  retry = try view.next_request()
+  expect view.deliver(failed, [leaf("stale", "")]) fails NotRequested {}
+  expect view.report_failure(failed, "again") fails NotRequested {}
+  view.deliver(retry, [leaf("fresh", "")])
+  expect sketch(view) == ["a/fresh"]
+}
+
 test "an answer that was meant for another view is refused" {
   var replaced = view_of(each<List<Text>>(["a/"], ["x", "a/"])), view = view_of(["b/"])
   replaced.open(id_of(replaced, "a"))
   view.open(id_of(view, "b"))
-  expect view.deliver(try replaced.next_request(), []) fails NotRequested {}
+  foreign = try replaced.next_request()
+  expect view.deliver(foreign, []) fails NotRequested {}
+  _ = try view.next_request()
+  expect view.deliver(foreign, []) fails NotRequested {}
   expect sketch(view) == ["b?"]
 }
 
