@@ -1,10 +1,11 @@
 # Notes
 
 ## Open questions
+- **Should two views that were each made by `new` always refuse each other's requests?** Today they don't if both are waiting on an equal one: the same node and path, after the same number of requests. Telling them apart takes a random number, for which every importer would have to grant `Random`, or an id that every caller passes in. So the package stays free of ports, and a view is replaced by `reset`, which refuses every earlier answer.
 - **May a branch be closed over a match while the filter is on?** The spec says that every loaded match appears, so here it can't: the branch stays open, and Left goes to its parent.
 - **Does a chain of only children take in a leaf, as in `docs/intro.md`?** The spec makes no exception, so by default it does. Many file panels join folders alone, which is `Folding.branches`.
 - **What does revealing a path do to a filter that could hide it?** Here it clears the filter first.
-- **Can loaded children change?** The spec doesn't say so, and here a branch is loaded once. To show a hierarchy that has changed, make a new view.
+- **Can loaded children change?** The spec doesn't say so, and here a branch is loaded once. To show a hierarchy that has changed, reset the view.
 
 ## Rules that must always hold
 1. Every loaded match appears, with all of its ancestors.
@@ -19,6 +20,7 @@
 - Top-level nodes have no guides, and are never folded into each other.
 - A chain is folded by the children that were delivered, and not by those that the filter leaves. Its row has only the nodes that are visible, and the keys open and close the last of them.
 - Opening a chain keeps asking for its next link until it ends or is closed, so a cycle of only children never stops asking.
+- A reset forgets what was open, the marker, the filter, any reveal, and the requests that weren't collected.
 - A closed branch remembers which branches inside it were open.
 - A branch whose load failed stays open and shows why. Opening it again, by Right or by a reveal, makes a new request.
 - Up and Down stop at the ends. Right does nothing on a leaf, an empty branch or one that's loading.

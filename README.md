@@ -49,6 +49,7 @@ fn main() {
 | Call | What it does |
 |-|-|
 | `TreeView<T>.new(roots, folding)` | Starts with the top level closed. `folding` says which only children share their parent's row: `:everything` (the default), just `:branches`, or `:off`. |
+| `reset(roots, folding)` | Starts again from a new top level, and refuses the answers to earlier requests. It keeps the folding unless you give one. |
 | `leaf(name, value)`, `branch(name, value)` | Make a node. For a label that isn't also its key in a path, write `Node { key, label, is_branch, value }`. Siblings with the same key fail with `DuplicateKey`. |
 | `next_request()` | Returns the `id` and `path` of a branch whose children are needed. |
 | `deliver(request, children)`, `report_failure(request, reason)` | Answer a request. One that isn't being waited for fails with `NotRequested`. |
@@ -58,9 +59,9 @@ fn main() {
 | `reveal_path(keys)` | Clears the filter, opens the way to a node one load at a time, and marks it. `is_revealing()` and `reveal_outcome()` say how that's going. |
 | `rows()`, `window(first, count)`, `row_count()` | Return the rows. Each has an `id`, `parts` (its nodes, with the spans that match), `depth`, `guides`, `state` and `is_active`. |
 | `active()`, `active_position()` | Return the active row's id, and its position for scrolling. |
-| `value(id)`, `path_of(id)`, `is_open(id)` | Read a node. Use an id only with the view that it came from: another view may panic, or take it for a different node. |
+| `value(id)`, `path_of(id)`, `is_open(id)` | Read a node. Use an id only with the view that it came from, and not after a reset: the call may panic, or take it for a different node. |
 
-A branch is loaded once, so make a new view when the hierarchy changes. [NOTES.md](NOTES.md) has the finer rules.
+A branch is loaded once, so call `reset` when the hierarchy changes. **Don't replace the view by a new one while a load is under way.** Two views that are made and used alike make equal requests, so the new one could take the old one's answer. [NOTES.md](NOTES.md) has the finer rules.
 
 Moving the marker and getting rows take time in proportion to the visible nodes, and a new filter in proportion to the loaded ones. With a million rows visible, each takes under 0.1 s, or 0.4 s for all of `rows()`, so draw a long view with `window`.
 

@@ -15,7 +15,9 @@ DuplicateKey is Shown {
   fn text(self) -> Text { "two siblings have the key \"{@key}\"" }
 }
 
-// The view isn't waiting for this answer: it has had one already, or another view asked.
+// The view isn't waiting for this answer: the request has had one already, or the view has been
+// reset since. Another view's request is refused too, unless this view is waiting on an equal one.
+// Two views that are made and used alike make equal requests, so replace a view's nodes by `reset`.
 pub data NotRequested {}
 
 NotRequested is Shown {
@@ -56,7 +58,7 @@ pub fn TreeView.report_failure(edit self, request: Request, reason: Str) fails N
   if @path_waiting_on(request.id.index) is not none { @revealing = :ended(:load_failed) }
 }
 
-// The path is compared too, since a slow answer may be meant for a view that this one replaced.
+// The path is compared too, since another view's request may have the same id and number.
 fn TreeView.is_waiting_for(self, request: Request) -> Bool {
   @outline.tree.awaits(request.id.index, request.number) and @path_of(request.id) == request.path
 }

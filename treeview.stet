@@ -32,7 +32,7 @@ pub fn branch<T: Owned>(name: Str, take value: T) -> Node<T> {
   Node { key: name, label: name, is_branch: true, value }
 }
 
-// Refers to a node for as long as its view lasts. Use it only with the view that it came from.
+// Refers to a node until its view is reset. Use it only with the view that it came from.
 pub type NodeId { index: Id }
 
 NodeId is Equal
@@ -52,7 +52,7 @@ pub type TreeView<T: Owned> {
   claim if @revealing is :waiting(id, _) {
     @outline.filter_text() is none and @outline.is_shown(id) and @outline.is_opened(id)
   }
-  claim every pub method except [set_filter, clear_filter, reveal_path] {
+  claim every pub method except [set_filter, clear_filter, reveal_path, reset] {
     filter_shields(old @outline, @outline)
   }
 
@@ -60,9 +60,28 @@ pub type TreeView<T: Owned> {
 // parent's row: `:everything`, just those that are `:branches`, or none if it's `:off`.
 pub fn TreeView.new(take roots: List<Node<T>>, folding: Folding = :everything) -> TreeView<T>
     fails DuplicateKey {
-  var view = TreeView<T> { outline: Outline(Hierarchy(describe(roots), folding)), values: [] }
-  for node in take roots { view.values.push(node.value) }
-  view
+  new_view(roots, folding, 0)
+}
+
+// Starts again from these top-level nodes, for when the hierarchy has changed. It's like a new
+// view, except that it refuses the answers to all earlier requests, which a new view could take for
+// its own. The folding stays as it was unless one is given. If it fails, nothing changes.
+pub fn TreeView.reset(edit self, take roots: List<Node<T>>, folding: Folding? = none)
+    fails DuplicateKey {
+  claim if fails { identical(self, old self) }
+
+  self = new_view(roots, folding else @outline.tree.folding, @outline.tree.next_number)
+}
+
+fn new_view<T: Owned>(
+  take roots: List<Node<T>>,
+  folding: Folding,
+  next_number: RequestNumber,
+) -> TreeView<T> fails DuplicateKey {
+  outline = Outline(Hierarchy(describe(roots), folding, next_number))
+  var values = List<T>()
+  for node in take roots { values.push(node.value) }
+  TreeView { outline, values }
 }
 
 pub fn TreeView.value(self, id: NodeId) -> read T { @values[id.index] }

@@ -46,7 +46,7 @@ pub data Entry {
 }
 
 pub type Hierarchy {
-  folding: Folding,
+  pub readonly folding: Folding,
   pub readonly entries: List<Entry>,
   pub readonly roots: Siblings,
   // The branches that are loading, but that the caller hasn't been asked about yet.
@@ -77,13 +77,17 @@ pub type Hierarchy {
     if entry.load is :queued { @wanted.has(id) }
   }
 
-pub fn Hierarchy.new(roots: [Description], folding: Folding) -> Hierarchy {
+pub fn Hierarchy.new(
+  roots: [Description],
+  folding: Folding,
+  next_number: RequestNumber = 0,
+) -> Hierarchy {
   Hierarchy {
     folding,
     entries: List.filled_by(roots.size, id => new_entry(roots[id], none, id, 0)),
     roots: Siblings { start: 0, end: roots.size },
     wanted: Deque(),
-    next_number: 0,
+    next_number,
   }
 }
 

@@ -15,6 +15,7 @@ type Step =
   | answer_again(u8)
   | set_filter(u8)
   | reveal_path(u8)
+  | reset
 
 // A capital is a branch, and a small letter is a leaf.
 const families: List<Text> = ["A", "B", "c", "AB", "Ba", "CbA", "ABC", "bc", ""]
@@ -26,7 +27,8 @@ type Pair {
   model: Model,
   seen: Map<Text, NodeId> = Map(),
   unanswered: List<Request> = [],
-  answered: List<Request> = [],
+  // Those that were answered, or made before a reset.
+  spent: List<Request> = [],
 }
 
 fn nodes_of(parent: Str, family: Str) -> List<Node<Text>> {
@@ -36,11 +38,16 @@ fn nodes_of(parent: Str, family: Str) -> List<Node<Text>> {
   })
 }
 
-fn Pair.new(folding: Folding) -> Pair {
-  roots = nodes_of("", "ABc")
+fn roots() -> List<Node<Text>> { nodes_of("", "ABc") }
+
+fn new_model(folding: Folding) -> Model {
   var model = Model { folding, leaves: Set.of(["c"]) }
-  model.deliver("", roots.map(root => root.value))
-  var pair = Pair { view: TreeView<Text>.new(roots, folding), model }
+  model.deliver("", roots().map(root => root.value))
+  model
+}
+
+fn Pair.new(folding: Folding) -> Pair {
+  var pair = Pair { view: TreeView<Text>.new(roots(), folding), model: new_model(folding) }
   pair.compare()
   pair
 }
@@ -74,8 +81,8 @@ fn Pair.apply(edit self, step: Step) {
       @view.report_failure(request, "no")
       @model.report_failure(request.path.join(""))
     }
-    :answer_again(pick) => if not @answered.is_empty() {
-      request = @answered[pick % @answered.size]
+    :answer_again(pick) => if not @spent.is_empty() {
+      request = @spent[pick % @spent.size]
       expect @view.deliver(request, nodes_of("stale", "c")) fails NotRequested {}
       expect @view.report_failure(request, "stale") fails NotRequested {}
     }
@@ -88,6 +95,12 @@ fn Pair.apply(edit self, step: Step) {
       @view.reveal_path(target.char_list().map(key => "{key}"))
       @model.reveal_path(target)
     }
+    :reset => {
+      @view.reset(roots())
+      @model = new_model(@model.folding)
+      @seen.clear()
+      @spent.append(replace(edit @unanswered, []))
+    }
   }
 
   @compare()
@@ -96,7 +109,7 @@ fn Pair.apply(edit self, step: Step) {
 fn Pair.take_request(edit self, pick: u8) -> Request? {
   if @unanswered.is_empty() { return none }
   request = @unanswered.remove(pick % @unanswered.size)
-  @answered.push(request)
+  @spent.push(request)
   request
 }
 
@@ -137,7 +150,8 @@ test "the view agrees with the model" (folding: Folding, steps: List<Step>) {
 // Generated lists are too short to grow a deep tree, and these runs lean toward loading.
 test "the view agrees with the model over long sessions" {
   var pair = Pair(each(Folding.all)), rng = random.new(each(0..20))
-  for _ in 0..300 {
+  for at in 0..400 {
+    if at == 300 { pair.apply(:reset) }
     pick = u8(rng.below(256))
     pair.apply(match rng.below(17) {
       0..=3 => :press(ArrowKey.all[pick % 4])

@@ -75,6 +75,32 @@ test "a late answer to a failed request isn't taken for the retry" {
   expect sketch(view) == ["a/fresh"]
 }
 
+test "an answer from before a reset is refused, though the same branch has asked again" {
+  var view = view_of(["a/"])
+  view.open(id_of(view, "a"))
+  stale = try view.next_request()
+  for _ in 0..each(1, 2) { view.reset(children_in(["a/"], [])) }
+  view.open(id_of(view, "a"))
+  fresh = try view.next_request()
+  expect view.deliver(stale, [leaf("stale", "")]) fails NotRequested {}
+  expect view.report_failure(stale, "stale") fails NotRequested {}
+  view.deliver(fresh, [leaf("fresh", "")])
+  expect sketch(view) == ["a/fresh"]
+}
+
+test "a reset keeps the folding unless it's given one, and changes nothing if it fails" {
+  chain: List<Text> = ["a/b"]
+  var view = view_of(paths, :off)
+  view.reset(children_in(chain, []))
+  open_each(edit view, chain, ["a"])
+  expect view.reset([leaf("x", ""), leaf("x", "")]) fails DuplicateKey { key: "x" }
+  expect sketch(view) == ["a-", ".b"]
+
+  view.reset(children_in(chain, []), :everything)
+  open_each(edit view, chain, ["a"])
+  expect sketch(view) == ["a/b"]
+}
+
 test "an answer that was meant for another view is refused" {
   var replaced = view_of(each<List<Text>>(["a/"], ["x", "a/"])), view = view_of(["b/"])
   replaced.open(id_of(replaced, "a"))
