@@ -36,12 +36,13 @@ pub fn TreeView.next_request(edit self) -> Request? {
 pub fn TreeView.deliver(edit self, request: Request, take children: List<Node<T>>)
     fails NotRequested | DuplicateKey {
   claim if fails { identical(self, old self) } else { (old self).is_waiting_for(request) }
+  claim if succeeds { @holds_from(old @values.size, old children, request.path) }
   claim @outline.tree.wanted.size <= old @outline.tree.wanted.size + 1
 
   if not @is_waiting_for(request) { fail NotRequested {} }
   id = request.id.index
   @outline.add_children(id, describe(children))
-  for node in take children { @values.push(node.value) }
+  push_values(edit @values, children)
   @marker = visible_marker(@outline, @marker)
   if @path_waiting_on(id) is some(rest) {
     @reveal_below(id, rest)

@@ -36,12 +36,14 @@ fn TreeView.reveal_below(edit self, start: Id?, path: [Text]) {
   require @filter_text() is none
   require if start is some(id) { @outline.nearest_shown(id) == id and @outline.is_opened(id) }
   claim filter_shields(old @outline, @outline)
+  claim only_queues(old @outline.tree, @outline.tree) and identical(@values, old @values)
   claim @outline.tree.wanted.size <= old @outline.tree.wanted.size + 1
 
   @revealing = :ended(:missing)
   var parent = start
   for at, key in path {
     invariant filter_shields(old @outline, @outline)
+    invariant only_queues(old @outline.tree, @outline.tree)
     invariant @outline.tree.wanted.size == old @outline.tree.wanted.size
     invariant @outline.is_shown(@marker) or @outline.is_blank()
     invariant if parent is some(above) {

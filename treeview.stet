@@ -7,7 +7,7 @@ import text_search
 import unicode
 
 import ./core/guides
-import ./core/hierarchy { Description, Hierarchy, Id, RequestNumber }
+import ./core/hierarchy { Description, Hierarchy, Id, RequestNumber, extends, only_queues }
 import ./core/outline { Outline, filter_shields, first_shown_is_nearest }
 
 part filtering, loading, marker, revealing, rows
@@ -47,6 +47,7 @@ pub type TreeView<T: Owned> {
   marker: Id = 0,
   revealing: Reveal = :idle,
 }
+  claim @values.size == @outline.tree.entries.size
   claim @outline.is_shown(@marker) or @outline.is_blank()
   // A reveal that's waiting can go on from its branch, which nothing has hidden or closed.
   claim if @revealing is :waiting(id, _) {
@@ -55,11 +56,18 @@ pub type TreeView<T: Owned> {
   claim every pub method except [set_filter, clear_filter, reveal_path, reset] {
     filter_shields(old @outline, @outline)
   }
+  // A node keeps its path, its label and its value.
+  claim every pub method except [reset] {
+    extends(old @outline.tree.entries, @outline.tree.entries)
+      and identical(@values[..old @values.size], old @values)
+  }
 
 // Makes a view of these top-level nodes, all closed. `folding` says which only children share their
 // parent's row: `:everything`, just those that are `:branches`, or none if it's `:off`.
 pub fn TreeView.new(take roots: List<Node<T>>, folding: Folding = :everything) -> TreeView<T>
     fails DuplicateKey {
+  claim if succeeds { result.holds_from(0, old roots, []) }
+
   new_view(roots, folding, 0)
 }
 
@@ -68,7 +76,7 @@ pub fn TreeView.new(take roots: List<Node<T>>, folding: Folding = :everything) -
 // its own. The folding stays as it was unless one is given. If it fails, nothing changes.
 pub fn TreeView.reset(edit self, take roots: List<Node<T>>, folding: Folding? = none)
     fails DuplicateKey {
-  claim if fails { identical(self, old self) }
+  claim if fails { identical(self, old self) } else { @holds_from(0, old roots, []) }
 
   self = new_view(roots, folding else @outline.tree.folding, @outline.tree.next_number)
 }
@@ -78,16 +86,45 @@ fn new_view<T: Owned>(
   folding: Folding,
   next_number: RequestNumber,
 ) -> TreeView<T> fails DuplicateKey {
+  claim if succeeds { result.holds_from(0, old roots, []) }
+
   outline = Outline(Hierarchy(describe(roots), folding, next_number))
   var values = List<T>()
-  for node in take roots { values.push(node.value) }
+  push_values(edit values, roots)
   TreeView { outline, values }
 }
 
-pub fn TreeView.value(self, id: NodeId) -> read T { @values[id.index] }
+fn push_values<T: Owned>(edit values: List<T>, take nodes: List<Node<T>>) {
+  claim values.size == old values.size + old nodes.size
+  claim identical(values[..old values.size], old values)
+  claim every at, node in old nodes { identical(values[old values.size + at], node.value) }
+
+  for node in take nodes { values.push(node.value) }
+}
+
+// Whether the ids from `first` on are just these nodes, in order, as children of the path `above`.
+spec fn TreeView.holds_from(self, first: Id, nodes: [Node<T>], above: [Text]) -> Bool {
+  @values.size == first + nodes.size and every at, node in nodes {
+    entry = @outline.tree.entries[first + at]
+    identical(@values[first + at], node.value)
+      and entry.path == above + [node.key]
+      and entry.label == unicode.nfc(node.label)
+  }
+}
+
+// Returns the value that a node was delivered with.
+pub fn TreeView.value(self, id: NodeId) -> read T {
+  claim identical(result, @values[id.index])
+
+  @values[id.index]
+}
 
 // Returns the keys from the top level down to a node.
-pub fn TreeView.path_of(self, id: NodeId) -> List<Text> { @outline.tree.path_of(id.index) }
+pub fn TreeView.path_of(self, id: NodeId) -> List<Text> {
+  claim result == @outline.tree.entries[id.index].path
+
+  @outline.tree.path_of(id.index)
+}
 
 // Whether a branch is open, even if it's inside one that's closed.
 pub fn TreeView.is_open(self, id: NodeId) -> Bool { @outline.is_open(id.index) }

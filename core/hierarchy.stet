@@ -37,6 +37,8 @@ pub data Entry {
   // The label without case or accents, so that a keystroke doesn't have to fold every label again.
   search_label: Text,
   parent: Id?,
+  // The keys from the top level down to this node.
+  path: ProofOnly<List<Text>>,
   // The first node of this one's row, which is itself unless it's folded into its parent's.
   chain: Id,
   // The depth of that row.
@@ -70,6 +72,7 @@ pub type Hierarchy {
   // Only a loaded branch has children, so a delivery never replaces any.
   claim every entry in @entries { entry.load is :loaded or entry.children.size() == 0 }
   claim every entry in @entries { entry.search_label == text_search.fold(entry.label) }
+  claim every entry in @entries { entry.path == path_at(@entries, entry.parent) + [entry.key] }
   // Each queued branch is asked about once, and no other branch is.
   claim @wanted.items().all_distinct(id => id)
   claim every id in @wanted { id < @entries.size and @entries[id].load is :queued }
@@ -82,16 +85,23 @@ pub fn Hierarchy.new(
   folding: Folding,
   next_number: RequestNumber = 0,
 ) -> Hierarchy {
+  above: ProofOnly<List<Text>> = proof_only([])
   Hierarchy {
     folding,
-    entries: List.filled_by(roots.size, id => new_entry(roots[id], none, id, 0)),
+    entries: List.filled_by(roots.size, id => new_entry(roots[id], none, above, id, 0)),
     roots: Siblings { start: 0, end: roots.size },
     wanted: Deque(),
     next_number,
   }
 }
 
-fn new_entry(node: Description, parent: Id?, chain: Id, depth: Size) -> Entry {
+fn new_entry(
+  node: Description,
+  parent: Id?,
+  above: ProofOnly<List<Text>>,
+  chain: Id,
+  depth: Size,
+) -> Entry {
   // Some file systems store Korean and Japanese names decomposed, which isn't how they're typed.
   label = unicode.nfc(node.label)
   Entry {
@@ -99,6 +109,7 @@ fn new_entry(node: Description, parent: Id?, chain: Id, depth: Size) -> Entry {
     search_label: text_search.fold(label),
     label,
     parent,
+    path: proof_only(above + [node.key]),
     chain,
     depth,
     load: if node.is_branch { :unloaded } else { :leaf },
@@ -108,9 +119,12 @@ fn new_entry(node: Description, parent: Id?, chain: Id, depth: Size) -> Entry {
 // Returns the keys from the top level down to a node.
 pub fn Hierarchy.path_of(self, id: Id) -> List<Text> {
   claim terminates
+  claim result == @entries[id].path
 
   var path: List<Text> = [@entries[id].key], at = id
   while @entries[at].parent is some(parent) {
+    invariant path_at(@entries, @entries[at].parent) + path.reversed() == @entries[id].path
+
     path.push(@entries[parent].key)
     at = parent
   }
@@ -174,27 +188,28 @@ pub fn Hierarchy.add_children(edit self, parent: Id, children: [Description]) {
   claim @entries.size == old @entries.size + children.size
   claim @entries[parent].children.start == old @entries.size
   claim @entries[parent].children.end == @entries.size
-  claim every at, child in children { @entries[old @entries.size + at].key == child.key }
+  claim every at, child in children { @entries[old @entries.size + at].is_made_from(child, parent) }
   claim extends(old @entries, @entries)
 
   start = @entries.size
   chain = @entries[parent].chain
   depth = @entries[parent].depth
+  above = @entries[parent].path
   for at, child in children {
     invariant @entries.size == start + at and identical(@entries[..start], old @entries)
     invariant every done in 0..at {
       entry = @entries[start + done]
-      entry.parent == parent
+      entry.is_made_from(children[done], parent)
         and entry.children.end == 0
         and entry.load is :unloaded | :leaf
-        and entry.key == children[done].key
+        and entry.path == above + [entry.key]
         and entry.search_label == text_search.fold(entry.label)
     }
 
     if children.size == 1 and @folding.joins(child.is_branch) {
-      @entries.push(new_entry(child, parent, chain, depth))
+      @entries.push(new_entry(child, parent, above, chain, depth))
     } else {
-      @entries.push(new_entry(child, parent, @entries.size, depth + 1))
+      @entries.push(new_entry(child, parent, above, @entries.size, depth + 1))
     }
   }
 
@@ -208,11 +223,36 @@ pub fn Hierarchy.fail_load(edit self, id: Id, reason: Str) {
   @entries[id].load = :failed(reason)
 }
 
+pub spec fn Entry.is_made_from(self, node: Description, parent: Id?) -> Bool {
+  @parent == parent
+    and @key == node.key
+    and @label == unicode.nfc(node.label)
+    and (@load is :leaf) == not node.is_branch
+}
+
+// The path of a node, or an empty one for what's above the top level.
+pub spec fn path_at(entries: [Entry], node: Id?) -> [Text] {
+  if node is some(id) and id < entries.size { entries[id].path } else { [] }
+}
+
+// Whether a change did no more than queue some loads.
+pub spec fn only_queues(before: Hierarchy, after: Hierarchy) -> Bool {
+  after.next_number == before.next_number
+    and after.entries.size == before.entries.size
+    and every id, entry in before.entries {
+      identical(after.entries[id], entry)
+        or (entry.load is :unloaded | :failed(_)
+          and identical(after.entries[id], Entry { ..entry, load: :queued }))
+    }
+}
+
 // Whether every node of `before` is in `after`, with the same names and the same parent.
 pub spec fn extends(before: [Entry], after: [Entry]) -> Bool {
   before.size <= after.size and every id, entry in before {
     after[id].parent == entry.parent
       and after[id].key == entry.key
+      and after[id].path == entry.path
+      and after[id].label == entry.label
       and after[id].search_label == entry.search_label
   }
 }

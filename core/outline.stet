@@ -2,7 +2,7 @@
 import text_search
 
 import ./filter { Filter }
-import ./hierarchy { Description, Hierarchy, Id, RequestNumber, Siblings, extends }
+import ./hierarchy { Description, Hierarchy, Id, RequestNumber, Siblings, extends, only_queues }
 
 part outline_lemmas
 
@@ -164,13 +164,14 @@ pub fn Outline.open(edit self, id: Id) {
 // Opens a branch and the only children that are folded after it, as far as they're loaded.
 pub fn Outline.open_chain(edit self, id: Id) {
   claim terminates
-  claim @tree.wanted.size <= old @tree.wanted.size + 1
+  claim only_queues(old @tree, @tree) and @tree.wanted.size <= old @tree.wanted.size + 1
   claim filter_shields(old self, self) and closes_nothing(old self, self)
   claim hides_nothing(old self, self) and @is_blank() == (old self).is_blank()
 
   var next: Id? = id
   while next is some(link) {
     invariant @tree.wanted.size <= old @tree.wanted.size + if next is none { 1 } else { 0 }
+    invariant only_queues(old @tree, @tree)
     invariant filter_shields(old self, self) and closes_nothing(old self, self)
     invariant hides_nothing(old self, self) and @is_blank() == (old self).is_blank()
     decreases if next is some(pending) { @tree.entries.size - pending } else { 0 }

@@ -140,6 +140,8 @@ fn Pair.compare(edit self) {
     expect row.depth == row.guides.size and row.id == row.parts.last()?.id
     for part in row.parts { @seen[@view.value(part.id)] = part.id }
   }
+
+  for node, id in @seen { expect @view.path_of(id).join("") == node }
 }
 
 test "the view agrees with the model" (folding: Folding, steps: List<Step>) {
