@@ -27,6 +27,13 @@ NotRequested is Shown {
 // Returns the oldest request that hasn't been handed out. After any change to the view, call this
 // until it returns none.
 pub fn TreeView.next_request(edit self) -> Request? {
+  claim (result is none) == (old @outline.tree.wanted).is_empty()
+  claim if result is some(request) {
+    request.id.index == old @outline.tree.wanted[0]
+      and @is_waiting_for(request)
+      and not (old self).is_done_with(request)
+  }
+
   (id, number) = try @outline.take_wanted()
   Request { id: NodeId { index: id }, path: @outline.tree.path_of(id), number }
 }
@@ -35,11 +42,12 @@ pub fn TreeView.next_request(edit self) -> Request? {
 // changes.
 pub fn TreeView.deliver(edit self, request: Request, take children: List<Node<T>>)
     fails NotRequested | DuplicateKey {
-  claim if fails { identical(self, old self) } else { (old self).is_waiting_for(request) }
+  claim succeeds == ((old self).is_waiting_for(request) and not has_duplicate_keys(old children))
+  claim if fails { identical(self, old self) } else { answers_only(old self, self, request) }
   claim if succeeds { @holds_from(old @values.size, old children, request.path) }
   claim @outline.tree.wanted.size <= old @outline.tree.wanted.size + 1
 
-  if not @is_waiting_for(request) { fail NotRequested {} }
+  @check_awaited(request)
   id = request.id.index
   @outline.add_children(id, describe(children))
   push_values(edit @values, children)
@@ -54,21 +62,53 @@ pub fn TreeView.deliver(edit self, request: Request, take children: List<Node<T>
 // Answers a request with the reason why the children couldn't be loaded. The branch's row shows it,
 // and opening the branch again makes a new request.
 pub fn TreeView.report_failure(edit self, request: Request, reason: Str) fails NotRequested {
-  if not @is_waiting_for(request) { fail NotRequested {} }
+  claim succeeds == (old self).is_waiting_for(request)
+  claim if fails { identical(self, old self) } else { answers_only(old self, self, request) }
+
+  @check_awaited(request)
   @outline.fail_load(request.id.index, reason)
   if @path_waiting_on(request.id.index) is not none { @revealing = :ended(:load_failed) }
 }
 
 // The path is compared too, since another view's request may have the same id and number.
-fn TreeView.is_waiting_for(self, request: Request) -> Bool {
-  @outline.tree.awaits(request.id.index, request.number) and @path_of(request.id) == request.path
+fn TreeView.check_awaited(self, request: Request) fails NotRequested {
+  claim succeeds == @is_waiting_for(request)
+
+  if not @outline.tree.awaits(request.id.index, request.number)
+      or @path_of(request.id) != request.path {
+    fail NotRequested {}
+  }
 }
 
 fn describe<T: Owned>(siblings: [Node<T>]) -> List<Description> fails DuplicateKey {
+  claim fails == has_duplicate_keys(siblings)
+
   var keys = Set<Str>()
   for node in siblings {
     if not keys.add(node.key) { fail DuplicateKey { key: node.key } }
   }
 
   siblings.map(node => Description { key: node.key, label: node.label, is_branch: node.is_branch })
+}
+
+pub spec fn TreeView.is_waiting_for(self, request: Request) -> Bool {
+  @outline.tree.entries.get(request.id.index) is some(entry)
+    and entry.load == :requested(request.number)
+    and entry.path == request.path
+}
+
+// Whether a request's number has been used, and its branch isn't waiting under that number.
+pub spec fn TreeView.is_done_with(self, request: Request) -> Bool {
+  request.number < @outline.tree.next_number
+    and not @outline.tree.awaits(request.id.index, request.number)
+}
+
+spec fn answers_only<T: Owned>(before: TreeView<T>, after: TreeView<T>, request: Request) -> Bool {
+  after.is_done_with(request) and every other: Request {
+    if other.id != request.id and before.is_waiting_for(other) { after.is_waiting_for(other) }
+  }
+}
+
+spec fn has_duplicate_keys<T: Owned>(siblings: [Node<T>]) -> Bool {
+  not siblings.all_distinct(node => node.key)
 }

@@ -1,5 +1,5 @@
 // Laws about several calls. This file is only here for its proofs, and users can't import it.
-import ./treeview { ArrowKey, Node, NodeId, Request, TreeView }
+import ./treeview { ArrowKey, Node, NodeId, NotRequested, Request, TreeView }
 
 pub type Action =
   | press(ArrowKey)
@@ -10,6 +10,71 @@ pub type Action =
   | deliver(Request, List<Node<Int>>)
   | report_failure(Request, Text)
   | set_filter(Text)
+  | clear_filter
+  | reveal_path(List<Text>)
+  | reset(List<Node<Int>>)
+
+fn perform(edit view: TreeView<Int>, action: Action) {
+  match action {
+    :press(key) => view.press(key)
+    :open(id) => view.open(id)
+    :close(id) => view.close(id)
+    :select(id) => view.select(id)
+    :next_request => _ = view.next_request()
+    :deliver(request, children) => view.deliver(request, children) catch _ {}
+    :report_failure(request, reason) => view.report_failure(request, reason) catch _ {}
+    :set_filter(text) => view.set_filter(text)
+    :clear_filter => view.clear_filter()
+    :reveal_path(path) => view.reveal_path(path)
+    :reset(roots) => view.reset(roots) catch _ {}
+  }
+}
+
+// At most one answer to a request is taken, whatever else is done. Returns how many were.
+pub fn answer_often(edit view: TreeView<Int>, request: Request, actions: [Action]) -> Size {
+  claim result <= 1
+
+  var taken: Size = 0
+  for action in actions {
+    invariant taken == 0 or (taken == 1 and view.is_done_with(request))
+
+    match action {
+      :deliver(answered, children) if answered == request => {
+        view.deliver(request, children) catch _ { continue }
+        taken += 1
+      }
+      :report_failure(answered, reason) if answered == request => {
+        view.report_failure(request, reason) catch _ { continue }
+        taken += 1
+      }
+      else => perform(edit view, action)
+    }
+  }
+
+  taken
+}
+
+// An answer to a request from before a reset is refused, whatever was done since.
+pub fn is_refused_after_reset(
+  edit view: TreeView<Int>,
+  request: Request,
+  roots: [Node<Int>],
+  actions: [Action],
+  children: [Node<Int>],
+) -> Bool {
+  proved require view.is_waiting_for(request)
+  claim if succeeds { result }
+
+  view.reset(copy roots)
+  for action in actions {
+    invariant view.is_done_with(request)
+
+    perform(edit view, action)
+  }
+
+  view.deliver(request, copy children) catch NotRequested(_) { return true }
+  false
+}
 
 // Clearing the filter restores exactly the branches that were open before it, whatever was done
 // while it was on.
@@ -23,16 +88,7 @@ pub fn filter_then_clear(edit view: TreeView<Int>, text: Str, actions: [Action])
 
     // Blank text has cleared it already.
     if view.filter_text() is none { return }
-    match action {
-      :press(key) => view.press(key)
-      :open(id) => view.open(id)
-      :close(id) => view.close(id)
-      :select(id) => view.select(id)
-      :next_request => _ = view.next_request()
-      :deliver(request, children) => view.deliver(request, children) catch _ { continue }
-      :report_failure(request, reason) => view.report_failure(request, reason) catch _ { continue }
-      :set_filter(other) => view.set_filter(other)
-    }
+    if action is not :reveal_path(_) | :reset(_) { perform(edit view, action) }
   }
 
   view.clear_filter()

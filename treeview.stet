@@ -56,6 +56,17 @@ pub type TreeView<T: Owned> {
   claim every pub method except [set_filter, clear_filter, reveal_path, reset] {
     filter_shields(old @outline, @outline)
   }
+  // A request is waited for until it's answered, and never again after that.
+  claim every pub method except [deliver, report_failure, reset] {
+    every request: Request {
+      if (old self).is_waiting_for(request) { @is_waiting_for(request) }
+    }
+  }
+  claim every pub method {
+    every request: Request {
+      if (old self).is_done_with(request) { @is_done_with(request) }
+    }
+  }
   // A node keeps its path, its label and its value.
   claim every pub method except [reset] {
     extends(old @outline.tree.entries, @outline.tree.entries)
@@ -66,6 +77,7 @@ pub type TreeView<T: Owned> {
 // parent's row: `:everything`, just those that are `:branches`, or none if it's `:off`.
 pub fn TreeView.new(take roots: List<Node<T>>, folding: Folding = :everything) -> TreeView<T>
     fails DuplicateKey {
+  claim fails == has_duplicate_keys(old roots)
   claim if succeeds { result.holds_from(0, old roots, []) }
 
   new_view(roots, folding, 0)
@@ -77,6 +89,9 @@ pub fn TreeView.new(take roots: List<Node<T>>, folding: Folding = :everything) -
 pub fn TreeView.reset(edit self, take roots: List<Node<T>>, folding: Folding? = none)
     fails DuplicateKey {
   claim if fails { identical(self, old self) } else { @holds_from(0, old roots, []) }
+  claim every request: Request {
+    if succeeds and (old self).is_waiting_for(request) { @is_done_with(request) }
+  }
 
   self = new_view(roots, folding else @outline.tree.folding, @outline.tree.next_number)
 }

@@ -73,6 +73,9 @@ pub type Hierarchy {
   claim every entry in @entries { entry.load is :loaded or entry.children.size() == 0 }
   claim every entry in @entries { entry.search_label == text_search.fold(entry.label) }
   claim every entry in @entries { entry.path == path_at(@entries, entry.parent) + [entry.key] }
+  claim every entry in @entries {
+    if entry.load is :requested(number) { number < @next_number }
+  }
   // Each queued branch is asked about once, and no other branch is.
   claim @wanted.items().all_distinct(id => id)
   claim every id in @wanted { id < @entries.size and @entries[id].load is :queued }
@@ -190,6 +193,11 @@ pub fn Hierarchy.add_children(edit self, parent: Id, children: [Description]) {
   claim @entries[parent].children.end == @entries.size
   claim every at, child in children { @entries[old @entries.size + at].is_made_from(child, parent) }
   claim extends(old @entries, @entries)
+  claim every id: Id {
+    every number: RequestNumber {
+      @awaits(id, number) == (id != parent and (old self).awaits(id, number))
+    }
+  }
 
   start = @entries.size
   chain = @entries[parent].chain
