@@ -45,6 +45,10 @@ pub fn TreeView.deliver(edit self, request: Request, take children: List<Node<T>
   claim succeeds == ((old self).is_waiting_for(request) and not has_duplicate_keys(old children))
   claim if fails { identical(self, old self) } else { answers_only(old self, self, request) }
   claim if succeeds { @holds_from(old @values.size, old children, request.path) }
+  claim if succeeds and old @revealing is :waiting(awaited, _) and awaited == request.id.index {
+    @has_followed((old self).reveal_target(), old @outline.tree)
+  }
+
   claim @outline.tree.wanted.size <= old @outline.tree.wanted.size + 1
 
   @check_awaited(request)
@@ -52,7 +56,8 @@ pub fn TreeView.deliver(edit self, request: Request, take children: List<Node<T>
   @outline.add_children(id, describe(children))
   push_values(edit @values, children)
   @marker = visible_marker(@outline, @marker)
-  if @path_waiting_on(id) is some(rest) {
+  if @revealing.path_below(id) is some(rest) {
+    @revealing = :idle
     @reveal_below(id, rest)
   } else if @outline.is_opened(id) {
     @outline.open_chain(id)
@@ -67,7 +72,7 @@ pub fn TreeView.report_failure(edit self, request: Request, reason: Str) fails N
 
   @check_awaited(request)
   @outline.fail_load(request.id.index, reason)
-  if @path_waiting_on(request.id.index) is not none { @revealing = :ended(:load_failed) }
+  if @revealing.path_below(request.id.index) is not none { @revealing = :ended(:load_failed) }
 }
 
 // The path is compared too, since another view's request may have the same id and number.

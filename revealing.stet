@@ -19,6 +19,7 @@ type Reveal = idle | waiting(Id, List<Text>) | ended(RevealOutcome)
 // It first clears the filter, which could hide the path. A key, a selection, a close or a new
 // filter cancels it, so that a slow load can't take the marker away from the user.
 pub fn TreeView.reveal_path(edit self, path: [Text]) {
+  claim @has_followed(path, old @outline.tree)
   claim @outline.tree.wanted.size <= old @outline.tree.wanted.size + 1
 
   @clear_filter()
@@ -35,20 +36,23 @@ pub fn TreeView.reveal_outcome(self) -> RevealOutcome? {
 fn TreeView.reveal_below(edit self, start: Id?, path: [Text]) {
   require @filter_text() is none
   require if start is some(id) { @outline.nearest_shown(id) == id and @outline.is_opened(id) }
+  claim @has_followed(path_at(old @outline.tree.entries, start) + path, old @outline.tree)
   claim filter_shields(old @outline, @outline)
   claim only_queues(old @outline.tree, @outline.tree) and identical(@values, old @values)
   claim @outline.tree.wanted.size <= old @outline.tree.wanted.size + 1
 
+  spec above = path_at(@outline.tree.entries, start)
   @revealing = :ended(:missing)
   var parent = start
   for at, key in path {
     invariant filter_shields(old @outline, @outline)
     invariant only_queues(old @outline.tree, @outline.tree)
-    invariant @outline.tree.wanted.size == old @outline.tree.wanted.size
+    invariant @outline.tree.wanted.items() == (old @outline.tree.wanted).items()
+    invariant path_at(@outline.tree.entries, parent) == above + path[..at]
     invariant @outline.is_shown(@marker) or @outline.is_blank()
-    invariant if parent is some(above) {
-      @outline.is_shown(above)
-        and (@outline.is_opened(above) or @outline.tree.entries[above].load is :leaf)
+    invariant if parent is some(upper) {
+      @outline.is_shown(upper)
+        and (@outline.is_opened(upper) or @outline.tree.entries[upper].load is :leaf)
     }
 
     id = @outline.tree.find_child(parent, key) else return
@@ -69,10 +73,37 @@ fn TreeView.reveal_below(edit self, start: Id?, path: [Text]) {
 }
 
 // Returns the rest of the path, if the reveal is waiting for this branch.
-fn TreeView.path_waiting_on(self, id: Id) -> List<Text>? {
-  if @revealing is :waiting(awaited, rest) and awaited == id { rest } else { none }
+fn Reveal.path_below(self, id: Id) -> List<Text>? {
+  if self is :waiting(awaited, rest) and awaited == id { rest } else { none }
 }
 
 fn TreeView.cancel_reveal(edit self) {
   if @is_revealing() { @revealing = :ended(:canceled) }
+}
+
+// The whole path of a reveal that's waiting.
+spec fn TreeView.reveal_target(self) -> [Text] {
+  if @revealing is :waiting(id, rest) { path_at(@outline.tree.entries, id) + rest } else { [] }
+}
+
+// Whether a node is on the way down to the path `target`, and isn't its end.
+pub spec fn TreeView.is_above(self, id: NodeId, target: [Text]) -> Bool {
+  @outline.tree.entries.get(id.index) is some(entry)
+    and entry.path.size < target.size
+    and entry.path == target[..entry.path.size]
+}
+
+// Whether a step of a reveal has kept to its path. The only load that it may have asked for is the
+// one that it now waits for, and if it has found the path, the marker is there.
+spec fn TreeView.has_followed(self, target: [Text], before: Hierarchy) -> Bool {
+  asked = @outline.tree.wanted.items()
+  match @revealing {
+    :waiting(id, _) => @reveal_target() == target
+      and @is_above(NodeId { index: id }, target)
+      and (asked == before.wanted.items() or asked == before.wanted.items() + [id])
+    :ended(:found) =>
+      asked == before.wanted.items() and path_at(@outline.tree.entries, @marker) == target
+    :ended(:missing) => asked == before.wanted.items()
+    :idle | :ended(:load_failed) | :ended(:canceled) => false
+  }
 }

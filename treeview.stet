@@ -7,7 +7,7 @@ import text_search
 import unicode
 
 import ./core/guides
-import ./core/hierarchy { Description, Hierarchy, Id, RequestNumber, extends, only_queues }
+import ./core/hierarchy { Description, Hierarchy, Id, RequestNumber, extends, only_queues, path_at }
 import ./core/outline { Outline, filter_shields, first_shown_is_nearest }
 
 part filtering, loading, marker, revealing, rows
@@ -52,6 +52,13 @@ pub type TreeView<T: Owned> {
   // A reveal that's waiting can go on from its branch, which nothing has hidden or closed.
   claim if @revealing is :waiting(id, _) {
     @outline.filter_text() is none and @outline.is_shown(id) and @outline.is_opened(id)
+  }
+  // It has further to go, and an answer is due.
+  claim if @revealing is :waiting(id, rest) { @outline.tree.is_loading(id) and rest.size > 0 }
+  claim every pub method except [reveal_path] {
+    if @is_revealing() {
+      (old self).is_revealing() and @reveal_target() == (old self).reveal_target()
+    }
   }
   claim every pub method except [set_filter, clear_filter, reveal_path, reset] {
     filter_shields(old @outline, @outline)
