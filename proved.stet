@@ -82,14 +82,35 @@ pub fn filter_then_clear(edit view: TreeView<Int>, text: Str, actions: [Action])
   require view.filter_text() is none
   claim every id: NodeId { view.is_open(id) == (old view).is_open(id) }
 
-  view.set_filter(text)
-  for action in actions {
-    invariant every id: NodeId { view.is_open_without_filter(id) == (old view).is_open(id) }
+  browse_filtered(edit view, text, actions)
+  if view.filter_text() is not none { view.clear_filter() }
+}
 
-    // Blank text has cleared it already.
-    if view.filter_text() is none { return }
-    if action is not :reveal_path(_) | :reset(_) { perform(edit view, action) }
+// So does a reveal, apart from the branches that it opens on the way down its path.
+pub fn filter_then_reveal(edit view: TreeView<Int>, text: Str, actions: [Action], path: [Text]) {
+  require view.filter_text() is none
+  claim view.filter_text() is none
+  claim every id: NodeId {
+    view.is_open(id) == (old view).is_open(id) or (view.is_open(id) and view.is_above(id, path))
   }
 
-  view.clear_filter()
+  browse_filtered(edit view, text, actions)
+  view.reveal_path(path)
+}
+
+// Sets a filter, and performs the actions until one clears it or is a reveal or a reset.
+fn browse_filtered(edit view: TreeView<Int>, text: Str, actions: [Action]) {
+  claim every id: NodeId {
+    view.is_open_without_filter(id) == (old view).is_open_without_filter(id)
+  }
+
+  view.set_filter(text)
+  for action in actions {
+    invariant every id: NodeId {
+      view.is_open_without_filter(id) == (old view).is_open_without_filter(id)
+    }
+
+    if view.filter_text() is none or action is :reveal_path(_) | :reset(_) { return }
+    perform(edit view, action)
+  }
 }

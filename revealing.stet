@@ -19,6 +19,7 @@ type Reveal = idle | waiting(Id, List<Text>) | ended(RevealOutcome)
 // It first clears the filter, which could hide the path. A key, a selection, a close or a new
 // filter cancels it, so that a slow load can't take the marker away from the user.
 pub fn TreeView.reveal_path(edit self, path: [Text]) {
+  claim @filter_text() is none and @has_opened_only_above(path, old @outline.opened)
   claim @has_followed(path, old @outline.tree)
   claim @outline.tree.wanted.size <= old @outline.tree.wanted.size + 1
 
@@ -36,19 +37,22 @@ pub fn TreeView.reveal_outcome(self) -> RevealOutcome? {
 fn TreeView.reveal_below(edit self, start: Id?, path: [Text]) {
   require @filter_text() is none
   require if start is some(id) { @outline.nearest_shown(id) == id and @outline.is_opened(id) }
-  claim @has_followed(path_at(old @outline.tree.entries, start) + path, old @outline.tree)
+  spec target = path_at(old @outline.tree.entries, start) + path
+
+  claim @has_followed(target, old @outline.tree)
+  claim @has_opened_only_above(target, old @outline.opened)
   claim filter_shields(old @outline, @outline)
   claim only_queues(old @outline.tree, @outline.tree) and identical(@values, old @values)
   claim @outline.tree.wanted.size <= old @outline.tree.wanted.size + 1
 
-  spec above = path_at(@outline.tree.entries, start)
   @revealing = :ended(:missing)
   var parent = start
   for at, key in path {
     invariant filter_shields(old @outline, @outline)
     invariant only_queues(old @outline.tree, @outline.tree)
     invariant @outline.tree.wanted.items() == (old @outline.tree.wanted).items()
-    invariant path_at(@outline.tree.entries, parent) == above + path[..at]
+    invariant path_at(@outline.tree.entries, parent) + path[at..] == target
+    invariant @has_opened_only_above(target, old @outline.opened)
     invariant @outline.is_shown(@marker) or @outline.is_blank()
     invariant if parent is some(upper) {
       @outline.is_shown(upper)
@@ -91,6 +95,18 @@ pub spec fn TreeView.is_above(self, id: NodeId, target: [Text]) -> Bool {
   @outline.tree.entries.get(id.index) is some(entry)
     and entry.path.size < target.size
     and entry.path == target[..entry.path.size]
+}
+
+// Whether the branches that were open still are, and any others that are open are on the way down
+// to `target`.
+spec fn TreeView.has_opened_only_above(self, target: [Text], before: Set<Id>) -> Bool {
+  every id: Id {
+    if before.has(id) {
+      @outline.opened.has(id)
+    } else if @outline.opened.has(id) {
+      @is_above(NodeId { index: id }, target)
+    }
+  }
 }
 
 // Whether a step of a reveal has kept to its path. The only load that it may have asked for is the

@@ -141,7 +141,9 @@ fn Pair.compare(edit self) {
     for part in row.parts { @seen[@view.value(part.id)] = part.id }
   }
 
-  for node, id in @seen { expect @view.path_of(id).join("") == node }
+  for node, id in @seen {
+    expect @view.path_of(id).join("") == node and @view.is_open(id) == @model.is_open(node)
+  }
 }
 
 test "the view agrees with the model" (folding: Folding, steps: List<Step>) {

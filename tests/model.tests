@@ -37,6 +37,8 @@ fn Model.holds_match(self, node: Str) -> Bool {
   @children_of(node).any(child => @leads_to_match(child))
 }
 
+pub fn Model.is_open(self, node: Str) -> Bool { @open.has(node) or @holds_match(node) }
+
 fn Model.visible_children(self, node: Str) -> List<Text> {
   lists_all = if node.is_empty() { @filter is none } else { @open.has(node) }
   @children_of(node).filter(child => lists_all or @leads_to_match(child))
@@ -50,7 +52,7 @@ fn Model.joined_child(self, node: Str) -> Text? {
 
 fn Model.state(self, node: Str) -> RowState {
   if @leaves.has(node) { return :leaf }
-  if not @open.has(node) and not @holds_match(node) { return :closed }
+  if not @is_open(node) { return :closed }
   if @loading.has(node) { :loading } else if @failed.has(node) { :failed("no") } else { :open }
 }
 

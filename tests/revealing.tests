@@ -1,4 +1,4 @@
-import ./helpers { children_in, id_of, marked, serve, sketch, view_of }
+import ./helpers { children_in, id_of, marked, open_each, serve, sketch, view_of }
 
 const paths: List<Text> = ["a/b/c/1", "a/b/c/2", "a/d/e/3", "z/4", "z/5"]
 
@@ -32,6 +32,17 @@ test "a loaded path is revealed at once, and the filter is cleared" {
   view.reveal_path(["z", "5"])
   expect view.reveal_outcome() == :found and view.next_request() is none
   expect view.filter_text() is none and marked(view) == ["z/5"]
+}
+
+test "a reveal restores what was open before the filter, and opens only its path besides" {
+  var view = view_of(paths)
+  open_each(edit view, paths, ["a", "z"])
+  view.set_filter("d")
+  open_each(edit view, paths, ["a/d"])
+  view.close(id_of(view, "a"))
+  view.reveal_path(["a", "b", "c"])
+  expect serve(edit view, paths) == ["a/b"]
+  expect sketch(view) == ["a-", ".b/c+", ".d+", "z-", ".4", ".5"]
 }
 
 test "a missing path ends at the deepest node that's there" {
