@@ -49,6 +49,7 @@ pub fn TreeView.deliver(edit self, request: Request, take children: List<Node<T>
     @has_followed((old self).reveal_target(), old @outline.tree)
   }
 
+  claim hides_nothing(old @outline, @outline)
   claim @outline.tree.wanted.size <= old @outline.tree.wanted.size + 1
 
   @check_awaited(request)

@@ -24,6 +24,10 @@ pub fn TreeView.select(edit self, id: NodeId) {
 // Up and Down move by one row, and stop at the ends. Right opens the active branch, or goes to its
 // first child. Left closes it, or goes to its parent.
 pub fn TreeView.press(edit self, key: ArrowKey) {
+  claim if key is :left and (old self).active() is some(id) and (old @outline).is_opened(id.index) {
+    not @outline.is_opened(id.index) and @outline.is_nearest_shown(@marker, old @marker)
+  }
+
   @cancel_reveal()
   id = @active() else return
   match key {

@@ -41,14 +41,14 @@ fn TreeView.reveal_below(edit self, start: Id?, path: [Text]) {
 
   claim @has_followed(target, old @outline.tree)
   claim @has_opened_only_above(target, old @outline.opened)
-  claim filter_shields(old @outline, @outline)
+  claim filter_shields(old @outline, @outline) and hides_nothing(old @outline, @outline)
   claim only_queues(old @outline.tree, @outline.tree) and identical(@values, old @values)
   claim @outline.tree.wanted.size <= old @outline.tree.wanted.size + 1
 
   @revealing = :ended(:missing)
   var parent = start
   for at, key in path {
-    invariant filter_shields(old @outline, @outline)
+    invariant filter_shields(old @outline, @outline) and hides_nothing(old @outline, @outline)
     invariant only_queues(old @outline.tree, @outline.tree)
     invariant @outline.tree.wanted.items() == (old @outline.tree.wanted).items()
     invariant path_at(@outline.tree.entries, parent) + path[at..] == target

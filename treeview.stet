@@ -8,7 +8,7 @@ import unicode
 
 import ./core/guides
 import ./core/hierarchy { Description, Hierarchy, Id, RequestNumber, extends, only_queues, path_at }
-import ./core/outline { Outline, filter_shields, first_shown_is_nearest }
+import ./core/outline { Outline, filter_shields, first_shown_is_nearest, hides_nothing }
 
 part filtering, loading, marker, revealing, rows
 
@@ -62,6 +62,12 @@ pub type TreeView<T: Owned> {
   }
   claim every pub method except [set_filter, clear_filter, reveal_path, reset] {
     filter_shields(old @outline, @outline)
+  }
+  // Whichever call hides the marked node, the marker goes to its nearest visible ancestor.
+  claim every pub method except [reveal_path, reset] {
+    if (old @outline).is_shown(old @marker) and not @outline.is_shown(old @marker) {
+      @outline.is_nearest_shown(@marker, old @marker)
+    }
   }
   // A request is waited for until it's answered, and never again after that.
   claim every pub method except [deliver, report_failure, reset] {

@@ -47,6 +47,15 @@ test "a branch that closes over the active row takes the marker, and keeps it wh
   expect marked(view) == [closed]
 }
 
+test "Left keeps the marker on the row that it closes, even from the top of a chain" {
+  chain: List<Text> = ["first", "a/b/1", "a/b/2", "z"]
+  var view = view_of(chain)
+  open_each(edit view, chain, ["a"])
+  view.select(id_of(view, each("a", "a/b")))
+  view.press(:left)
+  expect sketch(view) == ["first", "a/b+", "z"] and marked(view) == ["a/b"]
+}
+
 test "a branch that closes elsewhere leaves the marker alone" {
   var view = view_of(paths)
   open_each(edit view, paths, ["a", "a/x"])
