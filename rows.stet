@@ -35,8 +35,19 @@ pub fn Row.label(self, separator: Str = "/") -> Text {
 
 // Returns the visible rows, from top to bottom.
 pub fn TreeView.rows(self) -> List<Row> {
-  claim nodes_in(result).all_distinct(id => id)
+  claim nodes_in(result).all_distinct(id => id) and @outline.tree.is_in_order(nodes_in(result))
   claim every id: Id { nodes_in(result).has(id) == @outline.is_shown(id) }
+
+  // All that's in a visible branch appears if that was opened. Without a filter, nothing else does.
+  claim every id, entry in @outline.tree.entries {
+    is_listed = if entry.parent is some(parent) {
+      nodes_in(result).has(parent) and @outline.is_opened(parent)
+    } else {
+      @filter_text() is none
+    }
+
+    if is_listed or @filter_text() is none { nodes_in(result).has(id) == is_listed }
+  }
 
   claim result.is_empty() or result.count(row => row.is_active) == 1
   claim marks(result, @marker)

@@ -271,3 +271,23 @@ pub spec fn Hierarchy.leads_to(self, upper: Id, id: Id) -> Bool {
 
   upper == id or (@entries.get(id)?.parent is some(parent) and @leads_to(upper, parent))
 }
+
+pub spec fn Hierarchy.parent_of(self, id: Id) -> Id? { @entries.get(id)?.parent }
+
+// Whether `id` is the parent of `child`, or is inside that parent. Everything is inside the top
+// level.
+pub spec fn Hierarchy.is_within_parent_of(self, id: Id, child: Id) -> Bool {
+  if @parent_of(child) is some(parent) { @leads_to(parent, id) }
+}
+
+// Whether nodes are in the order of an outline. Each comes straight after its parent or something
+// else inside its parent, and siblings come in the order of their ids, which is how they were
+// delivered.
+pub spec fn Hierarchy.is_in_order(self, nodes: [Id]) -> Bool {
+  every at, id in nodes {
+    (if at == 0 { @parent_of(id) is none } else { @is_within_parent_of(nodes[at - 1], id) })
+      and every earlier in 0..at {
+        if @parent_of(nodes[earlier]) == @parent_of(id) { nodes[earlier] < id }
+      }
+  }
+}

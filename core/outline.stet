@@ -100,7 +100,7 @@ pub fn Outline.row_end(self, id: Id) -> Id {
 pub fn Outline.shown_nodes(self) -> List<Id> {
   claim terminates
   claim result.size <= @tree.entries.size
-  claim result.all_distinct(id => id)
+  claim result.all_distinct(id => id) and @tree.is_in_order(result)
   claim every id in result { @is_shown(id) }
   claim every id: Id {
     if @is_shown(id) { result.has(id) }
@@ -117,11 +117,15 @@ pub fn Outline.shown_nodes(self) -> List<Id> {
       if @is_listed(each) and @has_parent_among(each, shown) { shown.has(each) or stack.has(each) }
     }
 
+    invariant walks_in_order(@tree, shown, stack)
     decreases @tree.entries.size - shown.size
 
+    spec earlier = shown
+    spec waiting = stack
     shown.push(id)
     proof pigeonhole_in_range(shown, each => each, 0, @tree.entries.size)
     if @is_open(id) { @push_listed(edit stack, @tree.entries[id].children) }
+    proof step_keeps_order(@tree, earlier, waiting, id, stack)
   }
 
   prove every id: Id {
@@ -139,12 +143,14 @@ fn Outline.push_listed(self, edit stack: List<Id>, siblings: Siblings) {
   claim stack.all_distinct(id => id)
   claim every id in stack { (old stack).has(id) or (siblings.has(id) and @is_listed(id)) }
   claim every id in old stack { stack.has(id) }
+  claim has_pushed(old stack, stack, siblings)
   claim every id in siblings.start..siblings.end {
     if @is_listed(id) { stack.has(id) }
   }
 
   for id in reverse siblings.start..siblings.end {
     invariant every each in stack { not siblings.start <= each < id }
+    invariant has_pushed(old stack, stack, siblings)
 
     if @is_listed(id) { stack.push(id) }
   }

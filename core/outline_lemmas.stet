@@ -88,3 +88,44 @@ pub proof fn blank_shows_nothing(outline: Outline, id: Id) {
 
   if outline.tree.entries.get(id)?.parent is some(parent) { blank_shows_nothing(outline, parent) }
 }
+
+// Whether some of the siblings were pushed, the last of them first.
+spec fn has_pushed(before: [Id], after: [Id], siblings: Siblings) -> Bool {
+  before.size <= after.size
+    and after[..before.size] == before
+    and every at in before.size..after.size {
+      siblings.has(after[at]) and every below in before.size..at { after[below] > after[at] }
+    }
+}
+
+// Whether the nodes of a walk are in order, and each on its stack could follow those that will be
+// taken before it.
+spec fn walks_in_order(tree: Hierarchy, walked: [Id], stack: [Id]) -> Bool {
+  tree.is_in_order(walked) and every at, id in stack {
+    (if walked.size == 0 {
+      tree.parent_of(id) is none
+    } else {
+      tree.is_within_parent_of(walked[walked.size - 1], id)
+    })
+      and (every done in walked {
+        if tree.parent_of(done) == tree.parent_of(id) { done < id }
+      })
+      and every above in at + 1..stack.size {
+        tree.is_within_parent_of(stack[above], id)
+          and if tree.parent_of(stack[above]) == tree.parent_of(id) { stack[above] < id }
+      }
+  }
+}
+
+proof fn step_keeps_order(tree: Hierarchy, walked: [Id], waiting: [Id], id: Id, stack: [Id]) {
+  require id < tree.entries.size and walks_in_order(tree, walked, waiting + [id])
+  require has_pushed(waiting, stack, tree.entries[id].children)
+  require every each in walked { tree.parent_of(each) != id }
+  require every each in waiting { tree.parent_of(each) != id }
+  claim walks_in_order(tree, walked + [id], stack)
+
+  prove (waiting + [id])[waiting.size] == id
+  prove every at, each in waiting { (waiting + [id])[at] == each and stack[at] == each }
+  prove tree.is_in_order(walked + [id])
+  prove every at in waiting.size..stack.size { tree.parent_of(stack[at]) == id }
+}
