@@ -114,3 +114,17 @@ fn browse_filtered(edit view: TreeView<Int>, text: Str, actions: [Action]) {
     perform(edit view, action)
   }
 }
+
+// A window is that part of the rows, cut off where they end.
+pub proof fn window_is_a_slice(view: TreeView<Int>, first: Size, count: Size) {
+  claim if view.rows() returns rows and view.window(first, count) returns window {
+    window == rows[min(first, rows.size)..min(first + count, rows.size)]
+  }
+}
+
+pub proof fn count_and_position_agree(view: TreeView<Int>) {
+  claim if view.rows() returns rows { view.row_count() == rows.size }
+  claim if view.rows() returns rows {
+    view.active_position() == rows.find_where(row => row.is_active)
+  }
+}

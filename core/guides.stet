@@ -14,11 +14,18 @@ pub fn guides_between(depths: [Size], start: Size, end: Size) -> List<List<Guide
   require start <= end <= depths.size
   claim result.size == end - start
 
+  // A row's guides don't depend on the window that it's in.
+  claim every at, row in result {
+    row == guides_at(depths, has_next_sibling(depths), start + at)
+  }
+
   has_next = has_next_sibling(depths)
   var guides = List<List<Guide>>()
   var passing = List<Guide>()  // What the ancestors of the current row leave in its columns.
   for at, depth in depths[..end] {
     invariant guides.size == max(at - start, 0)
+    invariant passing == passing_before(depths, has_next, at)
+    invariant every done, row in guides { row == guides_at(depths, has_next, start + done) }
 
     passing.truncate(max(depth - 1, 0))
     if depth == 0 {
@@ -46,4 +53,23 @@ fn has_next_sibling(depths: [Size]) -> List<Bool> {
   }
 
   has_next
+}
+
+spec fn guides_at(depths: [Size], has_next: [Bool], at: Int) -> [Guide] {
+  depth = depths.get(at) else 0
+  if depth == 0 { return [] }
+  passing = passing_before(depths, has_next, at)
+  passing[..min(depth - 1, passing.size)]
+    + [if has_next.get(at) == true { Guide.tee } else { Guide.corner }]
+}
+
+// What the rows above `at` leave in the columns.
+spec fn passing_before(depths: [Size], has_next: [Bool], at: Int) -> [Guide] {
+  decreases at
+
+  depth = depths.get(at - 1) else 0
+  if depth == 0 { return [] }
+  passing = passing_before(depths, has_next, at - 1)
+  passing[..min(depth - 1, passing.size)]
+    + [if has_next.get(at - 1) == true { Guide.line } else { Guide.blank }]
 }

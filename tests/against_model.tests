@@ -133,6 +133,12 @@ fn Pair.compare(edit self) {
     is_active: row.is_active,
   })
 
+  expect @view.row_count() == rows.size
+  for first in 0..=rows.size + 1 {
+    count = (first + @spent.size) % 4
+    expect @view.window(first, count) == rows[min(first, rows.size)..].first_items(count)
+  }
+
   expect rows.count(row => row.is_active) == min(rows.size, 1)
   expect @view.active_position() == rows.find_where(row => row.is_active)
   expect @view.active() == rows.first_where(row => row.is_active)?.id
