@@ -6,6 +6,10 @@ pub type ArrowKey = up | down | left | right
 
 // Returns the `id` of the active row, or none if there are no rows.
 pub fn TreeView.active(self) -> NodeId? {
+  claim result?.index
+    == if @outline.is_shown(@marker) { @outline.last_in_row(@marker) } else { none }
+
+  proof outline.blank_shows_nothing(@outline, @outline.first_shown_from(@marker) else @marker)
   NodeId { index: @outline.row_end(try @outline.nearest_shown(@marker)) }
 }
 

@@ -122,9 +122,13 @@ pub proof fn window_is_a_slice(view: TreeView<Int>, first: Size, count: Size) {
   }
 }
 
-pub proof fn count_and_position_agree(view: TreeView<Int>) {
+pub proof fn count_and_marker_agree(view: TreeView<Int>) {
   claim if view.rows() returns rows { view.row_count() == rows.size }
   claim if view.rows() returns rows {
     view.active_position() == rows.find_where(row => row.is_active)
+  }
+
+  claim if view.rows() returns rows and view.active() returns active {
+    active == if rows.find_where(row => row.is_active) is some(at) { rows[at].id } else { none }
   }
 }

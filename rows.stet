@@ -50,7 +50,10 @@ pub fn TreeView.rows(self) -> List<Row> {
   }
 
   claim result.is_empty() or result.count(row => row.is_active) == 1
-  claim marks(result, @marker)
+  claim marks(result, @marker) and result.any(row => row.is_active) == @outline.is_shown(@marker)
+  claim every row in result {
+    if row.is_active { row.id.index == @outline.last_in_row(@marker) }
+  }
 
   // Every loaded match appears, with all of its ancestors.
   claim every id: Id {
@@ -83,12 +86,22 @@ pub fn TreeView.row_count(self) -> Size { chains_of(@outline, @outline.shown_nod
 pub fn TreeView.window(self, first: Size, count: Size) -> List<Row> {
   claim marks(result, @marker)
   claim every row in result { not row.parts.is_empty() }
+  claim every row in result {
+    if row.is_active { row.id.index == @outline.last_in_row(@marker) }
+  }
+
   claim if first == 0 and count >= @outline.tree.entries.size {
     nodes_in(result) == @outline.shown_nodes()
   }
 
   shown = @outline.shown_nodes()
   chains = chains_of(@outline, shown)
+  prove every chain in chains {
+    if chain.has(@marker) { chain.last() == @outline.last_in_row(@marker) }
+  } by {
+    outline.runs_end_with_their_rows(@outline, shown)
+  }
+
   start = min(first, chains.size)
   end = min(first + count, chains.size)
   depths = chains.map(chain => @outline.tree.entries[chain[0]].depth)
@@ -106,7 +119,7 @@ pub fn TreeView.window(self, first: Size, count: Size) -> List<Row> {
 
 fn row_of(outline: Outline, chain: [Id], row_guides: [Guide], marker: Id) -> Row {
   claim result.parts.map(part => part.id.index) == chain
-  claim result.is_active == chain.has(marker)
+  claim result.is_active == chain.has(marker) and result.id.index == chain.last()
 
   last = chain[chain.size - 1]
   Row {

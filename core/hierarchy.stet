@@ -71,6 +71,13 @@ pub type Hierarchy {
   }
   // Only a loaded branch has children, so a delivery never replaces any.
   claim every entry in @entries { entry.load is :loaded or entry.children.size() == 0 }
+  // A node starts a row, or else it's an only child in its parent's.
+  claim every id, entry in @entries {
+    entry.chain == id
+      or (entry.parent is some(parent)
+        and @entries[parent].chain == entry.chain
+        and @entries[parent].children.size() == 1)
+  }
   claim every entry in @entries { entry.search_label == text_search.fold(entry.label) }
   claim every entry in @entries { entry.path == path_at(@entries, entry.parent) + [entry.key] }
   claim every entry in @entries {
@@ -209,6 +216,7 @@ pub fn Hierarchy.add_children(edit self, parent: Id, children: [Description]) {
       entry = @entries[start + done]
       entry.is_made_from(children[done], parent)
         and entry.children.end == 0
+        and (entry.chain == start + done or (entry.chain == chain and children.size == 1))
         and entry.load is :unloaded | :leaf
         and entry.path == above + [entry.key]
         and entry.search_label == text_search.fold(entry.label)

@@ -4,7 +4,7 @@ import text_search
 import ./filter { Filter }
 import ./hierarchy { Description, Hierarchy, Id, RequestNumber, Siblings, extends, only_queues }
 
-part outline_lemmas
+part chain_lemmas, outline_lemmas
 
 // All that a filter changes is in here, so dropping it undoes the filter.
 type Search { filter: Filter, opened: Set<Id> = Set() }
@@ -85,9 +85,11 @@ pub fn Outline.nearest_shown(self, id: Id) -> Id? {
 // Returns the last node in the row of one that's shown.
 pub fn Outline.row_end(self, id: Id) -> Id {
   claim terminates
+  claim result == @last_in_row(id)
 
   var last = id
   while @tree.folded_child(last) is some(child) and @is_listed(child) {
+    invariant @last_in_row(last) == @last_in_row(id)
     decreases @tree.entries.size - last
 
     last = child
@@ -233,6 +235,22 @@ pub spec fn Outline.first_shown_from(self, id: Id) -> Id? {
 
   if @is_shown(id) { return id }
   @first_shown_from(try @tree.entries.get(id)?.parent)
+}
+
+spec fn Outline.next_in_row(self, id: Id) -> Id? {
+  claim if result is some(child) {
+    id < child < @tree.entries.size and @tree.parent_of(child) == id
+  }
+
+  if id >= @tree.entries.size { return none }
+  child = try @tree.folded_child(id)
+  if @is_listed(child) { child } else { none }
+}
+
+pub spec fn Outline.last_in_row(self, id: Id) -> Id {
+  decreases @tree.entries.size - id
+
+  if @next_in_row(id) is some(child) { @last_in_row(child) } else { id }
 }
 
 // Whether there's a filter, and a loaded node's label contains its text.
