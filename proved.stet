@@ -106,10 +106,6 @@ fn browse_filtered(edit view: TreeView<Int>, text: Str, actions: [Action]) {
 
   view.set_filter(text)
   for action in actions {
-    invariant every id: NodeId {
-      view.is_open_without_filter(id) == (old view).is_open_without_filter(id)
-    }
-
     if view.filter_text() is none or action is :reveal_path(_) | :reset(_) { return }
     perform(edit view, action)
   }

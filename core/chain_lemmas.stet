@@ -87,9 +87,7 @@ proof fn next_in_row_follows(outline: Outline, shown: [Id], at: Int) {
   claim if outline.next_in_row(shown[at]) is some(child) { shown.get(at + 1) == child }
 
   if outline.next_in_row(shown[at]) is some(child) {
-    prove outline.is_shown(child)
     if shown.find(child) is some(found) {
-      prove found > 0
       passes_only_child(outline.tree, shown[at], shown[found - 1])
       ancestors_come_first(outline.tree, shown, found - 1, child)
     }
@@ -111,7 +109,6 @@ proof fn same_chain_is_next_in_row(outline: Outline, shown: [Id], at: Int) {
     chain_leads_to(outline.tree, shown[at])
     ancestors_come_first(outline.tree, shown, at, next)
     if outline.tree.entries[next].chain != next and outline.tree.parent_of(next) is some(parent) {
-      prove outline.is_shown(parent) and outline.next_in_row(parent) == next
       if shown.find(parent) is some(found) { next_in_row_follows(outline, shown, found) }
     }
   }

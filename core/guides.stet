@@ -25,7 +25,6 @@ pub fn guides_between(depths: [Size], start: Size, end: Size) -> List<List<Guide
   for at, depth in depths[..end] {
     invariant guides.size == max(at - start, 0)
     invariant passing == passing_before(depths, has_next, at)
-    invariant every done, row in guides { row == guides_at(depths, has_next, start + done) }
 
     passing.truncate(max(depth - 1, 0))
     if depth == 0 {

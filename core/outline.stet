@@ -152,7 +152,6 @@ fn Outline.push_listed(self, edit stack: List<Id>, siblings: Siblings) {
 
   for id in reverse siblings.start..siblings.end {
     invariant every each in stack { not siblings.start <= each < id }
-    invariant has_pushed(old stack, stack, siblings)
 
     if @is_listed(id) { stack.push(id) }
   }

@@ -123,9 +123,4 @@ proof fn step_keeps_order(tree: Hierarchy, walked: [Id], waiting: [Id], id: Id, 
   require every each in walked { tree.parent_of(each) != id }
   require every each in waiting { tree.parent_of(each) != id }
   claim walks_in_order(tree, walked + [id], stack)
-
-  prove (waiting + [id])[waiting.size] == id
-  prove every at, each in waiting { (waiting + [id])[at] == each and stack[at] == each }
-  prove tree.is_in_order(walked + [id])
-  prove every at in waiting.size..stack.size { tree.parent_of(stack[at]) == id }
 }
