@@ -45,6 +45,10 @@ pub fn TreeView.deliver(edit self, request: Request, take children: List<Node<T>
   claim succeeds == ((old self).is_waiting_for(request) and not has_duplicate_keys(old children))
   claim if fails { identical(self, old self) } else { answers_only(old self, self, request) }
   claim if succeeds { @holds_from(old @values.size, old children, request.path) }
+  claim if succeeds {
+    every id in old @values.size..@values.size { @outline.tree.parent_of(id) == request.id.index }
+  }
+
   claim if succeeds and old @revealing is :waiting(awaited, _) and awaited == request.id.index {
     @has_followed((old self).reveal_target(), old @outline.tree)
   }
