@@ -9,12 +9,14 @@
 
 ## Rules that must always hold
 1. Every loaded match appears, with all of its ancestors.
-2. Clearing the filter restores exactly the branches that were open before it.
+2. Clearing the filter restores exactly the branches that were open before it. A reveal then opens its own path, and nothing else.
 3. When a branch closes over the active row, the marker moves to the nearest visible ancestor.
 4. If there are any rows, exactly one is active.
 5. What's in an open branch appears once and in the order it was delivered, whether or not it's folded into a chain.
-6. Children only go to the branch that asked for them, and only once.
+6. Children only go to the branch that asked for them, and only once. A request takes one answer, and none after a reset.
 7. Revealing a path asks for one load at a time, and only for branches on that path.
+8. A window, the row count, and the active row's id and position agree with the rows.
+9. A node keeps the value that it was delivered with.
 
 ## Other rules
 - Top-level nodes have no guides, and are never folded into each other.

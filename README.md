@@ -66,13 +66,30 @@ A branch is loaded once, so call `reset` when the hierarchy changes. **Don't rep
 Moving the marker and getting rows take time in proportion to the visible nodes, and a new filter in proportion to the loaded ones. With a million rows visible, each takes under 0.1 s, or 0.4 s for all of `rows()`, so draw a long view with `window`.
 
 ## What's proved
-- `rows()` has every loaded match, with all of its ancestors, and has no node twice.
-- Clearing the filter restores exactly the branches that were open before it, whatever keys, clicks, loads and other filter texts came between (proved.stet).
-- After a branch is closed, or the filter is set or cleared, the marker is on its node if that's visible, and otherwise on the nearest visible ancestor if there is one.
+**Rows**
+- `rows()` has every loaded match, with all of its ancestors. What matches is decided by std's `text_search.fold`, which the proofs take as given.
+- It has all that's in a visible branch that was opened, and without a filter, nothing else but the top level. No node appears twice. What's inside a branch comes straight after it, and siblings are in the order they were delivered.
 - If there are any rows, exactly one of them is active.
-- A delivery only succeeds if its branch is waiting for it, and one that fails changes nothing.
-- Neither a reveal nor a delivery makes more than one new request.
+- `window` returns exactly that slice of `rows()`, and `row_count()`, `active()` and `active_position()` agree with `rows()`.
 
-The proofs are checked for views of Int values, and cover the calls that return. Indexes are checked at run time.
+**The filter and the marker**
+- Clearing the filter restores exactly the branches that were open before it, whatever keys, clicks, loads and other filter texts came between. So does a reveal, except that it may also open branches on the way down its path.
+- After `close`, a Left that closes a branch, or setting or clearing the filter, the marker is on its node if that's visible, and otherwise on the nearest visible ancestor if there is one. Any other call that hides the marked node does the same, apart from a reveal or a reset.
 
-The rest is only tested: the rows' order, depths, guides, states and folding, that the filter hides what doesn't match, the spans to highlight, what each key does, which loads are asked for, and where a reveal ends. All but the spans is compared with a plain model over random sessions.
+**Loading**
+- A request is waited for from when it's handed out until it's answered or the view is reset, and never after that, so at most one answer is taken. This is about one view: see above for a view that replaces another.
+- An answer is taken just when its request is waited for and, for a delivery, the keys differ. One that's refused changes nothing.
+- Delivered nodes become the children of the branch that asked. Until a reset, `value(id)` and `path_of(id)` give the value and path that a node was delivered with.
+- A reveal, and each delivery that it waits for, makes at most one request. That's for a branch on the way down its path, which it then waits for. If it ends as `:found`, the marker is on that path's node. No other delivery makes more than one request either.
+
+The proofs are checked for views of Int values, and cover the calls that return. Those that span several calls are in proved.stet. Indexes, including a `NodeId`, are checked at run time.
+
+## What's only tested
+These are compared with a plain model over random sessions:
+- The rows' depths, guides and states, and which nodes are folded into one row.
+- That the filter hides what doesn't match.
+- Where each key and `select` move the marker, and that opening or closing a branch leaves the others alone.
+- Which loads are asked for when a branch is opened.
+- That a reveal finds a path that's there, when it ends as missing, failed or canceled, and what a reset forgets.
+
+The rows' labels and the spans to highlight are checked on generated labels and filters.
