@@ -13,6 +13,7 @@ type Step =
   | deliver(u8, u8)
   | report_failure(u8)
   | answer_again(u8)
+  | click_stale(u8)
   | set_filter(u8)
   | reveal_path(u8)
   | reset
@@ -29,6 +30,8 @@ type Pair {
   unanswered: List<Request> = [],
   // Those that were answered, or made before a reset.
   spent: List<Request> = [],
+  // The ids that were seen before a reset.
+  stale: List<NodeId> = [],
 }
 
 fn nodes_of(parent: Str, family: Str) -> List<Node<Text>> {
@@ -86,6 +89,14 @@ fn Pair.apply(edit self, step: Step) {
       expect @view.deliver(request, nodes_of("stale", "c")) fails NotRequested {}
       expect @view.report_failure(request, "stale") fails NotRequested {}
     }
+    :click_stale(pick) => if not @stale.is_empty() {
+      id = @stale[pick / 3 % @stale.size]
+      match pick % 3 {
+        0 => @view.open(id)
+        1 => @view.close(id)
+        else => @view.select(id)
+      }
+    }
     :set_filter(pick) => {
       @view.set_filter(filters[pick % filters.size])
       @model.set_filter(filters[pick % filters.size])
@@ -98,6 +109,7 @@ fn Pair.apply(edit self, step: Step) {
     :reset => {
       @view.reset(roots())
       @model = new_model(@model.folding)
+      @stale.append(@seen.values())
       @seen.clear()
       @spent.append(replace(edit @unanswered, []))
     }
@@ -149,7 +161,10 @@ fn Pair.compare(edit self) {
 
   for node, id in @seen {
     expect @view.path_of(id).join("") == node and @view.is_open(id) == @model.is_open(node)
+    expect not @stale.has(id)
   }
+
+  for id in @stale { expect not @view.is_open(id) }
 }
 
 test "the view agrees with the model" (folding: Folding, steps: List<Step>) {
@@ -163,6 +178,7 @@ test "the view agrees with the model over long sessions" {
   for at in 0..400 {
     if at == 300 { pair.apply(:reset) }
     pick = u8(rng.below(256))
+    if at >= 300 { pair.apply(:click_stale(pick)) }
     pair.apply(match rng.below(17) {
       0..=3 => :press(ArrowKey.all[pick % 4])
       4..=6 => :open(pick)
