@@ -16,7 +16,7 @@
 6. Children only go to the branch that asked for them, and only once. A request takes one answer, and none after a reset.
 7. Revealing a path asks for one load at a time, and only for branches on that path.
 8. A window, the row count, and the active row's id and position agree with the rows.
-9. A node keeps the value that it was delivered with.
+9. A node keeps the value that it was delivered with. An id from before a reset never refers to a node again.
 
 ## Other rules
 - Top-level nodes have no guides, and are never folded into each other.

@@ -59,7 +59,8 @@ fn main() {
 | `reveal_path(keys)` | Clears the filter, opens the way to a node one load at a time, and marks it. `is_revealing()` and `reveal_outcome()` say how that's going. |
 | `rows()`, `window(first, count)`, `row_count()` | Return the rows. Each has an `id`, `parts` (its nodes, with the spans that match), `depth`, `guides`, `state` and `is_active`. |
 | `active()`, `active_position()` | Return the active row's id, and its position for scrolling. |
-| `value(id)`, `path_of(id)`, `is_open(id)` | Read a node. Use an id only with the view that it came from, and not after a reset: the call may panic, or take it for a different node. |
+| `value(id)`, `path_of(id)`, `is_open(id)` | Read a node. Use an id only with the view that it came from, since another view may take it for one of its own. |
+| `has(id)` | Says whether an id still refers to a node. One from before a reset doesn't: `select`, `open` and `close` ignore it, it isn't open, and `value` and `path_of` panic. |
 
 A branch is loaded once, so call `reset` when the hierarchy changes. **Don't replace the view by a new one while a load is under way.** Two views that are made and used alike make equal requests, so the new one could take the old one's answer. [NOTES.md](NOTES.md) has the finer rules.
 
@@ -80,6 +81,7 @@ Moving the marker and getting rows take time in proportion to the visible nodes,
 - A request is waited for from when it's handed out until it's answered or the view is reset, and never after that, so at most one answer is taken. This is about one view: see above for a view that replaces another.
 - An answer is taken just when its request is waited for and, for a delivery, the keys differ. One that's refused changes nothing.
 - Delivered nodes become the children of the branch that asked. Until a reset, `value(id)` and `path_of(id)` give the value and path that a node was delivered with.
+- The ids in the rows and in a new request are never from before a reset. An id that the view `has` lasts until a reset, and never comes back. After that, `select`, `open` and `close` change nothing, and `value` and `path_of` give no answer.
 - A reveal, and each delivery that it waits for, makes at most one request. That's for a branch on the way down its path, which it then waits for. If it ends as `:found`, the marker is on that path's node. No other delivery makes more than one request either.
 
 The proofs are checked for views of Int values, and cover the calls that return. Those that span several calls are in proved.stet. Indexes, including a `NodeId`, are checked at run time.

@@ -31,5 +31,5 @@ pub fn TreeView.clear_filter(edit self) {
 pub fn TreeView.filter_text(self) -> Str? { @outline.filter_text() }
 
 pub spec fn TreeView.is_open_without_filter(self, id: NodeId) -> Bool {
-  @outline.opened.has(id.index)
+  @has(id) and @outline.opened.has(id.index)
 }

@@ -30,12 +30,13 @@ pub fn TreeView.next_request(edit self) -> Request? {
   claim (result is none) == (old @outline.tree.wanted).is_empty()
   claim if result is some(request) {
     request.id.index == old @outline.tree.wanted[0]
+      and @has(request.id)
       and @is_waiting_for(request)
       and not (old self).is_done_with(request)
   }
 
   (id, number) = try @outline.take_wanted()
-  Request { id: NodeId { index: id }, path: @outline.tree.path_of(id), number }
+  Request { id: @id_at(id), path: @outline.tree.path_of(id), number }
 }
 
 // Answers a request with the branch's children, in the order to show them. If it fails, nothing
@@ -85,7 +86,7 @@ fn TreeView.check_awaited(self, request: Request) fails NotRequested {
   claim succeeds == @is_waiting_for(request)
 
   if not @outline.tree.awaits(request.id.index, request.number)
-      or @path_of(request.id) != request.path {
+      or @outline.tree.path_of(request.id.index) != request.path {
     fail NotRequested {}
   }
 }
@@ -115,7 +116,9 @@ pub spec fn TreeView.is_done_with(self, request: Request) -> Bool {
 
 spec fn answers_only<T: Owned>(before: TreeView<T>, after: TreeView<T>, request: Request) -> Bool {
   after.is_done_with(request) and every other: Request {
-    if other.id != request.id and before.is_waiting_for(other) { after.is_waiting_for(other) }
+    if other.id.index != request.id.index and before.is_waiting_for(other) {
+      after.is_waiting_for(other)
+    }
   }
 }
 

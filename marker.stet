@@ -10,7 +10,7 @@ pub fn TreeView.active(self) -> NodeId? {
     == if @outline.is_shown(@marker) { @outline.last_in_row(@marker) } else { none }
 
   proof outline.blank_shows_nothing(@outline, @outline.first_shown_from(@marker) else @marker)
-  NodeId { index: @outline.row_end(try @outline.nearest_shown(@marker)) }
+  @id_at(@outline.row_end(try @outline.nearest_shown(@marker)))
 }
 
 // Returns where the active row is among the rows, so that it can be scrolled into sight.
@@ -21,6 +21,9 @@ pub fn TreeView.active_position(self) -> Int? {
 // Makes a node's row the active one, as a click does. For a hidden node, that's the row of its
 // nearest visible ancestor.
 pub fn TreeView.select(edit self, id: NodeId) {
+  claim @has(id) or identical(self, old self)
+
+  if not @has(id) { return }
   @cancel_reveal()
   if @outline.nearest_shown(id.index) is some(shown) { @marker = shown }
 }
@@ -47,7 +50,7 @@ fn TreeView.move_by(edit self, rows: Int) {
   chains = chains_of(@outline, shown)
   position =
     chains.find_where(chain => chain.has(@marker)) else panic("the marker is on a visible row")
-  if chains.get(position + rows) is some(chain) { @select(NodeId { index: chain[0] }) }
+  if chains.get(position + rows) is some(chain) { @select(@id_at(chain[0])) }
 }
 
 fn TreeView.close_or_leave(edit self, id: NodeId) {
@@ -55,7 +58,7 @@ fn TreeView.close_or_leave(edit self, id: NodeId) {
   if @outline.is_opened(id.index) {
     @close(id)
   } else if @outline.tree.entries[row_start].parent is some(parent) {
-    @select(NodeId { index: parent })
+    @select(@id_at(parent))
   }
 }
 

@@ -76,6 +76,22 @@ pub fn is_refused_after_reset(
   false
 }
 
+// An id from before a reset refers to no node, whatever was done since.
+pub fn reset_then_use(edit view: TreeView<Int>, roots: [Node<Int>], actions: [Action]) {
+  claim every id: NodeId {
+    if succeeds and (old view).has(id) { not view.has(id) }
+  }
+
+  view.reset(copy roots)
+  for action in actions {
+    invariant every id: NodeId {
+      if (old view).has(id) { view.has_dropped(id) }
+    }
+
+    perform(edit view, action)
+  }
+}
+
 // Clearing the filter restores exactly the branches that were open before it, whatever was done
 // while it was on.
 pub fn filter_then_clear(edit view: TreeView<Int>, text: Str, actions: [Action]) {

@@ -104,7 +104,7 @@ spec fn TreeView.has_opened_only_above(self, target: [Text], before: Set<Id>) ->
     if before.has(id) {
       @outline.opened.has(id)
     } else if @outline.opened.has(id) {
-      @is_above(NodeId { index: id }, target)
+      @is_above(@id_at(id), target)
     }
   }
 }
@@ -115,7 +115,7 @@ spec fn TreeView.has_followed(self, target: [Text], before: Hierarchy) -> Bool {
   asked = @outline.tree.wanted.items()
   match @revealing {
     :waiting(id, _) => @reveal_target() == target
-      and @is_above(NodeId { index: id }, target)
+      and @is_above(@id_at(id), target)
       and (asked == before.wanted.items() or asked == before.wanted.items() + [id])
     :ended(:found) =>
       asked == before.wanted.items() and path_at(@outline.tree.entries, @marker) == target

@@ -49,6 +49,7 @@ pub fn TreeView.rows(self) -> List<Row> {
     if is_listed or @filter_text() is none { nodes_in(result).has(id) == is_listed }
   }
 
+  claim every row in result { @owns(row) }
   claim result.is_empty() or result.count(row => row.is_active) == 1
   claim marks(result, @marker) and result.any(row => row.is_active) == @outline.is_shown(@marker)
   claim every row in result {
@@ -85,7 +86,7 @@ pub fn TreeView.row_count(self) -> Size { chains_of(@outline, @outline.shown_nod
 // than making them all.
 pub fn TreeView.window(self, first: Size, count: Size) -> List<Row> {
   claim marks(result, @marker)
-  claim every row in result { not row.parts.is_empty() }
+  claim every row in result { not row.parts.is_empty() and @owns(row) }
   claim every row in result {
     if row.is_active { row.id.index == @outline.last_in_row(@marker) }
   }
@@ -106,9 +107,7 @@ pub fn TreeView.window(self, first: Size, count: Size) -> List<Row> {
   end = min(first + count, chains.size)
   depths = chains.map(chain => @outline.tree.entries[chain[0]].depth)
   row_guides = guides.guides_between(depths, start, end)
-  rows = List.filled_by(end - start, at => {
-    row_of(@outline, chains[start + at], row_guides[at], @marker)
-  })
+  rows = List.filled_by(end - start, at => { @row_of(chains[start + at], row_guides[at]) })
 
   prove if rows.size == chains.size { nodes_in(rows) == shown } by {
     flat_map_same(rows, row => row.parts.map(part => part.id.index), chains, chain => chain)
@@ -117,18 +116,18 @@ pub fn TreeView.window(self, first: Size, count: Size) -> List<Row> {
   rows
 }
 
-fn row_of(outline: Outline, chain: [Id], row_guides: [Guide], marker: Id) -> Row {
-  claim result.parts.map(part => part.id.index) == chain
-  claim result.is_active == chain.has(marker) and result.id.index == chain.last()
+fn TreeView.row_of(self, chain: [Id], row_guides: [Guide]) -> Row {
+  claim result.parts.map(part => part.id.index) == chain and @owns(result)
+  claim result.is_active == chain.has(@marker) and result.id.index == chain.last()
 
   last = chain[chain.size - 1]
   Row {
-    id: NodeId { index: last },
-    parts: chain.map(id => part_of(outline, id)),
-    depth: outline.tree.entries[last].depth,
+    id: @id_at(last),
+    parts: chain.map(id => part_of(@outline, @id_at(id))),
+    depth: @outline.tree.entries[last].depth,
     guides: copy row_guides,
-    state: state_of(outline, last),
-    is_active: chain.has(marker),
+    state: state_of(@outline, last),
+    is_active: chain.has(@marker),
   }
 }
 
@@ -141,10 +140,10 @@ fn chains_of(outline: Outline, shown: [Id]) -> List<[Id]> {
   shown.chunks_by(id => outline.tree.entries[id].chain)
 }
 
-fn part_of(outline: Outline, id: Id) -> Part {
-  label = outline.tree.entries[id].label
+fn part_of(outline: Outline, id: NodeId) -> Part {
+  label = outline.tree.entries[id.index].label
   Part {
-    id: NodeId { index: id },
+    id,
     label,
     matches: if outline.filter_text() is some(text) {
       text_search.find_all(label, text)
@@ -165,6 +164,11 @@ fn state_of(outline: Outline, id: Id) -> RowState {
 }
 
 spec fn nodes_in(rows: [Row]) -> [Id] { rows.flat_map(row => row.parts.map(part => part.id.index)) }
+
+// Whether none of a row's ids is from before a reset.
+spec fn TreeView.owns(self, row: Row) -> Bool {
+  row.id.resets == @resets and every part in row.parts { part.id.resets == @resets }
+}
 
 spec fn marks(rows: [Row], marker: Id) -> Bool {
   every row in rows {

@@ -33,7 +33,7 @@ pub fn branch<T: Owned>(name: Str, take value: T) -> Node<T> {
 }
 
 // Refers to a node until its view is reset. Use it only with the view that it came from.
-pub type NodeId { index: Id }
+pub type NodeId { index: Id, resets: Size }
 
 NodeId is Equal
 
@@ -46,6 +46,8 @@ pub type TreeView<T: Owned> {
   // A node of the active row.
   marker: Id = 0,
   revealing: Reveal = :idle,
+  // How often the view has been reset, which tells its ids from those of the nodes it has dropped.
+  resets: Size,
 }
   claim @values.size == @outline.tree.entries.size
   claim @outline.is_shown(@marker) or @outline.is_blank()
@@ -80,6 +82,13 @@ pub type TreeView<T: Owned> {
       if (old self).is_done_with(request) { @is_done_with(request) }
     }
   }
+  // An id lasts until a reset, and never comes back.
+  claim every pub method except [reset] {
+    every id: NodeId {
+      if (old self).has(id) { @has(id) }
+    }
+  }
+  claim every pub method { @resets >= old @resets }
   // A node keeps its path, its label and its value.
   claim every pub method except [reset] {
     extends(old @outline.tree.entries, @outline.tree.entries)
@@ -93,12 +102,12 @@ pub fn TreeView.new(take roots: List<Node<T>>, folding: Folding = :everything) -
   claim fails == has_duplicate_keys(old roots)
   claim if succeeds { result.holds_from(0, old roots, []) }
 
-  new_view(roots, folding, 0)
+  new_view(roots, folding)
 }
 
 // Starts again from these top-level nodes, for when the hierarchy has changed. It's like a new
-// view, except that it refuses the answers to all earlier requests, which a new view could take for
-// its own. The folding stays as it was unless one is given. If it fails, nothing changes.
+// view, except that it refuses all earlier ids and requests, which a new view could take for its
+// own. The folding stays as it was unless one is given. If it fails, nothing changes.
 pub fn TreeView.reset(edit self, take roots: List<Node<T>>, folding: Folding? = none)
     fails DuplicateKey {
   claim if fails { identical(self, old self) } else { @holds_from(0, old roots, []) }
@@ -106,20 +115,25 @@ pub fn TreeView.reset(edit self, take roots: List<Node<T>>, folding: Folding? = 
     if succeeds and (old self).is_waiting_for(request) { @is_done_with(request) }
   }
 
-  self = new_view(roots, folding else @outline.tree.folding, @outline.tree.next_number)
+  claim every id: NodeId {
+    if succeeds and (old self).has(id) { @has_dropped(id) }
+  }
+
+  self = new_view(roots, folding else @outline.tree.folding, @outline.tree.next_number, @resets + 1)
 }
 
 fn new_view<T: Owned>(
   take roots: List<Node<T>>,
   folding: Folding,
-  next_number: RequestNumber,
+  next_number: RequestNumber = 0,
+  resets: Size = 0,
 ) -> TreeView<T> fails DuplicateKey {
   claim if succeeds { result.holds_from(0, old roots, []) }
 
   outline = Outline(Hierarchy(describe(roots), folding, next_number))
   var values = List<T>()
   push_values(edit values, roots)
-  TreeView { outline, values }
+  TreeView { outline, values, resets }
 }
 
 fn push_values<T: Owned>(edit values: List<T>, take nodes: List<Node<T>>) {
@@ -140,33 +154,57 @@ spec fn TreeView.holds_from(self, first: Id, nodes: [Node<T>], above: [Text]) ->
   }
 }
 
-// Returns the value that a node was delivered with.
-pub fn TreeView.value(self, id: NodeId) -> read T {
-  claim identical(result, @values[id.index])
+// Whether an id still refers to a node. One from before a reset doesn't: it isn't open, and `open`,
+// `close` and `select` ignore it, since a click can land on a row that's about to be redrawn.
+pub fn TreeView.has(self, id: NodeId) -> Bool { id.resets == @resets and id.index < @values.size }
 
-  @values[id.index]
+pub spec fn TreeView.has_dropped(self, id: NodeId) -> Bool { id.resets < @resets }
+
+fn TreeView.id_at(self, index: Id) -> NodeId { NodeId { index, resets: @resets } }
+
+fn TreeView.index_of(self, id: NodeId) -> Id {
+  if not @has(id) {
+    panic("this id is from before a reset, or from another view")
+  }
+
+  id.index
 }
 
-// Returns the keys from the top level down to a node.
-pub fn TreeView.path_of(self, id: NodeId) -> List<Text> {
-  claim result == @outline.tree.entries[id.index].path
+// Returns the value that a node was delivered with. It panics unless the view `has` the id.
+pub fn TreeView.value(self, id: NodeId) -> read T {
+  claim @has(id) and identical(result, @values[id.index])
 
-  @outline.tree.path_of(id.index)
+  @values[@index_of(id)]
+}
+
+// Returns the keys from the top level down to a node. It panics unless the view `has` the id.
+pub fn TreeView.path_of(self, id: NodeId) -> List<Text> {
+  claim @has(id) and result == @outline.tree.entries[id.index].path
+
+  @outline.tree.path_of(@index_of(id))
 }
 
 // Whether a branch is open, even if it's inside one that's closed.
-pub fn TreeView.is_open(self, id: NodeId) -> Bool { @outline.is_open(id.index) }
+pub fn TreeView.is_open(self, id: NodeId) -> Bool { @has(id) and @outline.is_open(id.index) }
 
 // Opens a branch, and asks for its children if they're missing. A branch that's folded into its row
 // opens too, so one call opens a whole chain. On a leaf it does nothing.
-pub fn TreeView.open(edit self, id: NodeId) { @outline.open_chain(id.index) }
+pub fn TreeView.open(edit self, id: NodeId) {
+  claim @has(id) or identical(self, old self)
+
+  if @has(id) { @outline.open_chain(id.index) }
+}
 
 // Closes a branch. The branches inside it are as they were when it's next opened. If it hides the
 // active row, the marker moves to the nearest visible ancestor. Matches of the filter stay
 // visible, so a branch that has some only hides its other children.
 pub fn TreeView.close(edit self, id: NodeId) {
-  claim not @outline.is_opened(id.index) and @outline.is_nearest_shown(@marker, old @marker)
+  claim @has(id) or identical(self, old self)
+  claim if @has(id) {
+    not @outline.is_opened(id.index) and @outline.is_nearest_shown(@marker, old @marker)
+  }
 
+  if not @has(id) { return }
   @cancel_reveal()
   @outline.close(id.index)
   @marker = visible_marker(@outline, @marker)

@@ -15,6 +15,7 @@ pub type Outline {
   pub readonly opened: Set<Id> = Set(),
   search: Search? = none,
 }
+  claim every id in @opened { id < @tree.entries.size }
   // The filter is never out of date.
   claim if @search is some(search) {
     search.filter.is_kept.size == @tree.entries.size and search.filter.is_sound(@tree)

@@ -161,10 +161,10 @@ fn Pair.compare(edit self) {
 
   for node, id in @seen {
     expect @view.path_of(id).join("") == node and @view.is_open(id) == @model.is_open(node)
-    expect not @stale.has(id)
+    expect @view.has(id) and not @stale.has(id)
   }
 
-  for id in @stale { expect not @view.is_open(id) }
+  for id in @stale { expect not @view.has(id) and not @view.is_open(id) }
 }
 
 test "the view agrees with the model" (folding: Folding, steps: List<Step>) {
