@@ -1,4 +1,4 @@
-import ./helpers { id_of, marked, open_each, press_each, serve, sketch, view_of }
+import ./helpers { children_in, id_of, marked, open_each, press_each, serve, sketch, view_of }
 
 const paths: List<Text> = ["top/src/main/java/A", "top/src/main/java/B", "top/docs/intro"]
 
@@ -56,4 +56,17 @@ test "a chain stops loading when it's closed" {
   view.press(:left)
   expect serve(edit view, paths) == ["top/src"]
   expect sketch(view) == ["top-", ".src+", ".docs+"]
+}
+
+test "a chain stops loading when an earlier link is closed, and goes on when that's opened" {
+  var view = view_of(paths)
+  open_each(edit view, paths, ["top"])
+  view.open(id_of(view, "top/src"))
+  request = try view.next_request()
+  view.deliver(request, children_in(paths, request.path))
+  view.close(request.id)
+  expect serve(edit view, paths) == ["top/src/main"]
+  expect sketch(view) == ["top-", ".src+", ".docs+"]
+  open_each(edit view, paths, ["top/src"])
+  expect sketch(view) == ["top-", ".src/main/java-", "..A", "..B", ".docs+"]
 }
