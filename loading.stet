@@ -65,7 +65,7 @@ pub fn TreeView.deliver(edit self, request: Request, take children: List<Node<T>
   if @revealing.path_below(id) is some(rest) {
     @revealing = :idle
     @reveal_below(id, rest)
-  } else if @outline.is_opened(id) {
+  } else if @outline.is_opening_chain(id) {
     @outline.open_chain(id)
   }
 }

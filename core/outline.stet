@@ -83,7 +83,7 @@ pub fn Outline.nearest_shown(self, id: Id) -> Id? {
   }
 }
 
-// Returns the last node in the row of one that's shown.
+// Returns the last node in the row that a node has whenever it's shown.
 pub fn Outline.row_end(self, id: Id) -> Id {
   claim terminates
   claim result == @last_in_row(id)
@@ -187,6 +187,12 @@ pub fn Outline.open_chain(edit self, id: Id) {
     @open(link)
     next = @tree.folded_child(link)
   }
+}
+
+// Whether a chain is being opened at this branch, so that its only child should be opened too.
+// Closing any link above it stops that.
+pub fn Outline.is_opening_chain(self, id: Id) -> Bool {
+  @is_opened(id) and @row_end(@tree.entries[id].chain) == @row_end(id)
 }
 
 pub fn Outline.close(edit self, id: Id) {

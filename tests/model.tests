@@ -170,12 +170,19 @@ fn Model.target_below(self, node: Str) -> Text? {
   if target.starts_with(node) and target != node { target } else { none }
 }
 
+// Whether an earlier link of a node's chain is closed.
+fn Model.is_cut_off(self, node: Str) -> Bool {
+  parent = parent_of(node)
+  if parent.is_empty() or @joined_child(parent) is none { return false }
+  not @is_open(parent) or @is_cut_off(parent)
+}
+
 pub fn Model.deliver(edit self, node: Str, children: [Text]) {
   @loading.swap_remove(node)
   @children[node] = copy children
   if @target_below(node) is some(target) {
     @walk_to(target)
-  } else if @open.has(node) {
+  } else if @open.has(node) and not @is_cut_off(node) {
     @open_chain(node)
   }
 }
