@@ -92,3 +92,12 @@ test "a slow load doesn't take the marker from the user" {
   _ = serve(edit view, paths)
   expect view.reveal_outcome() == :canceled and marked(view) == before
 }
+
+test "a reveal that's canceled or replaced asks for no more, and doesn't open its end" {
+  var view = view_of(paths)
+  open_each(edit view, paths, ["a"])
+  view.reveal_path(["a", "d", "e"])
+  if each(true, false) { view.press(:down) } else { view.reveal_path(["z"]) }
+  expect serve(edit view, paths) == ["a/d"]
+  expect sketch(view) == ["a-", ".b+", ".d/e+", "z+"]
+}
