@@ -41,3 +41,17 @@ test "a chain only asks for a link whose row shows that it's loading" (steps: Li
     }
   }
 }
+
+test "unless the user opens a branch, only the reveal under way asks, and only on its path" (
+  steps: List<Step>,
+) {
+  var session = Session(), target = List<Text>()
+  for step in steps {
+    if step is :open(_) | :press(:right) { continue }
+    if step is :reveal_path(pick) { target = targets[pick % targets.size] }
+    for request in session.apply(step) {
+      expect session.view.is_revealing()
+      expect request.path.size < target.size and request.path == target[..request.path.size]
+    }
+  }
+}
