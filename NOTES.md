@@ -14,7 +14,7 @@
 4. If there are any rows, exactly one is active.
 5. What's in an open branch appears once and in the order it was delivered, whether or not it's folded into a chain.
 6. Children only go to the branch that asked for them, and only once. A request takes one answer, and none after a reset.
-7. Revealing a path asks for one load at a time, and only for branches on that path.
+7. Revealing a path asks for one load at a time, and only for branches on that path. Once it's canceled or replaced, it asks for no more.
 8. A window, the row count, and the active row's id and position agree with the rows.
 9. A node keeps the value that it was delivered with. An id from before a reset never refers to a node again.
 

@@ -13,6 +13,8 @@ pub type Outline {
   pub readonly tree: Hierarchy,
   // The branches that are open when there's no filter.
   pub readonly opened: Set<Id> = Set(),
+  // Those of them that were opened along with their chains, and not one at a time by a reveal.
+  opened_as_chain: Set<Id> = Set(),
   search: Search? = none,
 }
   claim every id in @opened { id < @tree.entries.size }
@@ -185,18 +187,31 @@ pub fn Outline.open_chain(edit self, id: Id) {
     decreases if next is some(pending) { @tree.entries.size - pending } else { 0 }
 
     @open(link)
+    if @search is none and @opened.has(link) { @opened_as_chain.add(link) }
     next = @tree.folded_child(link)
   }
 }
 
 // Whether a chain is being opened at this branch, so that its only child should be opened too.
-// Closing any link above it stops that.
+// Closing any link above it stops that. Under a filter there are no reveals, so all is opened as a
+// chain.
 pub fn Outline.is_opening_chain(self, id: Id) -> Bool {
-  @is_opened(id) and @row_end(@tree.entries[id].chain) == @row_end(id)
+  is_asked_for = if @search is some(search) {
+    search.opened.has(id)
+  } else {
+    @opened_as_chain.has(id)
+  }
+
+  is_asked_for and @row_end(@tree.entries[id].chain) == @row_end(id)
 }
 
 pub fn Outline.close(edit self, id: Id) {
-  if edit @search is some(search) { search.opened.swap_remove(id) } else { @opened.swap_remove(id) }
+  if edit @search is some(search) {
+    search.opened.swap_remove(id)
+  } else {
+    @opened.swap_remove(id)
+    @opened_as_chain.swap_remove(id)
+  }
 }
 
 pub fn Outline.start_filter(edit self, text: Str) {

@@ -14,6 +14,8 @@ pub data Model {
   open: Set<Text> = Set(),
   filter: Text? = none,
   open_before_filter: Set<Text> = Set(),
+  // The branches that are open, when there's no filter, only because a reveal passed through.
+  revealed: Set<Text> = Set(),
   marker: Text = "",
   target: Text? = none,
   outcome: RevealOutcome? = none,
@@ -99,6 +101,7 @@ fn Model.open_one(edit self, node: Str) {
 
 pub fn Model.open_chain(edit self, node: Str) {
   @open_one(node)
+  if @filter is none { @revealed.swap_remove(node) }
   if @joined_child(node) is some(child) { @open_chain(child) }
 }
 
@@ -157,6 +160,7 @@ fn Model.walk_to(edit self, target: Str) {
     if not @children_of(parent_of(node)).has(node) { break }
     @marker = node
     if node == target { return @end_reveal(:found) }
+    if not @open.has(node) { @revealed.add(node) }
     @open_one(node)
     if @loading.has(node) { return }
   }
@@ -183,7 +187,7 @@ pub fn Model.deliver(edit self, node: Str, children: [Text]) {
   if @target_below(node) is some(target) {
     @walk_to(target)
   } else if @open.has(node) and not @is_cut_off(node) {
-    @open_chain(node)
+    if @filter is not none or not @revealed.has(node) { @open_chain(node) }
   }
 }
 
