@@ -61,6 +61,16 @@ test "a branch can't be closed over a match" {
   expect sketch(view) == ["fruit-", ".berries-", "..blueberry"] and marked(view) == ["fruit"]
 }
 
+test "Left goes straight to the parent of an opened branch that holds only matches" {
+  nested: List<Text> = ["food/pies/apple pie", "food/pies/pecan pie", "food/tea"]
+  var view = view_of(nested)
+  open_each(edit view, nested, ["food"])
+  view.set_filter("pie")
+  press_each(edit view, nested, [:down, :right, :left])
+  expect sketch(view) == ["food-", ".pies-", "..apple pie", "..pecan pie"]
+  expect marked(view) == ["food"]
+}
+
 test "matches that arrive under the filter appear at once" {
   var view = pantry()
   view.open(id_of(view, "pies"))
