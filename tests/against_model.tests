@@ -1,5 +1,5 @@
 import random
-import treeview { ArrowKey, Folding, Node, NodeId, NotRequested, Request, TreeView }
+import treeview { ArrowKey, Folding, Node, NodeId, NotRequested, Request, Row, TreeView }
 
 import ./model { Model, ModelRow, label_of }
 
@@ -118,6 +118,18 @@ fn Pair.apply(edit self, step: Step) {
   @compare()
 }
 
+// Whether a user can see that a key has nowhere to go. Anywhere else, it has to do something.
+fn is_dead_end(rows: [Row], key: ArrowKey) -> Bool {
+  at = rows.find_where(row => row.is_active) else return true
+  match key {
+    :up => at == 0
+    :down => at == rows.size - 1
+    :left => rows[at].depth == 0
+    :right =>
+      rows[at].state is :leaf | :loading | :open and rows.get(at + 1)?.depth != rows[at].depth + 1
+  }
+}
+
 fn Pair.take_request(edit self, pick: u8) -> Request? {
   if @unanswered.is_empty() { return none }
   request = @unanswered.remove(pick % @unanswered.size)
@@ -149,6 +161,12 @@ fn Pair.compare(edit self) {
   for first in 0..=rows.size + 1 {
     count = (first + @spent.size) % 4
     expect @view.window(first, count) == rows[min(first, rows.size)..].first_items(count)
+  }
+
+  for key in ArrowKey.all {
+    var pressed = copy @view
+    pressed.press(key)
+    expect pressed.rows() != rows or is_dead_end(rows, key)
   }
 
   expect rows.count(row => row.is_active) == min(rows.size, 1)
