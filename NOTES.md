@@ -2,7 +2,7 @@
 
 ## Open questions
 - **Should two views that were each made by `new` always refuse each other's requests?** Today they don't if both are waiting on an equal one: the same node and path, after the same number of requests. Telling them apart takes a random number, for which every importer would have to grant `Random`, or an id that every caller passes in. So the package stays free of ports, and a view is replaced by `reset`, which refuses every earlier answer.
-- **May a branch be closed over a match while the filter is on?** The spec says that every loaded match appears, so here it can't: the branch stays open, and Left goes to its parent.
+- **May a branch be closed over a match while the filter is on?** The spec says that every loaded match appears, so here it can't: the branch stays open. Left first hides any of its children that only `open` had shown, and otherwise goes to its parent. Right enters it, so only `open` brings those children back.
 - **Does a chain of only children take in a leaf, as in `docs/intro.md`?** The spec makes no exception, so by default it does. Many file panels join folders alone, which is `Folding.branches`.
 - **What does revealing a path do to a filter that could hide it?** Here it clears the filter first.
 - **Can loaded children change?** The spec doesn't say so, and here a branch is loaded once. To show a hierarchy that has changed, reset the view.

@@ -31,7 +31,7 @@ pub fn TreeView.select(edit self, id: NodeId) {
 // Up and Down move by one row, and stop at the ends. Right opens the active branch, or goes to its
 // first child. Left closes it, or goes to its parent.
 pub fn TreeView.press(edit self, key: ArrowKey) {
-  claim if key is :left and (old self).active() is some(id) and (old @outline).is_opened(id.index) {
+  claim if key is :left and (old self).active() is some(id) and (old @outline).can_close(id.index) {
     not @outline.is_opened(id.index) and @outline.is_nearest_shown(@marker, old @marker)
   }
 
@@ -55,7 +55,7 @@ fn TreeView.move_by(edit self, rows: Int) {
 
 fn TreeView.close_or_leave(edit self, id: NodeId) {
   row_start = @outline.tree.entries[id.index].chain
-  if @outline.is_opened(id.index) {
+  if @outline.can_close(id.index) {
     @close(id)
   } else if @outline.tree.entries[row_start].parent is some(parent) {
     @select(@id_at(parent))

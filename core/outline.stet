@@ -50,6 +50,21 @@ fn Outline.is_held_open(self, id: Id) -> Bool {
 
 pub fn Outline.is_open(self, id: Id) -> Bool { @is_opened(id) or @is_held_open(id) }
 
+// Whether closing a branch would change what's shown. The filter may be keeping all of its
+// children.
+pub fn Outline.can_close(self, id: Id) -> Bool {
+  claim if not @is_held_open(id) { result == @is_opened(id) }
+
+  if not @is_opened(id) { return false }
+  search = @search else return true
+  children = @tree.entries[id].children
+  for child in children.start..children.end {
+    if not search.filter.keeps(child) { return true }
+  }
+
+  not @is_held_open(id)
+}
+
 // Whether a node is shown whenever its parent is.
 fn Outline.is_listed(self, id: Id) -> Bool {
   if @search is some(search) and search.filter.keeps(id) { return true }

@@ -119,6 +119,12 @@ pub fn Model.select(edit self, node: Str) {
   if @nearest_visible(node) is some(shown) { @marker = shown }
 }
 
+fn Model.rows_after_closing(self, node: Str) -> List<ModelRow> {
+  var closed = copy self
+  closed.close(node)
+  closed.rows()
+}
+
 pub fn Model.press(edit self, key: ArrowKey) {
   @end_reveal(:canceled)
   rows = @rows()
@@ -128,7 +134,7 @@ pub fn Model.press(edit self, key: ArrowKey) {
   match key {
     :up => if at > 0 { @marker = rows[at - 1].nodes[0] }
     :down => if at + 1 < rows.size { @marker = rows[at + 1].nodes[0] }
-    :left if @open.has(last) => @close(last)
+    :left if @rows_after_closing(last) != rows => @close(last)
     :left => if row.nodes[0].size > 1 { @marker = parent_of(row.nodes[0]) }
     :right if row.state is :closed | :failed(_) => @open_chain(last)
     :right => if @visible_children(last).first() is some(child) { @marker = child }
