@@ -77,9 +77,27 @@ fn try_deep(levels: Int, folding: Folding) {
   })
 }
 
+// This takes a fraction of a second, or minutes if each call looks through the whole top level.
+fn try_many_calls(width: Size) {
+  Console.print("{width} top-level branches, under a filter that matches nothing")
+  var view = TreeView<Int>.new(family(1, width, 2))
+  for row in view.rows() { view.open(row.id) }
+  view.set_filter("nothing")
+  deadline = Clock.monotonic() + 20s
+  timed("answer each one's request", () => {
+    while view.next_request() is some(request) {
+      view.deliver(request, family(2, 1, 2))
+      if Clock.monotonic() > deadline { return false }
+    }
+
+    true
+  })
+}
+
 fn main() {
   try_wide(1_000_000, 1, 1_000_001)
   try_wide(10, 6, 1_111_111)
   try_deep(5_000, :everything)
   try_deep(5_000, :off)
+  try_many_calls(200_000)
 }
