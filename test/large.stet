@@ -3,6 +3,7 @@
 import treeview { Folding, Node, TreeView, branch, leaf }
 
 data WrongAnswer { job: Text }
+data TooSlow { job: Text }
 
 fn timed(job: Str, is_right: fn() -> Bool fails treeview.DuplicateKey | treeview.NotRequested) {
   start = Clock.monotonic()
@@ -78,20 +79,39 @@ fn try_deep(levels: Int, folding: Folding) {
 }
 
 // This takes a fraction of a second, or minutes if each call looks through the whole top level.
-fn try_many_calls(width: Size) {
-  Console.print("{width} top-level branches, under a filter that matches nothing")
-  var view = TreeView<Int>.new(family(1, width, 2))
-  for row in view.rows() { view.open(row.id) }
-  view.set_filter("nothing")
-  deadline = Clock.monotonic() + 20s
-  timed("answer each one's request", () => {
-    while view.next_request() is some(request) {
-      view.deliver(request, family(2, 1, 2))
-      if Clock.monotonic() > deadline { return false }
-    }
+fn timed_calls(
+  job: Str,
+  count: Size,
+  call: fn(Size) fails treeview.DuplicateKey | treeview.NotRequested,
+) {
+  start = Clock.monotonic()
+  for at in 0..count {
+    call(at)
+    if Clock.monotonic() - start > 20s { fail TooSlow { job } }
+  }
 
-    true
+  Console.print("  {job}: {(Clock.monotonic() - start).ms()} ms")
+}
+
+// Makes each call that's about one node on every node of a wide top level.
+fn try_many_calls(width: Size, filter: Str, rows: Size) {
+  Console.print("{width} top-level branches, with the filter \"{filter}\"")
+  var view = TreeView<Int>.new(family(1, width, 2))
+  ids = view.rows().map(row => row.id)
+  view.set_filter(filter)
+  timed_calls("open, fail, retry and deliver", width, at => {
+    view.open(ids[at])
+    view.report_failure(view.next_request() else panic("it was opened"), "offline")
+    view.open(ids[at])
+    view.deliver(view.next_request() else panic("it was opened again"), family(2, 1, 2))
   })
+
+  timed_calls("select and close", width, at => {
+    view.select(ids[at])
+    if view.is_open(ids[at]) { view.close(ids[at]) }
+  })
+
+  timed("count the rows", () => view.row_count() == rows)
 }
 
 fn main() {
@@ -99,5 +119,8 @@ fn main() {
   try_wide(10, 6, 1_111_111)
   try_deep(5_000, :everything)
   try_deep(5_000, :off)
-  try_many_calls(200_000)
+  try_many_calls(200_000, "", rows: 200_000)
+  try_many_calls(200_000, "folder", rows: 200_000)
+  try_many_calls(200_000, "folder 199999", rows: 1)
+  try_many_calls(200_000, "nothing", rows: 0)
 }
