@@ -9,8 +9,10 @@ pub type Filter {
   query: Text,
   // Has an item for each node that the filter has seen.
   pub readonly is_kept: List<Bool> = [],
+  pub readonly has_match: Bool = false,
 }
   claim @query == text_search.fold(@text)
+  claim @has_match or every kept in @is_kept { not kept }
 
 pub fn Filter.new(text: Str, tree: Hierarchy) -> Filter {
   claim result.text == text and result.is_kept.size == tree.entries.size and result.is_sound(tree)
@@ -33,6 +35,7 @@ pub fn Filter.catch_up(edit self, tree: Hierarchy) {
   for id in @is_kept.size..tree.entries.size {
     @is_kept.push(false)
     if tree.entries[id].search_label.contains(@query) {
+      @has_match = true
       keep_with_ancestors(edit @is_kept, tree, id)
     }
   }

@@ -75,6 +75,8 @@ fn Outline.is_listed(self, id: Id) -> Bool {
 pub fn Outline.first_shown(self) -> Id? {
   claim if result is some(id) { @is_shown(id) } else { @is_blank() }
 
+  // While there are no rows, each delivery asks this again, so it mustn't search the top level.
+  if @search is some(search) and not search.filter.has_match { return none }
   for id in @tree.roots.start..@tree.roots.end {
     if @is_listed(id) { return id }
   }
