@@ -70,17 +70,19 @@ Moving the marker and getting rows take time in proportion to the visible nodes,
 **Rows**
 - `rows()` has every loaded match, with all of its ancestors. What matches is decided by std's `text_search.fold`, which the proofs take as given.
 - It has all that's in a visible branch that was opened, and without a filter, nothing else but the top level. No node appears twice. What's inside a branch comes straight after it, and siblings are in the order they were delivered.
+- `open` opens its branch, whose children are then loaded or asked for.
 - If there are any rows, exactly one of them is active.
 - `window` returns exactly that slice of `rows()`, and `row_count()`, `active()` and `active_position()` agree with `rows()`.
 
 **The filter and the marker**
 - Clearing the filter restores exactly the branches that were open before it, whatever keys, clicks, loads and other filter texts came between. So does a reveal, except that it may also open branches on the way down its path.
 - After `close`, a Left that closes a branch, or setting or clearing the filter, the marker is on its node if that's visible, and otherwise on the nearest visible ancestor if there is one. Any other call that hides the marked node does the same, apart from a reveal or a reset.
+- Unless a reveal is waiting, only a key, `select`, a reveal or a reset takes the marker from a node that stays visible.
 
 **Loading**
-- A request is waited for from when it's handed out until it's answered or the view is reset, and never after that, so at most one answer is taken. This is about one view: see above for a view that replaces another.
-- An answer is taken just when its request is waited for and, for a delivery, the keys differ. One that's refused changes nothing.
-- Delivered nodes become the children of the branch that asked. Until a reset, `value(id)` and `path_of(id)` give the value and path that a node was delivered with.
+- A request is handed out once. It's waited for from then until it's answered or the view is reset, and never after that, so at most one answer is taken. This is about one view: see above for a view that replaces another.
+- An answer is taken just when its request is waited for and, for a delivery, the keys differ. A reset is taken just when the keys differ. One that's refused changes nothing.
+- Delivered nodes become the children of the branch that asked, as leaves or branches as they were given. Until a reset, `value(id)` and `path_of(id)` give the value and path that a node was delivered with.
 - The ids in the rows and in a new request are never from before a reset. An id that the view `has` lasts until a reset, and never comes back. After that, `select`, `open` and `close` change nothing, and `value` and `path_of` give no answer.
 - A reveal, and each delivery that it waits for, makes at most one request. That's for a branch on the way down its path, which it then waits for. If it ends as `:found`, the marker is on that path's node. No other delivery makes more than one request either.
 

@@ -32,6 +32,7 @@ pub fn TreeView.next_request(edit self) -> Request? {
     request.id.index == old @outline.tree.wanted[0]
       and @has(request.id)
       and @is_waiting_for(request)
+      and not (old self).is_waiting_for(request)
       and not (old self).is_done_with(request)
   }
 

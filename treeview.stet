@@ -71,6 +71,14 @@ pub type TreeView<T: Owned> {
       @outline.is_nearest_shown(@marker, old @marker)
     }
   }
+  // Only the user or a reveal takes the marker from a node that stays visible.
+  claim every pub method except [press, select, reveal_path, reset] {
+    if (old @outline).is_shown(old @marker)
+        and @outline.is_shown(old @marker)
+        and not (old self).is_revealing() {
+      @marker == old @marker
+    }
+  }
   // A request is waited for until it's answered, and never again after that.
   claim every pub method except [deliver, report_failure, reset] {
     every request: Request {
@@ -110,6 +118,7 @@ pub fn TreeView.new(take roots: List<Node<T>>, folding: Folding = :everything) -
 // own. The folding stays as it was unless one is given. If it fails, nothing changes.
 pub fn TreeView.reset(edit self, take roots: List<Node<T>>, folding: Folding? = none)
     fails DuplicateKey {
+  claim fails == has_duplicate_keys(old roots)
   claim if fails { identical(self, old self) } else { @holds_from(0, old roots, []) }
   claim every request: Request {
     if succeeds and (old self).is_waiting_for(request) { @is_done_with(request) }
@@ -151,6 +160,7 @@ spec fn TreeView.holds_from(self, first: Id, nodes: [Node<T>], above: [Text]) ->
     identical(@values[first + at], node.value)
       and entry.path == above + [node.key]
       and entry.label == unicode.nfc(node.label)
+      and (entry.load is :leaf) == not node.is_branch
   }
 }
 
@@ -191,6 +201,7 @@ pub fn TreeView.is_open(self, id: NodeId) -> Bool { @has(id) and @outline.is_ope
 // opens too, so one call opens a whole chain. On a leaf it does nothing.
 pub fn TreeView.open(edit self, id: NodeId) {
   claim @has(id) or identical(self, old self)
+  claim if @has(id) { @outline.has_opened(id.index) }
 
   if @has(id) { @outline.open_chain(id.index) }
 }

@@ -191,6 +191,7 @@ pub fn Outline.open(edit self, id: Id) {
 // Opens a branch and the only children that are folded after it, as far as they're loaded.
 pub fn Outline.open_chain(edit self, id: Id) {
   claim terminates
+  claim @has_opened(id)
   claim only_queues(old @tree, @tree) and @tree.wanted.size <= old @tree.wanted.size + 1
   claim filter_shields(old self, self) and closes_nothing(old self, self)
   claim hides_nothing(old self, self) and @is_blank() == (old self).is_blank()
@@ -198,6 +199,7 @@ pub fn Outline.open_chain(edit self, id: Id) {
   var next: Id? = id
   while next is some(link) {
     invariant @tree.wanted.size <= old @tree.wanted.size + if next is none { 1 } else { 0 }
+    invariant next == id or @has_opened(id)
     invariant only_queues(old @tree, @tree)
     invariant filter_shields(old self, self) and closes_nothing(old self, self)
     invariant hides_nothing(old self, self) and @is_blank() == (old self).is_blank()
@@ -296,6 +298,13 @@ pub spec fn Outline.is_match(self, id: Id) -> Bool {
   @filter_text() is some(text)
     and @tree.entries.get(id) is some(entry)
     and text_search.fold(entry.label).contains(text_search.fold(text))
+}
+
+// Whether a node is a leaf, or else is open, with its children here or on their way.
+pub spec fn Outline.has_opened(self, id: Id) -> Bool {
+  @tree.entries.get(id) is some(entry)
+    and (entry.load is :leaf
+      or (@is_opened(id) and entry.load is :queued | :requested(_) | :loaded))
 }
 
 // A change that's made under a filter keeps that filter, and leaves alone what's open without it.
