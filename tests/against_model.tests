@@ -17,6 +17,7 @@ type Step =
   | set_filter(u8)
   | reveal_path(u8)
   | reset
+  | collect_requests(Bool)
 
 // A capital is a branch, and a small letter is a leaf.
 const families: List<Text> = ["A", "B", "c", "AB", "Ba", "CbA", "ABC", "bc", ""]
@@ -27,6 +28,8 @@ type Pair {
   view: TreeView<Text>,
   model: Model,
   seen: Map<Text, NodeId> = Map(),
+  // While this is false, requests are left in the view's queue.
+  is_collecting: Bool = true,
   unanswered: List<Request> = [],
   // Those that were answered, or made before a reset.
   spent: List<Request> = [],
@@ -106,6 +109,7 @@ fn Pair.apply(edit self, step: Step) {
       @view.reveal_path(target.char_list().map(key => "{key}"))
       @model.reveal_path(target)
     }
+    :collect_requests(is_collecting) => @is_collecting = is_collecting
     :reset => {
       @view.reset(roots())
       @model = new_model(@model.folding)
@@ -137,8 +141,7 @@ fn Pair.take_request(edit self, pick: u8) -> Request? {
   request
 }
 
-fn Pair.compare(edit self) {
-  @model.settle()
+fn Pair.compare_requests(edit self) {
   var requested = List<Text>()
   while @view.next_request() is some(request) {
     requested.push(request.path.join(""))
@@ -146,6 +149,11 @@ fn Pair.compare(edit self) {
   }
 
   expect requested == replace(edit @model.requests, [])
+}
+
+fn Pair.compare(edit self) {
+  @model.settle()
+  if @is_collecting { @compare_requests() }
   expect @view.reveal_outcome() == @model.outcome
   expect @view.is_revealing() == (@model.target is not none)
 
@@ -193,7 +201,9 @@ test "the view agrees with the model" (folding: Folding, steps: List<Step>) {
 // Generated lists are too short to grow a deep tree, and these runs lean toward loading.
 test "the view agrees with the model over long sessions" {
   var pair = Pair(each(Folding.all)), rng = random.new(each(0..20))
+  collect_every = each(1, 5)
   for at in 0..400 {
+    pair.is_collecting = at % collect_every == 0
     if at == 300 { pair.apply(:reset) }
     pick = u8(rng.below(256))
     if at >= 300 { pair.apply(:click_stale(pick)) }
