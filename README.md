@@ -58,11 +58,15 @@ fn main() {
 | `set_filter(text)`, `clear_filter()`, `filter_text()` | Show just the loaded nodes whose labels contain the text, ignoring case and accents, and their ancestors. |
 | `reveal_path(keys)` | Clears the filter, opens the way to a node one load at a time, and marks it. `is_revealing()` and `reveal_outcome()` say how that's going. |
 | `rows()`, `window(first, count)`, `row_count()` | Return the rows. Each has an `id`, `parts` (its nodes, with the spans that match), `depth`, `guides`, `state` and `is_active`. |
-| `active()`, `active_position()` | Return the active row's id, and its position for scrolling. |
+| `active()`, `active_position()` | Return the active row's id, and its position for scrolling. In a chain, that's the last node's id, even if an earlier one was selected or revealed. |
 | `value(id)`, `path_of(id)`, `is_open(id)` | Read a node. Use an id only with the view that it came from, since another view may take it for one of its own. |
 | `has(id)` | Says whether an id still refers to a node. One from before a reset doesn't: `select`, `open` and `close` ignore it, it isn't open, and `value` and `path_of` panic. |
 
-A branch is loaded once, so call `reset` when the hierarchy changes. **Don't replace the view by a new one while a load is under way.** Two views that are made and used alike make equal requests, so the new one could take the old one's answer. [NOTES.md](NOTES.md) has the finer rules.
+A branch is loaded once, so call `reset` when the hierarchy changes. **Don't replace the view by a new one while a load is under way.** Two views that are made and used alike make equal requests, so the new one could take the old one's answer.
+
+**If your hierarchy can have a cycle, call `report_failure` when `request.path` is too long.** Opening a chain of only children asks for links until it ends, so on a cycle the loop above would never finish.
+
+[NOTES.md](NOTES.md) has the finer rules.
 
 Moving the marker and getting rows take time in proportion to the visible nodes, and a new filter in proportion to the loaded ones. With a million rows visible, each takes under 0.1 s, or 0.4 s for all of `rows()`, so draw a long view with `window`.
 
@@ -96,4 +100,4 @@ These are compared with a plain model over random sessions:
 - Which loads are asked for when a branch is opened.
 - That a reveal finds a path that's there, when it ends as missing, failed or canceled, and what a reset forgets.
 
-The rows' labels and the spans to highlight are checked on generated labels and filters.
+Apart from the model, random sessions check that each key does something unless it's at a dead end, that a closed chain stops loading, and that a reveal asks for nothing once it's canceled or replaced. The rows' labels and the spans to highlight are checked on generated labels and filters.

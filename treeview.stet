@@ -206,8 +206,8 @@ pub fn TreeView.open(edit self, id: NodeId) {
   if @has(id) { @outline.open_chain(id.index) }
 }
 
-// Closes a branch. The branches inside it are as they were when it's next opened. If it hides the
-// active row, the marker moves to the nearest visible ancestor. Matches of the filter stay
+// Closes a branch. The branches below its chain are as they were when it's next opened. If it hides
+// the active row, the marker moves to the nearest visible ancestor. Matches of the filter stay
 // visible, so a branch that has some only hides its other children.
 pub fn TreeView.close(edit self, id: NodeId) {
   claim @has(id) or identical(self, old self)
