@@ -23,7 +23,7 @@
 ## Other rules
 - Top-level nodes have no guides, and are never folded into each other.
 - A chain is folded by the children that were delivered, and not by those that the filter leaves. Its row has only the nodes that are visible, and the keys open and close the last of them.
-- Opening a chain keeps asking for its next link until it ends or any of its links is closed. A change of filter also stops it, and a reveal that goes through it takes it over. Closing a branch above the chain doesn't stop it.
+- Opening a chain keeps asking for its next link until it ends or any of its links is closed. It also stops at a link that arrives under a different filter, and a reveal that goes through it takes it over. Closing a branch above the chain doesn't stop it.
 - A reset forgets what was open, the marker, the filter, any reveal, and the requests that weren't collected.
 - A closed branch remembers which branches inside it were open, though opening it opens the whole of its own chain.
 - A branch whose load failed stays open and shows why. Opening it again, by Right or by a reveal, makes a new request.

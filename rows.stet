@@ -107,7 +107,7 @@ pub fn TreeView.window(self, first: Size, count: Size) -> List<Row> {
   end = min(first + count, chains.size)
   depths = chains.map(chain => @outline.tree.entries[chain[0]].depth)
   row_guides = guides.guides_between(depths, start, end)
-  rows = List.filled_by(end - start, at => { @row_of(chains[start + at], row_guides[at]) })
+  rows = List.filled_by(end - start, at => @row_of(chains[start + at], row_guides[at]))
 
   prove if rows.size == chains.size { nodes_in(rows) == shown } by {
     flat_map_same(rows, row => row.parts.map(part => part.id.index), chains, chain => chain)
