@@ -54,12 +54,10 @@ fn TreeView.move_by(edit self, rows: Int) {
 }
 
 fn TreeView.close_or_leave(edit self, id: NodeId) {
-  row_start = @outline.tree.entries[id.index].chain
-  if @outline.can_close(id.index) {
-    @close(id)
-  } else if @outline.tree.entries[row_start].parent is some(parent) {
-    @select(@id_at(parent))
-  }
+  if @outline.can_close(id.index) { return @close(id) }
+  var row_start = id.index
+  while @outline.tree.folded_parent(row_start) is some(link) { row_start = link }
+  if @outline.tree.entries[row_start].parent is some(parent) { @select(@id_at(parent)) }
 }
 
 fn TreeView.open_or_enter(edit self, id: NodeId) {

@@ -97,16 +97,10 @@ pub fn TreeView.window(self, first: Size, count: Size) -> List<Row> {
 
   shown = @outline.shown_nodes()
   chains = chains_of(@outline, shown)
-  prove every chain in chains {
-    if chain.has(@marker) { chain.last() == @outline.last_in_row(@marker) }
-  } by {
-    outline.runs_end_with_their_rows(@outline, shown)
-  }
-
+  proof outline.rows_are_together(@outline, shown)
   start = min(first, chains.size)
   end = min(first + count, chains.size)
-  depths = chains.map(chain => @outline.tree.entries[chain[0]].depth)
-  row_guides = guides.guides_between(depths, start, end)
+  row_guides = guides.guides_between(depths_of(@outline.tree, chains), start, end)
   rows = List.filled_by(end - start, at => @row_of(chains[start + at], row_guides[at]))
 
   prove if rows.size == chains.size { nodes_in(rows) == shown } by {
@@ -124,7 +118,7 @@ fn TreeView.row_of(self, chain: [Id], row_guides: [Guide]) -> Row {
   Row {
     id: @id_at(last),
     parts: chain.map(id => part_of(@outline, @id_at(id))),
-    depth: @outline.tree.entries[last].depth,
+    depth: row_guides.size,
     guides: copy row_guides,
     state: state_of(@outline, last),
     is_active: chain.has(@marker),
@@ -136,8 +130,38 @@ fn chains_of(outline: Outline, shown: [Id]) -> List<[Id]> {
   from shown
   claim result.size <= shown.size
   claim result.flat_map(chain => chain) == shown
+  claim every chain in result { chain.size > 0 }
+  claim if outline.keeps_rows_together(shown) {
+    every chain in result {
+      every id in chain { outline.last_in_row(id) == chain[chain.size - 1] }
+    }
+  }
 
-  shown.chunks_by(id => outline.tree.entries[id].chain)
+  var chains = List<[Id]>(), start: Size = 0
+  for at, id in shown {
+    if at == shown.size - 1 or outline.row_child(id) is none {
+      chains.push(shown[start..at + 1])
+      start = at + 1
+    }
+  }
+
+  chains
+}
+
+// Depths aren't stored, since a chain that joins or splits would change all of those below it.
+fn depths_of(tree: Hierarchy, chains: [[Id]]) -> List<Size> {
+  claim result.size == chains.size
+
+  var depths = List<Size>()
+  var lineage = List<Id>()  // The last nodes of the previous row and its ancestors.
+  for chain in chains {
+    parent = tree.entries[chain[0]].parent
+    while lineage.last() is some(upper) and parent != upper { lineage.pop() }
+    depths.push(lineage.size)
+    lineage.push(chain[chain.size - 1])
+  }
+
+  depths
 }
 
 fn part_of(outline: Outline, id: NodeId) -> Part {

@@ -39,10 +39,6 @@ pub data Entry {
   parent: Id?,
   // The keys from the top level down to this node.
   path: ProofOnly<List<Text>>,
-  // The first node of this one's row, which is itself unless it's folded into its parent's.
-  chain: Id,
-  // The depth of that row.
-  depth: Size,
   load: Load,
   children: Siblings = Siblings { start: 0, end: 0 },
 }
@@ -71,13 +67,6 @@ pub type Hierarchy {
   }
   // Only a loaded branch has children, so a delivery never replaces any.
   claim every entry in @entries { entry.load is :loaded or entry.children.size() == 0 }
-  // A node starts a row, or else it's an only child in its parent's.
-  claim every id, entry in @entries {
-    entry.chain == id
-      or (entry.parent is some(parent)
-        and @entries[parent].chain == entry.chain
-        and @entries[parent].children.size() == 1)
-  }
   claim every entry in @entries { entry.search_label == text_search.fold(entry.label) }
   claim every entry in @entries { entry.path == path_at(@entries, entry.parent) + [entry.key] }
   claim every entry in @entries {
@@ -98,20 +87,14 @@ pub fn Hierarchy.new(
   above: ProofOnly<List<Text>> = proof_only([])
   Hierarchy {
     folding,
-    entries: List.filled_by(roots.size, id => new_entry(roots[id], none, above, id, 0)),
+    entries: List.filled_by(roots.size, id => new_entry(roots[id], none, above)),
     roots: Siblings { start: 0, end: roots.size },
     wanted: Deque(),
     next_number,
   }
 }
 
-fn new_entry(
-  node: Description,
-  parent: Id?,
-  above: ProofOnly<List<Text>>,
-  chain: Id,
-  depth: Size,
-) -> Entry {
+fn new_entry(node: Description, parent: Id?, above: ProofOnly<List<Text>>) -> Entry {
   // Some file systems store Korean and Japanese names decomposed, which isn't how they're typed.
   label = unicode.nfc(node.label)
   Entry {
@@ -120,8 +103,6 @@ fn new_entry(
     label,
     parent,
     path: proof_only(above + [node.key]),
-    chain,
-    depth,
     load: if node.is_branch { :unloaded } else { :leaf },
   }
 }
@@ -160,11 +141,17 @@ pub fn Hierarchy.find_child(self, parent: Id?, key: Str) -> Id? {
 // Returns the only child that shares a node's row, if it has one.
 pub fn Hierarchy.folded_child(self, id: Id) -> Id? {
   children = @entries[id].children
-  if children.size() == 1 and @entries[children.start].chain == @entries[id].chain {
+  if children.size() == 1 and @folding.joins(@entries[children.start].load is not :leaf) {
     children.start
   } else {
     none
   }
+}
+
+// Returns the parent whose row a node shares, if there is one.
+pub fn Hierarchy.folded_parent(self, id: Id) -> Id? {
+  parent = try @entries[id].parent
+  if @folded_child(parent) == id { parent } else { none }
 }
 
 // Asks for a branch's children, unless they're here or on their way.
@@ -207,8 +194,6 @@ pub fn Hierarchy.add_children(edit self, parent: Id, children: [Description]) {
   }
 
   start = @entries.size
-  chain = @entries[parent].chain
-  depth = @entries[parent].depth
   above = @entries[parent].path
   for at, child in children {
     invariant @entries.size == start + at and identical(@entries[..start], old @entries)
@@ -216,17 +201,12 @@ pub fn Hierarchy.add_children(edit self, parent: Id, children: [Description]) {
       entry = @entries[start + done]
       entry.is_made_from(children[done], parent)
         and entry.children.end == 0
-        and (entry.chain == start + done or (entry.chain == chain and children.size == 1))
         and entry.load is :unloaded | :leaf
         and entry.path == above + [entry.key]
         and entry.search_label == text_search.fold(entry.label)
     }
 
-    if children.size == 1 and @folding.joins(child.is_branch) {
-      @entries.push(new_entry(child, parent, above, chain, depth))
-    } else {
-      @entries.push(new_entry(child, parent, above, @entries.size, depth + 1))
-    }
+    @entries.push(new_entry(child, parent, above))
   }
 
   @entries[parent].load = :loaded

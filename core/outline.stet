@@ -102,13 +102,21 @@ pub fn Outline.nearest_shown(self, id: Id) -> Id? {
   }
 }
 
+// Returns the node that comes after this one in its row.
+pub fn Outline.row_child(self, id: Id) -> Id? {
+  claim result == @next_in_row(id)
+
+  child = try @tree.folded_child(id)
+  if @is_listed(child) { child } else { none }
+}
+
 // Returns the last node in the row that a node has whenever it's shown.
 pub fn Outline.row_end(self, id: Id) -> Id {
   claim terminates
   claim result == @last_in_row(id)
 
   var last = id
-  while @tree.folded_child(last) is some(child) and @is_listed(child) {
+  while @row_child(last) is some(child) {
     invariant @last_in_row(last) == @last_in_row(id)
     decreases @tree.entries.size - last
 
@@ -221,7 +229,14 @@ pub fn Outline.is_opening_chain(self, id: Id) -> Bool {
     @opened_as_chain.has(id)
   }
 
-  is_asked_for and @row_end(@tree.entries[id].chain) == @row_end(id)
+  if not is_asked_for { return false }
+  var link = id
+  while @tree.folded_parent(link) is some(parent) {
+    if not @is_listed(link) { return false }
+    link = parent
+  }
+
+  true
 }
 
 pub fn Outline.close(edit self, id: Id) {
@@ -277,7 +292,7 @@ pub spec fn Outline.first_shown_from(self, id: Id) -> Id? {
   @first_shown_from(try @tree.entries.get(id)?.parent)
 }
 
-spec fn Outline.next_in_row(self, id: Id) -> Id? {
+pub spec fn Outline.next_in_row(self, id: Id) -> Id? {
   claim if result is some(child) {
     id < child < @tree.entries.size and @tree.parent_of(child) == id
   }
