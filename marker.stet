@@ -63,7 +63,7 @@ fn TreeView.close_or_leave(edit self, id: NodeId) {
 fn TreeView.open_or_enter(edit self, id: NodeId) {
   match state_of(@outline, id.index) {
     :closed | :failed(_) => @open(id)
-    :open => if @outline.tree.entries[id.index].children.size() > 0 { @move_by(1) }
+    :open => if @outline.tree.entries[id.index].children.size > 0 { @move_by(1) }
     :leaf | :loading => {}
   }
 }

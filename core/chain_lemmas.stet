@@ -60,9 +60,9 @@ proof fn leading_is_transitive(tree: Hierarchy, upper: Id, middle: Id, id: Id) {
 }
 
 proof fn passes_only_child(tree: Hierarchy, upper: Id, id: Id) {
-  require upper < tree.entries.size and tree.entries[upper].children.size() == 1
+  require upper < tree.entries.size and tree.entries[upper].children.size == 1
   claim if tree.leads_to(upper, id) and id != upper {
-    tree.leads_to(tree.entries[upper].children.start, id)
+    tree.leads_to(tree.entries[upper].children[0], id)
   }
 
   decreases id

@@ -25,12 +25,6 @@ table Folding.joins(self, is_branch: Bool) -> Bool {
   _           | _    => false
 }
 
-// Siblings arrive together, so they're the ids in start..end.
-pub data Siblings { start: Id, end: Id } where start <= end
-
-pub fn Siblings.size(self) -> Size { @end - @start }
-pub fn Siblings.has(self, id: Id) -> Bool { @start <= id < @end }
-
 pub data Entry {
   key: Text,
   label: Text,
@@ -39,34 +33,32 @@ pub data Entry {
   parent: Id?,
   // The keys from the top level down to this node.
   path: ProofOnly<List<Text>>,
+  // Where this node is among its siblings.
+  position: ProofOnly<Size>,
   load: Load,
-  children: Siblings = Siblings { start: 0, end: 0 },
+  children: List<Id> = [],
 }
 
 pub type Hierarchy {
   pub readonly folding: Folding,
   pub readonly entries: List<Entry>,
-  pub readonly roots: Siblings,
+  pub readonly roots: List<Id>,
   // The branches that are loading, but that the caller hasn't been asked about yet.
   pub readonly wanted: Deque<Id>,
   pub readonly next_number: RequestNumber,
 }
-  claim @roots.start == 0 and @roots.end <= @entries.size
-  claim every id in @roots.start..@roots.end { @entries[id].parent is none }
   // The links up and the links down agree.
   claim every id, entry in @entries {
     if entry.parent is some(parent) {
-      parent < id and @entries[parent].children.has(id)
+      parent < id and @entries[parent].children.get(entry.position) == id
     } else {
-      @roots.has(id)
+      @roots.get(entry.position) == id
     }
   }
-  claim every id, entry in @entries {
-    entry.children.end <= @entries.size
-      and every child in entry.children.start..entry.children.end { @entries[child].parent == id }
-  }
+  claim are_children(@entries, @roots, none)
+  claim every id, entry in @entries { are_children(@entries, entry.children, id) }
   // Only a loaded branch has children, so a delivery never replaces any.
-  claim every entry in @entries { entry.load is :loaded or entry.children.size() == 0 }
+  claim every entry in @entries { entry.load is :loaded or entry.children.size == 0 }
   claim every entry in @entries { entry.search_label == text_search.fold(entry.label) }
   claim every entry in @entries { entry.path == path_at(@entries, entry.parent) + [entry.key] }
   claim every entry in @entries {
@@ -87,14 +79,14 @@ pub fn Hierarchy.new(
   above: ProofOnly<List<Text>> = proof_only([])
   Hierarchy {
     folding,
-    entries: List.filled_by(roots.size, id => new_entry(roots[id], none, above)),
-    roots: Siblings { start: 0, end: roots.size },
+    entries: List.filled_by(roots.size, id => new_entry(roots[id], none, above, id)),
+    roots: List.filled_by(roots.size, id => id),
     wanted: Deque(),
     next_number,
   }
 }
 
-fn new_entry(node: Description, parent: Id?, above: ProofOnly<List<Text>>) -> Entry {
+fn new_entry(node: Description, parent: Id?, above: ProofOnly<List<Text>>, at: Size) -> Entry {
   // Some file systems store Korean and Japanese names decomposed, which isn't how they're typed.
   label = unicode.nfc(node.label)
   Entry {
@@ -103,6 +95,7 @@ fn new_entry(node: Description, parent: Id?, above: ProofOnly<List<Text>>) -> En
     label,
     parent,
     path: proof_only(above + [node.key]),
+    position: proof_only(at),
     load: if node.is_branch { :unloaded } else { :leaf },
   }
 }
@@ -124,25 +117,25 @@ pub fn Hierarchy.path_of(self, id: Id) -> List<Text> {
   path
 }
 
+// With no parent, this is the top level.
+pub fn Hierarchy.children_of(self, parent: Id?) -> [Id] {
+  if parent is some(id) { @entries[id].children } else { @roots }
+}
+
 // Finds a child by its key. With no parent, it looks at the top level.
 pub fn Hierarchy.find_child(self, parent: Id?, key: Str) -> Id? {
   claim if result is some(id) {
     id < @entries.size and @entries[id].parent == parent and @entries[id].key == key
   }
 
-  siblings = if parent is some(id) { @entries[id].children } else { @roots }
-  for id in siblings.start..siblings.end {
-    if @entries[id].key == key { return id }
-  }
-
-  none
+  @children_of(parent).first_where(id => @entries[id].key == key)
 }
 
 // Returns the only child that shares a node's row, if it has one.
 pub fn Hierarchy.folded_child(self, id: Id) -> Id? {
   children = @entries[id].children
-  if children.size() == 1 and @folding.joins(@entries[children.start].load is not :leaf) {
-    children.start
+  if children.size == 1 and @folding.joins(@entries[children[0]].load is not :leaf) {
+    children[0]
   } else {
     none
   }
@@ -183,8 +176,7 @@ pub fn Hierarchy.add_children(edit self, parent: Id, children: [Description]) {
   require @entries[parent].load is :requested(_)
 
   claim @entries.size == old @entries.size + children.size
-  claim @entries[parent].children.start == old @entries.size
-  claim @entries[parent].children.end == @entries.size
+  claim @entries[parent].children == range_list(old @entries.size, @entries.size)
   claim every at, child in children { @entries[old @entries.size + at].is_made_from(child, parent) }
   claim extends(old @entries, @entries)
   claim every id: Id {
@@ -200,23 +192,30 @@ pub fn Hierarchy.add_children(edit self, parent: Id, children: [Description]) {
     invariant every done in 0..at {
       entry = @entries[start + done]
       entry.is_made_from(children[done], parent)
-        and entry.children.end == 0
+        and entry.children.is_empty()
+        and entry.position == done
         and entry.load is :unloaded | :leaf
         and entry.path == above + [entry.key]
         and entry.search_label == text_search.fold(entry.label)
     }
 
-    @entries.push(new_entry(child, parent, above))
+    @entries.push(new_entry(child, parent, above, at))
   }
 
   @entries[parent].load = :loaded
-  @entries[parent].children = Siblings { start, end: @entries.size }
+  @entries[parent].children = List.filled_by(children.size, at => start + at)
 }
 
 pub fn Hierarchy.fail_load(edit self, id: Id, reason: Str) {
   require @entries[id].load is :requested(_)
 
   @entries[id].load = :failed(reason)
+}
+
+spec fn are_children(entries: [Entry], ids: [Id], parent: Id?) -> Bool {
+  every at, id in ids {
+    id < entries.size and entries[id].parent == parent and entries[id].position == at
+  }
 }
 
 pub spec fn Entry.is_made_from(self, node: Description, parent: Id?) -> Bool {
@@ -262,6 +261,17 @@ pub spec fn Hierarchy.leads_to(self, upper: Id, id: Id) -> Bool {
 
 pub spec fn Hierarchy.parent_of(self, id: Id) -> Id? { @entries.get(id)?.parent }
 
+pub spec fn Hierarchy.is_child(self, id: Id, parent: Id?) -> Bool {
+  id < @entries.size and @entries[id].parent == parent
+}
+
+// Whether a node was delivered ahead of its sibling.
+pub spec fn Hierarchy.is_before(self, id: Id, sibling: Id) -> Bool {
+  id < @entries.size
+    and sibling < @entries.size
+    and @entries[id].position < @entries[sibling].position
+}
+
 // Whether `id` is the parent of `child`, or is inside that parent. Everything is inside the top
 // level.
 pub spec fn Hierarchy.is_within_parent_of(self, id: Id, child: Id) -> Bool {
@@ -269,13 +279,12 @@ pub spec fn Hierarchy.is_within_parent_of(self, id: Id, child: Id) -> Bool {
 }
 
 // Whether nodes are in the order of an outline. Each comes straight after its parent or something
-// else inside its parent, and siblings come in the order of their ids, which is how they were
-// delivered.
+// else inside its parent, and siblings come in the order they were delivered.
 pub spec fn Hierarchy.is_in_order(self, nodes: [Id]) -> Bool {
   every at, id in nodes {
     (if at == 0 { @parent_of(id) is none } else { @is_within_parent_of(nodes[at - 1], id) })
       and every earlier in 0..at {
-        if @parent_of(nodes[earlier]) == @parent_of(id) { nodes[earlier] < id }
+        if @parent_of(nodes[earlier]) == @parent_of(id) { @is_before(nodes[earlier], id) }
       }
   }
 }

@@ -6,7 +6,7 @@ test "children are linked to their parent" {
   tree.want_children(1)
   _ = tree.take_wanted()
   tree.add_children(1, [file("c"), file("d")])
-  expect tree.entries[1].children == Siblings { start: 2, end: 4 }
+  expect tree.entries[1].children == [2, 3]
   expect tree.path_of(0) == ["a"] and tree.path_of(3) == ["b", "d"]
 }
 

@@ -2,7 +2,7 @@
 import text_search
 
 import ./filter { Filter }
-import ./hierarchy { Description, Hierarchy, Id, RequestNumber, Siblings, extends, only_queues }
+import ./hierarchy { Description, Hierarchy, Id, RequestNumber, extends, only_queues }
 
 part chain_lemmas, outline_lemmas
 
@@ -40,12 +40,7 @@ fn Outline.is_held_open(self, id: Id) -> Bool {
     })
 
   search = @search else return false
-  children = @tree.entries[id].children
-  for child in children.start..children.end {
-    if search.filter.keeps(child) { return true }
-  }
-
-  false
+  @tree.entries[id].children.any(child => search.filter.keeps(child))
 }
 
 pub fn Outline.is_open(self, id: Id) -> Bool { @is_opened(id) or @is_held_open(id) }
@@ -57,12 +52,7 @@ pub fn Outline.can_close(self, id: Id) -> Bool {
 
   if not @is_opened(id) { return false }
   search = @search else return true
-  children = @tree.entries[id].children
-  for child in children.start..children.end {
-    if not search.filter.keeps(child) { return true }
-  }
-
-  not @is_held_open(id)
+  @tree.entries[id].children.any(child => not search.filter.keeps(child)) or not @is_held_open(id)
 }
 
 // Whether a node is shown whenever its parent is.
@@ -77,7 +67,7 @@ pub fn Outline.first_shown(self) -> Id? {
 
   // While there are no rows, each delivery asks this again, so it mustn't search the top level.
   if @search is some(search) and not search.filter.has_match { return none }
-  for id in @tree.roots.start..@tree.roots.end {
+  for id in @tree.roots {
     if @is_listed(id) { return id }
   }
 
@@ -137,7 +127,7 @@ pub fn Outline.shown_nodes(self) -> List<Id> {
   }
 
   var shown = List<Id>(), stack = List<Id>()
-  @push_listed(edit stack, @tree.roots)
+  @push_listed(edit stack, none)
   while stack.pop() is some(id) {
     invariant every each in shown { @is_shown(each) and @has_parent_among(each, shown) }
     invariant every each in stack { @is_shown(each) and @has_parent_among(each, shown) }
@@ -154,7 +144,7 @@ pub fn Outline.shown_nodes(self) -> List<Id> {
     spec waiting = stack
     shown.push(id)
     proof pigeonhole_in_range(shown, each => each, 0, @tree.entries.size)
-    if @is_open(id) { @push_listed(edit stack, @tree.entries[id].children) }
+    if @is_open(id) { @push_listed(edit stack, id) }
     proof step_keeps_order(@tree, earlier, waiting, id, stack)
   }
 
@@ -167,20 +157,20 @@ pub fn Outline.shown_nodes(self) -> List<Id> {
   shown
 }
 
-fn Outline.push_listed(self, edit stack: List<Id>, siblings: Siblings) {
-  proved require siblings.end <= @tree.entries.size
-  proved require stack.all_distinct(id => id), every id in stack { not siblings.has(id) }
+fn Outline.push_listed(self, edit stack: List<Id>, parent: Id?) {
+  proved require stack.all_distinct(id => id), every id in stack { @tree.parent_of(id) != parent }
   claim stack.all_distinct(id => id)
-  claim every id in stack { (old stack).has(id) or (siblings.has(id) and @is_listed(id)) }
+  claim every id in stack {
+    (old stack).has(id) or (@tree.is_child(id, parent) and @is_listed(id))
+  }
+
   claim every id in old stack { stack.has(id) }
-  claim has_pushed(old stack, stack, siblings)
-  claim every id in siblings.start..siblings.end {
+  claim has_pushed(@tree, old stack, stack, parent)
+  claim every id in @tree.children_of(parent) {
     if @is_listed(id) { stack.has(id) }
   }
 
-  for id in reverse siblings.start..siblings.end {
-    invariant every each in stack { not siblings.start <= each < id }
-
+  for id in reverse @tree.children_of(parent) {
     if @is_listed(id) { stack.push(id) }
   }
 }
@@ -330,7 +320,7 @@ pub spec fn filter_shields(before: Outline, after: Outline) -> Bool {
 
 // Whether nothing at the top level is shown, and so nothing at all.
 pub spec fn Outline.is_blank(self) -> Bool {
-  every id in @tree.roots.start..@tree.roots.end { not @is_listed(id) }
+  every id in @tree.roots { not @is_listed(id) }
 }
 
 pub spec fn closes_nothing(before: Outline, after: Outline) -> Bool {

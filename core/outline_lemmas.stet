@@ -89,12 +89,13 @@ pub proof fn blank_shows_nothing(outline: Outline, id: Id) {
   if outline.tree.entries.get(id)?.parent is some(parent) { blank_shows_nothing(outline, parent) }
 }
 
-// Whether some of the siblings were pushed, the last of them first.
-spec fn has_pushed(before: [Id], after: [Id], siblings: Siblings) -> Bool {
+// Whether some of a parent's children were pushed, the last of them first.
+spec fn has_pushed(tree: Hierarchy, before: [Id], after: [Id], parent: Id?) -> Bool {
   before.size <= after.size
     and after[..before.size] == before
     and every at in before.size..after.size {
-      siblings.has(after[at]) and every below in before.size..at { after[below] > after[at] }
+      tree.is_child(after[at], parent)
+        and every below in before.size..at { tree.is_before(after[at], after[below]) }
     }
 }
 
@@ -108,18 +109,20 @@ spec fn walks_in_order(tree: Hierarchy, walked: [Id], stack: [Id]) -> Bool {
       tree.is_within_parent_of(walked[walked.size - 1], id)
     })
       and (every done in walked {
-        if tree.parent_of(done) == tree.parent_of(id) { done < id }
+        if tree.parent_of(done) == tree.parent_of(id) { tree.is_before(done, id) }
       })
       and every above in at + 1..stack.size {
         tree.is_within_parent_of(stack[above], id)
-          and if tree.parent_of(stack[above]) == tree.parent_of(id) { stack[above] < id }
+          and if tree.parent_of(stack[above]) == tree.parent_of(id) {
+            tree.is_before(stack[above], id)
+          }
       }
   }
 }
 
 proof fn step_keeps_order(tree: Hierarchy, walked: [Id], waiting: [Id], id: Id, stack: [Id]) {
   require id < tree.entries.size and walks_in_order(tree, walked, waiting + [id])
-  require has_pushed(waiting, stack, tree.entries[id].children)
+  require has_pushed(tree, waiting, stack, id)
   require every each in walked { tree.parent_of(each) != id }
   require every each in waiting { tree.parent_of(each) != id }
   claim walks_in_order(tree, walked + [id], stack)
