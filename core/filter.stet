@@ -8,77 +8,78 @@ pub type Filter {
   // The text without case or accents, as in an entry's `search_label`.
   query: Text,
   // Has an item for each node that the filter has seen.
-  pub readonly is_kept: List<Bool> = [],
-  pub readonly has_match: Bool = false,
+  pub readonly is_kept: List<Bool>,
+  // How many of each node's children are kept. When a match is lost, this says which ancestors go
+  // with it, without a search through their other children.
+  kept_children: List<Size>,
+  kept_roots: Size = 0,
 }
   claim @query == text_search.fold(@text)
-  claim @has_match or every kept in @is_kept { not kept }
+  claim @kept_children.size == @is_kept.size
 
 pub fn Filter.new(text: Str, tree: Hierarchy) -> Filter {
-  claim result.text == text and result.is_kept.size == tree.entries.size and result.is_sound(tree)
+  claim result.text == text and result.is_right(tree)
 
-  var filter = Filter { text, query: text_search.fold(text) }
-  filter.catch_up(tree)
+  var filter = Filter {
+    text,
+    query: text_search.fold(text),
+    is_kept: List.filled(tree.entries.size, false),
+    kept_children: List.filled(tree.entries.size, 0),
+  }
+
+  // Going backward reaches children before their parents.
+  for id in reverse 0..tree.entries.size {
+    filter.kept_children[id] = filter.count_kept(tree.entries[id].children)
+    filter.judge(tree, id)
+  }
+
+  filter.kept_roots = filter.count_kept(tree.roots)
   filter
 }
 
 pub fn Filter.keeps(self, id: Id) -> Bool { @is_kept[id] }
 
-// Takes in the nodes that were loaded since the last call.
-pub fn Filter.catch_up(edit self, tree: Hierarchy) {
-  proved require @is_sound(tree)
-  claim @text == old @text and @is_kept.size == tree.entries.size and @is_sound(tree)
-  claim every id, was_kept in old @is_kept {
-    if was_kept { @is_kept[id] }
-  }
-
-  for id in @is_kept.size..tree.entries.size {
-    @is_kept.push(false)
-    if tree.entries[id].search_label.contains(@query) {
-      @has_match = true
-      keep_with_ancestors(edit @is_kept, tree, id)
-    }
-  }
+// Returns how many of a branch's children are kept. With no parent, that's the top level.
+pub fn Filter.kept_in(self, parent: Id?) -> Size {
+  if parent is some(id) { @kept_children[id] } else { @kept_roots }
 }
 
-// The climb stops at a node that's already kept, so all the climbs together visit each node once.
-fn keep_with_ancestors(edit is_kept: [Bool], tree: Hierarchy, id: Id) {
-  proved require id < is_kept.size <= tree.entries.size and keeps_parents(is_kept, tree)
-  claim terminates
-  claim is_kept[id] and keeps_parents(is_kept, tree)
-  claim every other, was_kept in old is_kept {
-    if was_kept { is_kept[other] }
+// Takes in a change to one branch's children, or to the top level.
+pub fn Filter.catch_up(edit self, tree: Hierarchy, parent: Id?) {
+  claim @text == old @text and @is_right(tree)
+
+  @is_kept.grow_to(tree.entries.size, false)
+  @kept_children.grow_to(tree.entries.size, 0)
+  children = tree.children_of(parent)
+  for child in children { @judge(tree, child) }
+
+  var next = parent, count = @count_kept(children)
+  while next is some(id) {
+    was_kept = @is_kept[id]
+    @kept_children[id] = count
+    @judge(tree, id)
+    if @is_kept[id] == was_kept { return }
+    next = tree.entries[id].parent
+    count = @kept_in(next) + if was_kept { -1 } else { 1 }
   }
 
-  var next: Id? = id
-  while next is some(at) and not is_kept[at] {
-    invariant next == id or is_kept[id]
-
-    invariant every child in 0..is_kept.size {
-      if is_kept[child] and tree.entries[child].parent is some(parent) {
-        is_kept[parent] or next == parent
-      }
-    }
-
-    decreases if next is some(pending) { pending + 1 } else { 0 }
-
-    is_kept[at] = true
-    next = tree.entries[at].parent
-  }
+  @kept_roots = count
 }
 
-// Among the nodes that the filter has seen, it keeps each match and the parent of each that it
-// keeps.
-pub spec fn Filter.is_sound(self, tree: Hierarchy) -> Bool {
-  @is_kept.size <= tree.entries.size
-    and keeps_parents(@is_kept, tree)
-    and every id, kept in @is_kept {
-      if tree.entries[id].search_label.contains(@query) { kept }
+fn Filter.judge(edit self, tree: Hierarchy, id: Id) {
+  @is_kept[id] = @kept_children[id] > 0 or tree.entries[id].search_label.contains(@query)
+}
+
+fn Filter.count_kept(self, ids: [Id]) -> Size { ids.count(id => @is_kept[id]) }
+
+// Whether the filter keeps just the matches and the parents of what it keeps.
+pub spec fn Filter.is_right(self, tree: Hierarchy) -> Bool {
+  @is_kept.size == tree.entries.size
+    and @kept_roots == kept_among(@is_kept, tree.roots)
+    and every id, entry in tree.entries {
+      @kept_children[id] == kept_among(@is_kept, entry.children)
+        and @is_kept[id] == (@kept_children[id] > 0 or entry.search_label.contains(@query))
     }
 }
 
-spec fn keeps_parents(is_kept: [Bool], tree: Hierarchy) -> Bool {
-  every id, kept in is_kept {
-    if kept and tree.entries.get(id)?.parent is some(parent) { is_kept[parent] }
-  }
-}
+spec fn kept_among(is_kept: [Bool], ids: [Id]) -> Int { ids.count(id => is_kept.get(id) == true) }

@@ -19,9 +19,7 @@ pub type Outline {
 }
   claim every id in @opened { id < @tree.entries.size }
   // The filter is never out of date.
-  claim if @search is some(search) {
-    search.filter.is_kept.size == @tree.entries.size and search.filter.is_sound(@tree)
-  }
+  claim if @search is some(search) { search.filter.is_right(@tree) }
 
 pub fn Outline.new(take tree: Hierarchy) -> Outline { Outline { tree } }
 
@@ -39,8 +37,7 @@ fn Outline.is_held_open(self, id: Id) -> Bool {
       @tree.entries[id].children.has(child) and search.filter.keeps(child)
     })
 
-  search = @search else return false
-  @tree.entries[id].children.any(child => search.filter.keeps(child))
+  @search is some(search) and search.filter.kept_in(id) > 0
 }
 
 pub fn Outline.is_open(self, id: Id) -> Bool { @is_opened(id) or @is_held_open(id) }
@@ -66,7 +63,7 @@ pub fn Outline.first_shown(self) -> Id? {
   claim if result is some(id) { @is_shown(id) } else { @is_blank() }
 
   // While there are no rows, each delivery asks this again, so it mustn't search the top level.
-  if @search is some(search) and not search.filter.has_match { return none }
+  if @search is some(search) and search.filter.kept_in(none) == 0 { return none }
   for id in @tree.roots {
     if @is_listed(id) { return id }
   }
@@ -255,7 +252,7 @@ pub fn Outline.add_children(edit self, parent: Id, children: [Description]) {
   claim hides_nothing(old self, self) by { listing_more_hides_nothing(old self, self) }
 
   @tree.add_children(parent, children)
-  if edit @search is some(search) { search.filter.catch_up(@tree) }
+  if edit @search is some(search) { search.filter.catch_up(@tree, parent) }
 }
 
 pub fn Outline.fail_load(edit self, id: Id, reason: Str) {
