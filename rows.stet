@@ -183,7 +183,7 @@ fn state_of(outline: Outline, id: Id) -> RowState {
     :queued | :requested(_) if outline.is_opened(id) => :loading
     :failed(reason) if outline.is_opened(id) => :failed(reason)
     :loaded if outline.is_open(id) => :open
-    :unloaded | :queued | :requested(_) | :failed(_) | :loaded => :closed
+    :unloaded | :queued | :requested(_) | :failed(_) | :loaded | :gone => :closed
   }
 }
 

@@ -1,9 +1,12 @@
 // The nodes that have been loaded so far, and the loads that are under way.
 //
-// Nodes are only ever added, and each comes after its parent. So a position is a lasting id, and a
-// walk up the tree is a loop that ends, however deep the tree is.
+// Entries are only ever added, and each comes after its parent. A node that's gone leaves its entry
+// behind. So an index is a lasting id, and a walk up the tree is a loop that ends, however deep the
+// tree is.
 import text_search
 import unicode
+
+part merging
 
 pub type Id = Size
 
@@ -14,7 +17,7 @@ pub data Description { key: Text, label: Text, is_branch: Bool }
 pub type RequestNumber = Size
 
 // A load is `queued` until the caller collects its request, and then `requested` until the answer.
-pub type Load = leaf | unloaded | queued | requested(RequestNumber) | failed(Text) | loaded
+pub type Load = leaf | unloaded | queued | requested(RequestNumber) | failed(Text) | loaded | gone
 
 // Which only children share their parent's row: all of them, those that are branches, or none.
 pub type Folding = everything | branches | off
@@ -43,21 +46,26 @@ pub type Hierarchy {
   pub readonly folding: Folding,
   pub readonly entries: List<Entry>,
   pub readonly roots: List<Id>,
-  // The branches that are loading, but that the caller hasn't been asked about yet.
+  // The branches that are loading, but that the caller hasn't been asked about yet. One that's gone
+  // stays until its turn, so that a merge doesn't have to search the queue.
   pub readonly wanted: Deque<Id>,
   pub readonly next_number: RequestNumber,
 }
+  claim every id, entry in @entries {
+    if entry.parent is some(parent) { parent < id }
+  }
   // The links up and the links down agree.
   claim every id, entry in @entries {
-    if entry.parent is some(parent) {
-      parent < id and @entries[parent].children.get(entry.position) == id
-    } else {
-      @roots.get(entry.position) == id
-    }
+    entry.load is :gone
+      or if entry.parent is some(parent) {
+        @entries[parent].children.get(entry.position) == id
+      } else {
+        @roots.get(entry.position) == id
+      }
   }
   claim are_children(@entries, @roots, none)
   claim every id, entry in @entries { are_children(@entries, entry.children, id) }
-  // Only a loaded branch has children, so a delivery never replaces any.
+  // Only a loaded branch has children.
   claim every entry in @entries { entry.load is :loaded or entry.children.size == 0 }
   claim every entry in @entries { entry.search_label == text_search.fold(entry.label) }
   claim every entry in @entries { entry.path == path_at(@entries, entry.parent) + [entry.key] }
@@ -66,7 +74,7 @@ pub type Hierarchy {
   }
   // Each queued branch is asked about once, and no other branch is.
   claim @wanted.items().all_distinct(id => id)
-  claim every id in @wanted { id < @entries.size and @entries[id].load is :queued }
+  claim every id in @wanted { id < @entries.size and @entries[id].load is :queued | :gone }
   claim every id, entry in @entries {
     if entry.load is :queued { @wanted.has(id) }
   }
@@ -99,6 +107,8 @@ fn new_entry(node: Description, parent: Id?, above: ProofOnly<List<Text>>, at: S
     load: if node.is_branch { :unloaded } else { :leaf },
   }
 }
+
+pub fn Hierarchy.has(self, id: Id) -> Bool { id < @entries.size and @entries[id].load is not :gone }
 
 // Returns the keys from the top level down to a node.
 pub fn Hierarchy.path_of(self, id: Id) -> List<Text> {
@@ -157,11 +167,15 @@ pub fn Hierarchy.want_children(edit self, id: Id) {
 
 // Returns the branch that has been queued the longest, and a new number for its request.
 pub fn Hierarchy.take_wanted(edit self) -> (Id, RequestNumber)? {
-  id = try @wanted.pop_front()
-  number = @next_number
-  @next_number += 1
-  @entries[id].load = :requested(number)
-  (id, number)
+  while @wanted.pop_front() is some(id) {
+    if @entries[id].load is :gone { continue }
+    number = @next_number
+    @next_number += 1
+    @entries[id].load = :requested(number)
+    return (id, number)
+  }
+
+  none
 }
 
 pub fn Hierarchy.is_loading(self, id: Id) -> Bool {
@@ -185,25 +199,8 @@ pub fn Hierarchy.add_children(edit self, parent: Id, children: [Description]) {
     }
   }
 
-  start = @entries.size
-  above = @entries[parent].path
-  for at, child in children {
-    invariant @entries.size == start + at and identical(@entries[..start], old @entries)
-    invariant every done in 0..at {
-      entry = @entries[start + done]
-      entry.is_made_from(children[done], parent)
-        and entry.children.is_empty()
-        and entry.position == done
-        and entry.load is :unloaded | :leaf
-        and entry.path == above + [entry.key]
-        and entry.search_label == text_search.fold(entry.label)
-    }
-
-    @entries.push(new_entry(child, parent, above, at))
-  }
-
   @entries[parent].load = :loaded
-  @entries[parent].children = List.filled_by(children.size, at => start + at)
+  _ = @merge(parent, children)
 }
 
 pub fn Hierarchy.fail_load(edit self, id: Id, reason: Str) {
@@ -214,7 +211,10 @@ pub fn Hierarchy.fail_load(edit self, id: Id, reason: Str) {
 
 spec fn are_children(entries: [Entry], ids: [Id], parent: Id?) -> Bool {
   every at, id in ids {
-    id < entries.size and entries[id].parent == parent and entries[id].position == at
+    id < entries.size
+      and entries[id].load is not :gone
+      and entries[id].parent == parent
+      and entries[id].position == at
   }
 }
 

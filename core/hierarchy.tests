@@ -27,3 +27,28 @@ test "a branch whose load failed can be wanted again, under a new number" {
   tree.want_children(0)
   expect tree.take_wanted() == (0, 1)
 }
+
+test "a merge keeps the ids of what remains, and gives no id twice" {
+  var tree = Hierarchy.new([file("a"), file("b"), file("c")], :everything)
+  gone = tree.merge(none, [Description { ..file("c"), label: "C" }, folder("b"), file("d")])
+  expect gone.sorted() == [0, 1] and tree.roots == [2, 3, 4] and tree.entries[2].label == "C"
+  _ = tree.merge(none, [file("a")])
+  expect tree.roots == [5] and not tree.has(0)
+}
+
+test "a branch that's gone takes what's below it, and their places in the queue" {
+  var tree = Hierarchy.new([folder("a"), folder("b")], :everything)
+  tree.want_children(0)
+  _ = tree.take_wanted()
+  tree.add_children(0, [folder("c"), file("d")])
+  for id in [2, 1] { tree.want_children(id) }
+  expect tree.merge(none, [folder("b")]).sorted() == [0, 2, 3]
+  expect tree.take_wanted() == (1, 1)
+  expect tree.take_wanted() is none
+}
+
+test "merging the same nodes again adds no entries" {
+  var tree = Hierarchy.new([file("a"), folder("b")], :everything)
+  expect tree.merge(none, [folder("b"), file("a")]).is_empty()
+  expect tree.entries.size == 2 and tree.roots == [1, 0]
+}
