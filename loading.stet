@@ -27,10 +27,9 @@ NotRequested is Shown {
 // Returns the oldest request that hasn't been handed out. After any change to the view, call this
 // until it returns none.
 pub fn TreeView.next_request(edit self) -> Request? {
-  claim (result is none) == (old @outline.tree.wanted).is_empty()
+  claim result?.id.index == (old @outline.tree).first_wanted()
   claim if result is some(request) {
-    request.id.index == old @outline.tree.wanted[0]
-      and @has(request.id)
+    @has(request.id)
       and @is_waiting_for(request)
       and not (old self).is_waiting_for(request)
       and not (old self).is_done_with(request)
@@ -46,11 +45,7 @@ pub fn TreeView.deliver(edit self, request: Request, take children: List<Node<T>
     fails NotRequested | DuplicateKey {
   claim succeeds == ((old self).is_waiting_for(request) and not has_duplicate_keys(old children))
   claim if fails { identical(self, old self) } else { answers_only(old self, self, request) }
-  claim if succeeds { @holds_from(old @values.size, old children, request.path) }
-  claim if succeeds {
-    every id in old @values.size..@values.size { @outline.tree.parent_of(id) == request.id.index }
-  }
-
+  claim if succeeds { @holds(request.id.index, old children) }
   claim if succeeds and old @revealing is :waiting(awaited, _) and awaited == request.id.index {
     @has_followed((old self).reveal_target(), old @outline.tree)
   }
@@ -59,12 +54,13 @@ pub fn TreeView.deliver(edit self, request: Request, take children: List<Node<T>
   claim @outline.tree.wanted.size <= old @outline.tree.wanted.size + 1
 
   @check_awaited(request)
+  check_keys(children)
   id = request.id.index
-  @outline.add_children(id, describe(children))
-  push_values(edit @values, children)
-  @marker = visible_marker(@outline, @marker)
-  if @revealing.path_below(id) is some(rest) {
-    @revealing = :idle
+  to_reveal = @revealing.path_below(id)
+  if to_reveal is not none { @revealing = :idle }
+  @outline.finish_load(id)
+  @merge(id, children)
+  if to_reveal is some(rest) {
     @reveal_below(id, rest)
   } else if @outline.is_opening_chain(id) {
     @outline.open_chain(id)
@@ -92,14 +88,16 @@ fn TreeView.check_awaited(self, request: Request) fails NotRequested {
   }
 }
 
-fn describe<T: Owned>(siblings: [Node<T>]) -> List<Description> fails DuplicateKey {
+fn check_keys<T: Owned>(siblings: [Node<T>]) fails DuplicateKey {
   claim fails == has_duplicate_keys(siblings)
 
   var keys = Set<Str>()
   for node in siblings {
     if not keys.add(node.key) { fail DuplicateKey { key: node.key } }
   }
+}
 
+fn describe<T: Owned>(siblings: [Node<T>]) -> List<Description> {
   siblings.map(node => Description { key: node.key, label: node.label, is_branch: node.is_branch })
 }
 

@@ -40,11 +40,12 @@ pub fn TreeView.rows(self) -> List<Row> {
 
   // All that's in a visible branch appears if that was opened. Without a filter, nothing else does.
   claim every id, entry in @outline.tree.entries {
-    is_listed = if entry.parent is some(parent) {
-      nodes_in(result).has(parent) and @outline.is_opened(parent)
-    } else {
-      @filter_text() is none
-    }
+    is_listed = entry.load is not :gone
+      and if entry.parent is some(parent) {
+        nodes_in(result).has(parent) and @outline.is_opened(parent)
+      } else {
+        @filter_text() is none
+      }
 
     if is_listed or @filter_text() is none { nodes_in(result).has(id) == is_listed }
   }

@@ -10,7 +10,7 @@ import ./core/guides
 import ./core/hierarchy { Description, Hierarchy, Id, RequestNumber, extends, only_queues, path_at }
 import ./core/outline { Outline, filter_shields, first_shown_is_nearest, hides_nothing }
 
-part filtering, loading, marker, revealing, rows
+part filtering, loading, marker, refreshing, revealing, rows
 
 // One of the caller's values, with what the view needs to know about it.
 pub data Node<T: Owned> {
@@ -32,7 +32,8 @@ pub fn branch<T: Owned>(name: Str, take value: T) -> Node<T> {
   Node { key: name, label: name, is_branch: true, value }
 }
 
-// Refers to a node until its view is reset. Use it only with the view that it came from.
+// Refers to a node until it's gone or its view is reset. Use it only with the view that it came
+// from.
 pub type NodeId { index: Id, resets: Size }
 
 NodeId is Equal
@@ -41,8 +42,8 @@ pub type Folding = hierarchy.Folding
 
 pub type TreeView<T: Owned> {
   outline: Outline,
-  // The caller's value for each node of the outline.
-  values: List<T>,
+  // The caller's value for each node of the outline, or none for one that's gone.
+  values: List<T?>,
   // A node of the active row.
   marker: Id = 0,
   revealing: Reveal = :idle,
@@ -66,13 +67,13 @@ pub type TreeView<T: Owned> {
     filter_shields(old @outline, @outline)
   }
   // Whichever call hides the marked node, the marker goes to its nearest visible ancestor.
-  claim every pub method except [reveal_path, reset] {
+  claim every pub method except [reveal_path, reset, refresh_roots] {
     if (old @outline).is_shown(old @marker) and not @outline.is_shown(old @marker) {
       @outline.is_nearest_shown(@marker, old @marker)
     }
   }
   // Only the user or a reveal takes the marker from a node that stays visible.
-  claim every pub method except [press, select, reveal_path, reset] {
+  claim every pub method except [press, select, reveal_path, reset, refresh_roots] {
     if (old @outline).is_shown(old @marker)
         and @outline.is_shown(old @marker)
         and not (old self).is_revealing() {
@@ -80,7 +81,7 @@ pub type TreeView<T: Owned> {
     }
   }
   // A request is waited for until it's answered, and never again after that.
-  claim every pub method except [deliver, report_failure, reset] {
+  claim every pub method except [deliver, report_failure, reset, refresh_roots] {
     every request: Request {
       if (old self).is_waiting_for(request) { @is_waiting_for(request) }
     }
@@ -91,14 +92,14 @@ pub type TreeView<T: Owned> {
     }
   }
   // An id lasts until a reset, and never comes back.
-  claim every pub method except [reset] {
+  claim every pub method except [reset, refresh_roots] {
     every id: NodeId {
       if (old self).has(id) { @has(id) }
     }
   }
   claim every pub method { @resets >= old @resets }
   // A node keeps its path, its label and its value.
-  claim every pub method except [reset] {
+  claim every pub method except [reset, refresh_roots] {
     extends(old @outline.tree.entries, @outline.tree.entries)
       and identical(@values[..old @values.size], old @values)
   }
@@ -108,18 +109,18 @@ pub type TreeView<T: Owned> {
 pub fn TreeView.new(take roots: List<Node<T>>, folding: Folding = :everything) -> TreeView<T>
     fails DuplicateKey {
   claim fails == has_duplicate_keys(old roots)
-  claim if succeeds { result.holds_from(0, old roots, []) }
+  claim if succeeds { result.holds(none, old roots) }
 
   new_view(roots, folding)
 }
 
-// Starts again from these top-level nodes, for when the hierarchy has changed. It's like a new
-// view, except that it refuses all earlier ids and requests, which a new view could take for its
+// Starts again from these top-level nodes. It's like a new view,
+// except that it refuses all earlier ids and requests, which a new view could take for its
 // own. The folding stays as it was unless one is given. If it fails, nothing changes.
 pub fn TreeView.reset(edit self, take roots: List<Node<T>>, folding: Folding? = none)
     fails DuplicateKey {
   claim fails == has_duplicate_keys(old roots)
-  claim if fails { identical(self, old self) } else { @holds_from(0, old roots, []) }
+  claim if fails { identical(self, old self) } else { @holds(none, old roots) }
   claim every request: Request {
     if succeeds and (old self).is_waiting_for(request) { @is_done_with(request) }
   }
@@ -137,44 +138,43 @@ fn new_view<T: Owned>(
   next_number: RequestNumber = 0,
   resets: Size = 0,
 ) -> TreeView<T> fails DuplicateKey {
-  claim if succeeds { result.holds_from(0, old roots, []) }
+  claim if succeeds { result.holds(none, old roots) }
 
-  outline = Outline(Hierarchy(describe(roots), folding, next_number))
-  var values = List<T>()
-  push_values(edit values, roots)
-  TreeView { outline, values, resets }
+  check_keys(roots)
+  var view = TreeView<T> { outline: Outline(Hierarchy(folding, next_number)), values: [], resets }
+  view.merge(none, roots)
+  view
 }
 
-fn push_values<T: Owned>(edit values: List<T>, take nodes: List<Node<T>>) {
-  claim values.size == old values.size + old nodes.size
-  claim identical(values[..old values.size], old values)
-  claim every at, node in old nodes { identical(values[old values.size + at], node.value) }
-
-  for node in take nodes { values.push(node.value) }
-}
-
-// Whether the ids from `first` on are just these nodes, in order, as children of the path `above`.
-spec fn TreeView.holds_from(self, first: Id, nodes: [Node<T>], above: [Text]) -> Bool {
-  @values.size == first + nodes.size and every at, node in nodes {
-    entry = @outline.tree.entries[first + at]
-    identical(@values[first + at], node.value)
-      and entry.path == above + [node.key]
+// Whether a branch's children, or the top level if there's no parent, are just these nodes, in
+// order.
+spec fn TreeView.holds(self, parent: Id?, nodes: [Node<T>]) -> Bool {
+  children = @outline.tree.children_of(parent)
+  children.size == nodes.size and every at, node in nodes {
+    entry = @outline.tree.entries[children[at]]
+    identical(@values[children[at]], some(node.value))
+      and entry.path == path_at(@outline.tree.entries, parent) + [node.key]
       and entry.label == unicode.nfc(node.label)
       and (entry.load is :leaf) == not node.is_branch
   }
 }
 
-// Whether an id still refers to a node. One from before a reset doesn't: it isn't open, and `open`,
-// `close` and `select` ignore it, since a click can land on a row that's about to be redrawn.
-pub fn TreeView.has(self, id: NodeId) -> Bool { id.resets == @resets and id.index < @values.size }
+// Whether an id still refers to a node. A gone node's doesn't, and nor does one from before a
+// reset: it isn't open, and `open`, `close` and `select` ignore it, since a click can land on a row
+// that's about to be redrawn.
+pub fn TreeView.has(self, id: NodeId) -> Bool {
+  id.resets == @resets and @outline.tree.has(id.index)
+}
 
-pub spec fn TreeView.has_dropped(self, id: NodeId) -> Bool { id.resets < @resets }
+pub spec fn TreeView.has_dropped(self, id: NodeId) -> Bool {
+  id.resets < @resets or (id.resets == @resets and @outline.tree.is_gone(id.index))
+}
 
 fn TreeView.id_at(self, index: Id) -> NodeId { NodeId { index, resets: @resets } }
 
 fn TreeView.index_of(self, id: NodeId) -> Id {
   if not @has(id) {
-    panic("this id is from before a reset, or from another view")
+    panic("this id's node is gone, or it's from before a reset or from another view")
   }
 
   id.index
@@ -182,9 +182,9 @@ fn TreeView.index_of(self, id: NodeId) -> Id {
 
 // Returns the value that a node was delivered with. It panics unless the view `has` the id.
 pub fn TreeView.value(self, id: NodeId) -> read T {
-  claim @has(id) and identical(result, @values[id.index])
+  claim @has(id) and identical(some(result), @values[id.index])
 
-  @values[@index_of(id)]
+  @values[@index_of(id)] else panic("a node has a value until it's gone")
 }
 
 // Returns the keys from the top level down to a node. It panics unless the view `has` the id.

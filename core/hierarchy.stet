@@ -79,19 +79,8 @@ pub type Hierarchy {
     if entry.load is :queued { @wanted.has(id) }
   }
 
-pub fn Hierarchy.new(
-  roots: [Description],
-  folding: Folding,
-  next_number: RequestNumber = 0,
-) -> Hierarchy {
-  above: ProofOnly<List<Text>> = proof_only([])
-  Hierarchy {
-    folding,
-    entries: List.filled_by(roots.size, id => new_entry(roots[id], none, above, id)),
-    roots: List.filled_by(roots.size, id => id),
-    wanted: Deque(),
-    next_number,
-  }
+pub fn Hierarchy.new(folding: Folding, next_number: RequestNumber = 0) -> Hierarchy {
+  Hierarchy { folding, entries: [], roots: [], wanted: Deque(), next_number }
 }
 
 fn new_entry(node: Description, parent: Id?, above: ProofOnly<List<Text>>, at: Size) -> Entry {
@@ -186,21 +175,11 @@ pub fn Hierarchy.awaits(self, id: Id, number: RequestNumber) -> Bool {
   @entries.get(id)?.load == :requested(number)
 }
 
-pub fn Hierarchy.add_children(edit self, parent: Id, children: [Description]) {
-  require @entries[parent].load is :requested(_)
+// Ends a branch's request, so that the children that it brought can be merged.
+pub fn Hierarchy.finish_load(edit self, id: Id) {
+  require @entries[id].load is :requested(_)
 
-  claim @entries.size == old @entries.size + children.size
-  claim @entries[parent].children == range_list(old @entries.size, @entries.size)
-  claim every at, child in children { @entries[old @entries.size + at].is_made_from(child, parent) }
-  claim extends(old @entries, @entries)
-  claim every id: Id {
-    every number: RequestNumber {
-      @awaits(id, number) == (id != parent and (old self).awaits(id, number))
-    }
-  }
-
-  @entries[parent].load = :loaded
-  _ = @merge(parent, children)
+  @entries[id].load = :loaded
 }
 
 pub fn Hierarchy.fail_load(edit self, id: Id, reason: Str) {
@@ -258,6 +237,12 @@ pub spec fn Hierarchy.leads_to(self, upper: Id, id: Id) -> Bool {
 
   upper == id or (@entries.get(id)?.parent is some(parent) and @leads_to(upper, parent))
 }
+
+pub spec fn Hierarchy.is_gone(self, id: Id) -> Bool {
+  id < @entries.size and @entries[id].load is :gone
+}
+
+pub spec fn Hierarchy.first_wanted(self) -> Id? { @wanted.items().first_where(id => @has(id)) }
 
 pub spec fn Hierarchy.parent_of(self, id: Id) -> Id? { @entries.get(id)?.parent }
 

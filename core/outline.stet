@@ -53,17 +53,24 @@ pub fn Outline.can_close(self, id: Id) -> Bool {
 }
 
 // Whether a node is shown whenever its parent is.
-fn Outline.is_listed(self, id: Id) -> Bool {
+pub fn Outline.is_listed(self, id: Id) -> Bool {
+  if not @tree.has(id) { return false }
   if @search is some(search) and search.filter.keeps(id) { return true }
   parent = @tree.entries[id].parent else return @search is none
   @is_opened(parent)
+}
+
+pub fn Outline.has_rows(self) -> Bool {
+  claim result == not @is_blank()
+
+  if @search is some(search) { search.filter.kept_in(none) > 0 } else { not @tree.roots.is_empty() }
 }
 
 pub fn Outline.first_shown(self) -> Id? {
   claim if result is some(id) { @is_shown(id) } else { @is_blank() }
 
   // While there are no rows, each delivery asks this again, so it mustn't search the top level.
-  if @search is some(search) and search.filter.kept_in(none) == 0 { return none }
+  if not @has_rows() { return none }
   for id in @tree.roots {
     if @is_listed(id) { return id }
   }
@@ -247,12 +254,19 @@ pub fn Outline.take_wanted(edit self) -> (Id, RequestNumber)? {
   @tree.take_wanted()
 }
 
-pub fn Outline.add_children(edit self, parent: Id, children: [Description]) {
+// Replaces a branch's children, or the top level, and returns the nodes that are gone as a result.
+pub fn Outline.merge(edit self, parent: Id?, nodes: [Description]) -> List<Id> {
   claim filter_shields(old self, self) and closes_nothing(old self, self)
-  claim hides_nothing(old self, self) by { listing_more_hides_nothing(old self, self) }
 
-  @tree.add_children(parent, children)
+  gone = @tree.merge(parent, nodes)
   if edit @search is some(search) { search.filter.catch_up(@tree, parent) }
+  gone
+}
+
+pub fn Outline.finish_load(edit self, id: Id) {
+  claim hides_nothing(old self, self)
+
+  @tree.finish_load(id)
 }
 
 pub fn Outline.fail_load(edit self, id: Id, reason: Str) {
@@ -299,6 +313,7 @@ pub spec fn Outline.last_in_row(self, id: Id) -> Id {
 pub spec fn Outline.is_match(self, id: Id) -> Bool {
   @filter_text() is some(text)
     and @tree.entries.get(id) is some(entry)
+    and entry.load is not :gone
     and text_search.fold(entry.label).contains(text_search.fold(text))
 }
 

@@ -1,0 +1,46 @@
+// Taking in changes to the hierarchy, without losing the user's place.
+
+part of treeview
+
+// Replaces the top level. A node with the same key and kind as before takes its new label and
+// value, and keeps its id, whether it was opened, and all that's below it. The other old nodes are
+// gone. If it fails, nothing changes.
+pub fn TreeView.refresh_roots(edit self, take roots: List<Node<T>>) fails DuplicateKey {
+  claim fails == has_duplicate_keys(old roots)
+  claim if fails { identical(self, old self) } else { @holds(none, old roots) }
+
+  check_keys(roots)
+  @merge(none, roots)
+}
+
+// Makes these nodes the children of a loaded branch, or the top level if there's no parent.
+fn TreeView.merge(edit self, parent: Id?, take nodes: List<Node<T>>) {
+  earlier = copy @outline.tree.children_of(parent)
+  marked = if @outline.has_rows() { @outline.row_end(@marker) } else { @marker }
+
+  gone = @outline.merge(parent, describe(nodes))
+  for id in gone { @values[id] = none }
+  while @values.size < @outline.tree.entries.size { @values.push(none) }
+  store_values(edit @values, @outline.tree.children_of(parent), nodes)
+
+  @marker = visible_marker(@outline, successor(@outline, marked, earlier) else marked)
+  if @revealing is :waiting(id, _) and not @outline.tree.has(id) { @revealing = :ended(:missing) }
+}
+
+fn store_values<T: Owned>(edit values: [T?], ids: [Id], take nodes: List<Node<T>>) {
+  for at, node in take nodes { values[ids[at]] = some(node.value) }
+}
+
+// If the marked node went with one of the `earlier` children, returns the sibling that takes its
+// place: the next that's listed, or else the nearest earlier one.
+fn successor(outline: Outline, marked: Id, earlier: [Id]) -> Id? {
+  if not outline.has_rows() or outline.tree.has(marked) { return none }
+  var lost = marked
+  while outline.tree.entries[lost].parent is some(parent) and not outline.tree.has(parent) {
+    lost = parent
+  }
+
+  at = try earlier.find(lost)
+  earlier[at + 1..].first_where(id => outline.is_listed(id))
+    else earlier[..at].last_where(id => outline.is_listed(id))
+}
