@@ -15,9 +15,10 @@ DuplicateKey is Shown {
   fn text(self) -> Text { "two siblings have the key \"{@key}\"" }
 }
 
-// The view isn't waiting for this answer: the request has had one already, or the view has been
-// reset since. Another view's request is refused too, unless this view is waiting on an equal one.
-// Two views that are made and used alike make equal requests, so replace a view's nodes by `reset`.
+// The view isn't waiting for this answer: the request has had one already, its branch is gone, or
+// the view has been reset since. Another view's request is refused too, unless this view is waiting
+// on an equal one. Two views that are made and used alike make equal requests, so replace a view's
+// nodes by `reset`.
 pub data NotRequested {}
 
 NotRequested is Shown {
@@ -41,34 +42,44 @@ pub fn TreeView.next_request(edit self) -> Request? {
 
 // Answers a request with the branch's children, in the order to show them. If it fails, nothing
 // changes.
+//
+// After a refresh, a child with the same key and kind as before remains. It takes its new label and
+// value, and keeps its id, whether it was opened, and all that's below it. The other old children
+// are gone, with all that's below them.
 pub fn TreeView.deliver(edit self, request: Request, take children: List<Node<T>>)
     fails NotRequested | DuplicateKey {
   claim succeeds == ((old self).is_waiting_for(request) and not has_duplicate_keys(old children))
   claim if fails { identical(self, old self) } else { answers_only(old self, self, request) }
   claim if succeeds { @holds(request.id.index, old children) }
-  claim if succeeds and old @revealing is :waiting(awaited, _) and awaited == request.id.index {
-    @has_followed((old self).reveal_target(), old @outline.tree)
-  }
+  spec before = old @outline.tree.entries.get(request.id.index)
+  claim if before?.has_loaded == false { hides_nothing(old @outline, @outline) }
 
-  claim hides_nothing(old @outline, @outline)
-  claim @outline.tree.wanted.size <= old @outline.tree.wanted.size + 1
+  // Apart from the request that a refresh left due, it makes at most one.
+  spec due = old @outline.tree.wanted.items()
+    + if before?.asks_again == true { [request.id.index] } else { [] }
+  claim @outline.tree.wanted.size <= due.size + 1
+  claim if succeeds and old @revealing is :waiting(awaited, _) and awaited == request.id.index {
+    @has_followed((old self).reveal_target(), due)
+  }
 
   @check_awaited(request)
   check_keys(children)
   id = request.id.index
+  is_first_load = not @outline.tree.entries[id].has_loaded
   to_reveal = @revealing.path_below(id)
   if to_reveal is not none { @revealing = :idle }
   @outline.finish_load(id)
   @merge(id, children)
   if to_reveal is some(rest) {
     @reveal_below(id, rest)
-  } else if @outline.is_opening_chain(id) {
+  } else if is_first_load and @outline.is_opening_chain(id) {
     @outline.open_chain(id)
   }
 }
 
 // Answers a request with the reason why the children couldn't be loaded. The branch's row shows it,
-// and opening the branch again makes a new request.
+// and opening the branch again makes a new request. But a branch that's loaded already keeps its
+// children, and its row shows nothing.
 pub fn TreeView.report_failure(edit self, request: Request, reason: Str) fails NotRequested {
   claim succeeds == (old self).is_waiting_for(request)
   claim if fails { identical(self, old self) } else { answers_only(old self, self, request) }

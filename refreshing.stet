@@ -2,9 +2,14 @@
 
 part of treeview
 
-// Replaces the top level. A node with the same key and kind as before takes its new label and
-// value, and keeps its id, whether it was opened, and all that's below it. The other old nodes are
-// gone. If it fails, nothing changes.
+// Asks again for the children of the branch at this path, even if it's closed or hidden. A loaded
+// branch's rows stay as they are until `deliver` merges the answer. A request that hasn't been
+// collected serves for this refresh too, and one that has been is followed by one more. Nothing
+// happens unless the branch has been asked for before.
+pub fn TreeView.refresh(edit self, path: [Text]) { @outline.refresh(path) }
+
+// Merges a new top level at once, as `deliver` does a branch's children. If it fails, nothing
+// changes.
 pub fn TreeView.refresh_roots(edit self, take roots: List<Node<T>>) fails DuplicateKey {
   claim fails == has_duplicate_keys(old roots)
   claim if fails { identical(self, old self) } else { @holds(none, old roots) }

@@ -20,7 +20,7 @@ type Reveal = idle | waiting(Id, List<Text>) | ended(RevealOutcome)
 // filter cancels it, so that a slow load can't take the marker away from the user.
 pub fn TreeView.reveal_path(edit self, path: [Text]) {
   claim @filter_text() is none and @has_opened_only_above(path, old @outline.opened)
-  claim @has_followed(path, old @outline.tree)
+  claim @has_followed(path, old @outline.tree.wanted.items())
   claim @outline.tree.wanted.size <= old @outline.tree.wanted.size + 1
 
   @clear_filter()
@@ -39,7 +39,7 @@ fn TreeView.reveal_below(edit self, start: Id?, path: [Text]) {
   require if start is some(id) { @outline.nearest_shown(id) == id and @outline.is_opened(id) }
   spec target = path_at(old @outline.tree.entries, start) + path
 
-  claim @has_followed(target, old @outline.tree)
+  claim @has_followed(target, old @outline.tree.wanted.items())
   claim @has_opened_only_above(target, old @outline.opened)
   claim filter_shields(old @outline, @outline) and hides_nothing(old @outline, @outline)
   claim only_queues(old @outline.tree, @outline.tree) and identical(@values, old @values)
@@ -111,15 +111,14 @@ spec fn TreeView.has_opened_only_above(self, target: [Text], before: Set<Id>) ->
 
 // Whether a step of a reveal has kept to its path. The only load that it may have asked for is the
 // one that it now waits for, and if it has found the path, the marker is there.
-spec fn TreeView.has_followed(self, target: [Text], before: Hierarchy) -> Bool {
+spec fn TreeView.has_followed(self, target: [Text], before: [Id]) -> Bool {
   asked = @outline.tree.wanted.items()
   match @revealing {
     :waiting(id, _) => @reveal_target() == target
       and @is_above(@id_at(id), target)
-      and (asked == before.wanted.items() or asked == before.wanted.items() + [id])
-    :ended(:found) =>
-      asked == before.wanted.items() and path_at(@outline.tree.entries, @marker) == target
-    :ended(:missing) => asked == before.wanted.items()
+      and (asked == before or asked == before + [id])
+    :ended(:found) => asked == before and path_at(@outline.tree.entries, @marker) == target
+    :ended(:missing) => asked == before
     :idle | :ended(:load_failed) | :ended(:canceled) => false
   }
 }

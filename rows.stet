@@ -179,11 +179,15 @@ fn part_of(outline: Outline, id: NodeId) -> Part {
 }
 
 fn state_of(outline: Outline, id: Id) -> RowState {
-  match outline.tree.entries[id].load {
+  entry = outline.tree.entries[id]
+  if entry.has_loaded {
+    return if outline.is_open(id) { :open } else { :closed }
+  }
+
+  match entry.load {
     :leaf => :leaf
     :queued | :requested(_) if outline.is_opened(id) => :loading
     :failed(reason) if outline.is_opened(id) => :failed(reason)
-    :loaded if outline.is_open(id) => :open
     :unloaded | :queued | :requested(_) | :failed(_) | :loaded | :gone => :closed
   }
 }

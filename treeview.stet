@@ -67,13 +67,13 @@ pub type TreeView<T: Owned> {
     filter_shields(old @outline, @outline)
   }
   // Whichever call hides the marked node, the marker goes to its nearest visible ancestor.
-  claim every pub method except [reveal_path, reset, refresh_roots] {
+  claim every pub method except [reveal_path, reset, deliver, refresh_roots] {
     if (old @outline).is_shown(old @marker) and not @outline.is_shown(old @marker) {
       @outline.is_nearest_shown(@marker, old @marker)
     }
   }
   // Only the user or a reveal takes the marker from a node that stays visible.
-  claim every pub method except [press, select, reveal_path, reset, refresh_roots] {
+  claim every pub method except [press, select, reveal_path, reset, deliver, refresh_roots] {
     if (old @outline).is_shown(old @marker)
         and @outline.is_shown(old @marker)
         and not (old self).is_revealing() {
@@ -92,14 +92,14 @@ pub type TreeView<T: Owned> {
     }
   }
   // An id lasts until a reset, and never comes back.
-  claim every pub method except [reset, refresh_roots] {
+  claim every pub method except [reset, deliver, refresh_roots] {
     every id: NodeId {
       if (old self).has(id) { @has(id) }
     }
   }
   claim every pub method { @resets >= old @resets }
   // A node keeps its path, its label and its value.
-  claim every pub method except [reset, refresh_roots] {
+  claim every pub method except [reset, deliver, refresh_roots] {
     extends(old @outline.tree.entries, @outline.tree.entries)
       and identical(@values[..old @values.size], old @values)
   }

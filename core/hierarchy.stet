@@ -39,6 +39,10 @@ pub data Entry {
   // Where this node is among its siblings.
   position: ProofOnly<Size>,
   load: Load,
+  // Whether children have ever arrived, so that any further load is a refresh.
+  has_loaded: Bool = false,
+  // Whether the branch was refreshed after its request was handed out, so that another must follow.
+  asks_again: Bool = false,
   children: List<Id> = [],
 }
 
@@ -50,6 +54,9 @@ pub type Hierarchy {
   // stays until its turn, so that a merge doesn't have to search the queue.
   pub readonly wanted: Deque<Id>,
   pub readonly next_number: RequestNumber,
+  // The branches that have been asked for, by parent and key, so that a refresh doesn't have to
+  // search their siblings. One that's gone stays until another takes its place.
+  asked: Map<(Id?, Text), Id> = Map(),
 }
   claim every id, entry in @entries {
     if entry.parent is some(parent) { parent < id }
@@ -66,7 +73,7 @@ pub type Hierarchy {
   claim are_children(@entries, @roots, none)
   claim every id, entry in @entries { are_children(@entries, entry.children, id) }
   // Only a loaded branch has children.
-  claim every entry in @entries { entry.load is :loaded or entry.children.size == 0 }
+  claim every entry in @entries { entry.has_loaded or entry.children.size == 0 }
   claim every entry in @entries { entry.search_label == text_search.fold(entry.label) }
   claim every entry in @entries { entry.path == path_at(@entries, entry.parent) + [entry.key] }
   claim every entry in @entries {
@@ -130,6 +137,13 @@ pub fn Hierarchy.find_child(self, parent: Id?, key: Str) -> Id? {
   @children_of(parent).first_where(id => @entries[id].key == key)
 }
 
+// Finds the branch at a path, if its children have ever been asked for. It may be gone.
+fn Hierarchy.find_asked(self, path: [Text]) -> Id? {
+  var found: Id? = none
+  for key in path { found = try @asked.get((found, key)) }
+  found
+}
+
 // Returns the only child that shares a node's row, if it has one.
 pub fn Hierarchy.folded_child(self, id: Id) -> Id? {
   children = @entries[id].children
@@ -148,10 +162,24 @@ pub fn Hierarchy.folded_parent(self, id: Id) -> Id? {
 
 // Asks for a branch's children, unless they're here or on their way.
 pub fn Hierarchy.want_children(edit self, id: Id) {
-  if @entries[id].load is :unloaded | :failed(_) {
-    @entries[id].load = :queued
-    @wanted.push_back(id)
+  entry = @entries[id]
+  if entry.load is :unloaded { @asked[(entry.parent, entry.key)] = id }
+  if entry.load is :unloaded | :failed(_) { @queue(id) }
+}
+
+// Asks again for the children of the branch at a path, if they've been asked for before.
+pub fn Hierarchy.refresh(edit self, path: [Text]) {
+  id = @find_asked(path) else return
+  match @entries[id].load {
+    :loaded | :failed(_) => @queue(id)
+    :requested(_) => @entries[id].asks_again = true
+    :queued | :leaf | :unloaded | :gone => {}
   }
+}
+
+fn Hierarchy.queue(edit self, id: Id) {
+  @entries[id].load = :queued
+  @wanted.push_back(id)
 }
 
 // Returns the branch that has been queued the longest, and a new number for its request.
@@ -179,13 +207,21 @@ pub fn Hierarchy.awaits(self, id: Id, number: RequestNumber) -> Bool {
 pub fn Hierarchy.finish_load(edit self, id: Id) {
   require @entries[id].load is :requested(_)
 
-  @entries[id].load = :loaded
+  @end_request(id, :loaded)
 }
 
+// A branch that has children already keeps them.
 pub fn Hierarchy.fail_load(edit self, id: Id, reason: Str) {
   require @entries[id].load is :requested(_)
 
-  @entries[id].load = :failed(reason)
+  @end_request(id, if @entries[id].has_loaded { :loaded } else { :failed(reason) })
+}
+
+fn Hierarchy.end_request(edit self, id: Id, take outcome: Load) {
+  asks_again = replace(edit @entries[id].asks_again, false)
+  @entries[id].has_loaded = outcome is :loaded
+  @entries[id].load = outcome
+  if asks_again { @queue(id) }
 }
 
 spec fn are_children(entries: [Entry], ids: [Id], parent: Id?) -> Bool {

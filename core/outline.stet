@@ -254,6 +254,12 @@ pub fn Outline.take_wanted(edit self) -> (Id, RequestNumber)? {
   @tree.take_wanted()
 }
 
+pub fn Outline.refresh(edit self, path: [Text]) {
+  claim hides_nothing(old self, self)
+
+  @tree.refresh(path)
+}
+
 // Replaces a branch's children, or the top level, and returns the nodes that are gone as a result.
 pub fn Outline.merge(edit self, parent: Id?, nodes: [Description]) -> List<Id> {
   claim filter_shields(old self, self) and closes_nothing(old self, self)

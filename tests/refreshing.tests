@@ -1,8 +1,8 @@
 import sim
 import tasks
-import treeview { DuplicateKey, Node, NotRequested, TreeView, branch, leaf }
+import treeview { DuplicateKey, Node, NotRequested, TreeView, leaf }
 
-import ./helpers { id_of, marked, open_each, sketch, view_of }
+import ./helpers { id_of, marked, open_each, serve, sketch, view_of }
 
 const paths: List<Text> = [
   "src/lib/x", "src/lib/y", "src/a", "src/b", "src/c", "docs/guide", "docs/faq", "z",
@@ -25,6 +25,149 @@ fn nodes_in(parent: [Text], listing: Str) -> List<Node<Text>> {
     value = (parent + [copy key]).join("/")
     Node { key, label: label else key, is_branch: name.ends_with("/"), value }
   })
+}
+
+// Refreshes a branch and answers, which has to take just one request.
+fn refresh_to(edit view: TreeView<Text>, path: [Text], listing: Str) {
+  view.refresh(path)
+  request = view.next_request() else panic("a refresh makes a request")
+  expect request.path == path
+  view.deliver(request, nodes_in(path, listing))
+  expect view.next_request() is none
+}
+
+test "the children that remain keep their ids, and take their new labels, values and order" {
+  var view = project()
+  remaining = ["src/c", "src/lib", "src/lib/x", "src/lib/y", "src/a"].map(path => id_of(view, path))
+  lost = id_of(view, "src/b")
+  view.select(id_of(view, "src/lib/y"))
+  before = view.rows()
+  view.refresh(["src"])
+  expect view.rows() == before
+  request = try view.next_request()
+  expect view.next_request() is none and view.rows() == before and sketch(view) == at_first
+
+  var children = nodes_in(["src"], "new c=C2 lib/ a")
+  children[1].value = "newer"
+  view.deliver(request, children)
+  view.select(lost)
+  expect sketch(view) == ["src-", ".new", ".C2", ".lib-", "..x", "..y", ".a", "docs+", "z"]
+  expect view.rows()[2..7].map(row => row.id) == remaining and view.value(remaining[0]) == "newer"
+  expect marked(view) == ["src/lib/y"] and not view.has(lost)
+}
+
+test "the marker leaves a gone node for the next sibling, an earlier one, or the parent" {
+  var view = project()
+  first_lib = id_of(view, "src/lib")
+  view.select(id_of(view, "src/lib/x"))
+  for (listing, active) in [("new c b", "src/b"), ("new c", "src/c"), ("p q", "src")] {
+    refresh_to(edit view, ["src"], listing)
+    expect marked(view) == [active]
+  }
+
+  leaf_p = id_of(view, "src/p")
+  refresh_to(edit view, ["src"], "lib/ p/")
+  expect sketch(view) == ["src-", ".lib+", ".p+", "docs+", "z"]
+  expect not view.has(first_lib) and not view.has(leaf_p)
+  view.open(id_of(view, "src/lib"))
+  expect serve(edit view, paths) == ["src/lib"]
+}
+
+test "refreshes share a request that's uncollected, and one more follows one that's out" {
+  var view = project()
+  for _ in 0..2 { view.refresh(["src"]) }
+  first = try view.next_request()
+  for _ in 0..3 { view.refresh(["src"]) }
+  expect view.next_request() is none
+  view.deliver(first, nodes_in(["src"], "a b"))
+  expect sketch(view) == ["src-", ".a", ".b", "docs+", "z"]
+
+  before = view.rows()
+  second = try view.next_request()
+  expect second.path == ["src"] and view.next_request() is none
+  expect view.deliver(first, []) fails NotRequested {}
+  expect view.deliver(second, nodes_in(["src"], "a a")) fails DuplicateKey { key: "a" }
+  view.report_failure(second, "offline")
+  expect view.rows() == before and view.next_request() is none
+}
+
+test "only a branch that has been asked for can be refreshed" {
+  var view = project()
+  view.refresh(each<List<Text>>(["docs"], ["z"], ["nope"], [], ["lib"], ["src", "nope"]))
+  expect view.next_request() is none and sketch(view) == at_first
+}
+
+test "a hidden branch is refreshed, and keeps its load while its parent is merged" {
+  var view = project()
+  view.close(id_of(view, "src"))
+  view.refresh(["src", "lib"])
+  request = try view.next_request()
+  refresh_to(edit view, ["src"], "a lib/")
+  view.deliver(request, nodes_in(request.path, "y w"))
+  expect sketch(view) == ["src+", "docs+", "z"]
+  view.press(:right)
+  expect sketch(view) == ["src-", ".a", ".lib-", "..y", "..w", "docs+", "z"]
+}
+
+test "a first load that fails is tried again by a refresh, before or after the failure" {
+  var view = view_of(["docs/"])
+  view.press(:right)
+  request = try view.next_request()
+  is_early = each(true, false)
+  if is_early { view.refresh(["docs"]) }
+  view.report_failure(request, "offline")
+  if not is_early { view.refresh(["docs"]) }
+  expect sketch(view) == ["docs?"] and serve(edit view, paths) == ["docs"]
+  expect sketch(view) == ["docs-", ".guide", ".faq"]
+}
+
+test "chains join and split, and a merge asks for no next link" {
+  var view = project()
+  view.select(id_of(view, "src/lib"))
+  refresh_to(edit view, ["src"], "lib/")
+  expect sketch(view) == ["src/lib-", ".x", ".y", "docs+", "z"]
+  view.press(:down)
+  view.press(:up)
+  refresh_to(edit view, ["src"], "a lib/")
+  expect sketch(view) == ["src-", ".a", ".lib-", "..x", "..y", "docs+", "z"]
+  expect marked(view) == ["src/lib"]
+  refresh_to(edit view, ["src"], "gen/")
+  expect sketch(view) == ["src/gen+", "docs+", "z"] and marked(view) == ["src/gen"]
+}
+
+test "the filter follows new nodes and labels, and clearing it restores what was open" {
+  var view = project()
+  open_each(edit view, paths, ["docs"])
+  view.close(id_of(view, "docs"))
+  view.set_filter("gui")
+  view.select(id_of(view, "docs/guide"))
+  refresh_to(edit view, ["src", "lib"], "x y=gui")
+  expect sketch(view) == ["src-", ".lib-", "..gui", "docs-", ".guide"]
+  expect marked(view) == ["docs/guide"]
+  refresh_to(edit view, ["docs"], "faq intro")
+  expect sketch(view) == ["src-", ".lib-", "..gui"] and marked(view) == ["src"]
+  view.clear_filter()
+  expect sketch(view) == ["src-", ".lib-", "..x", "..gui", ".a", ".b", ".c", "docs+", "z"]
+}
+
+test "the marker passes over siblings that the filter hides" {
+  var view = project()
+  refresh_to(edit view, ["src"], "a=q1 b=q2 c lib/")
+  view.set_filter("q")
+  view.select(id_of(view, "src/b"))
+  refresh_to(edit view, ["src"], "c new=q3 a=q1")
+  expect sketch(view) == ["src-", ".q3", ".q1"] and marked(view) == ["src/a"]
+}
+
+test "a marker whose node went while there were no rows comes back on an ancestor" {
+  var view = project()
+  view.select(id_of(view, "src/lib/x"))
+  view.set_filter(each("x", "nothing"))
+  refresh_to(edit view, ["src", "lib"], "w y")
+  view.set_filter("X")
+  expect view.rows().is_empty() and view.active() is none
+  view.clear_filter()
+  expect marked(view) == ["src/lib"]
 }
 
 test "a new top level keeps what remains, and ends a reveal whose branch is gone" {
