@@ -58,7 +58,7 @@ pub fn TreeView.deliver(edit self, request: Request, take children: List<Node<T>
   spec due = old @outline.tree.wanted.items()
     + if before?.asks_again == true { [request.id.index] } else { [] }
   claim @outline.tree.wanted.size <= due.size + 1
-  claim if succeeds and old @revealing is :waiting(awaited, _) and awaited == request.id.index {
+  claim if succeeds and old @revealing is :waiting(awaited, _, _) and awaited == request.id.index {
     @has_followed((old self).reveal_target(), due)
   }
 
@@ -86,7 +86,9 @@ pub fn TreeView.report_failure(edit self, request: Request, reason: Str) fails N
 
   @check_awaited(request)
   @outline.fail_load(request.id.index, reason)
-  if @revealing.path_below(request.id.index) is not none { @revealing = :ended(:load_failed) }
+  if @revealing is :waiting(id, rest, is_behind_older) and id == request.id.index {
+    @revealing = if is_behind_older { :waiting(id, rest, false) } else { :ended(:load_failed) }
+  }
 }
 
 // The path is compared too, since another view's request may have the same id and number.

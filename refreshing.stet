@@ -29,7 +29,9 @@ fn TreeView.merge(edit self, parent: Id?, take nodes: List<Node<T>>) {
   store_values(edit @values, @outline.tree.children_of(parent), nodes)
 
   @marker = visible_marker(@outline, successor(@outline, marked, earlier) else marked)
-  if @revealing is :waiting(id, _) and not @outline.tree.has(id) { @revealing = :ended(:missing) }
+  if @revealing is :waiting(id, _, _) and not @outline.tree.has(id) {
+    @revealing = :ended(:missing)
+  }
 }
 
 fn store_values<T: Owned>(edit values: [T?], ids: [Id], take nodes: List<Node<T>>) {

@@ -9,12 +9,14 @@ pub type RevealOutcome =
   | load_failed
   | canceled
 
-// `waiting` has the branch that's loading, and the keys of the path below it.
-type Reveal = idle | waiting(Id, List<Text>) | ended(RevealOutcome)
+// `waiting` has the branch that's loading, the keys of the path below it, and whether an older
+// request has to be answered before the one that it's waiting for.
+type Reveal = idle | waiting(Id, List<Text>, Bool) | ended(RevealOutcome)
 
 // Opens the branches on the way to a path, and makes its row the active one. At each branch that
-// isn't loaded it makes one request, and goes on when that's delivered. The marker follows it down,
-// and stays on the deepest node that was found.
+// isn't loaded it makes one request, and goes on when that's delivered. It also waits at a branch
+// that lacks the next key and has a refresh due. The marker follows it down, and stays on the
+// deepest node that was found.
 //
 // It first clears the filter, which could hide the path. A key, a selection, a close or a new
 // filter cancels it, so that a slow load can't take the marker away from the user.
@@ -27,7 +29,7 @@ pub fn TreeView.reveal_path(edit self, path: [Text]) {
   @reveal_below(none, path)
 }
 
-pub fn TreeView.is_revealing(self) -> Bool { @revealing is :waiting(_, _) }
+pub fn TreeView.is_revealing(self) -> Bool { @revealing is :waiting(_, _, _) }
 
 // Returns how the latest reveal ended, or none if it's still waiting or there hasn't been one.
 pub fn TreeView.reveal_outcome(self) -> RevealOutcome? {
@@ -51,6 +53,11 @@ fn TreeView.reveal_below(edit self, start: Id?, path: [Text]) {
     invariant filter_shields(old @outline, @outline) and hides_nothing(old @outline, @outline)
     invariant only_queues(old @outline.tree, @outline.tree)
     invariant @outline.tree.wanted.items() == (old @outline.tree.wanted).items()
+      or (parent is some(upper)
+        and @outline.tree.wanted.items() == (old @outline.tree.wanted).items() + [upper]
+        and @outline.tree.is_loading(upper)
+        and not @outline.tree.entries[upper].has_loaded
+        and at < path.size)
     invariant path_at(@outline.tree.entries, parent) + path[at..] == target
     invariant @has_opened_only_above(target, old @outline.opened)
     invariant @outline.is_shown(@marker) or @outline.is_blank()
@@ -59,7 +66,14 @@ fn TreeView.reveal_below(edit self, start: Id?, path: [Text]) {
         and (@outline.is_opened(upper) or @outline.tree.entries[upper].load is :leaf)
     }
 
-    id = @outline.tree.find_child(parent, key) else return
+    id = @outline.tree.find_child(parent, key) else {
+      if parent is some(upper) and @outline.tree.is_loading(upper) {
+        @revealing = :waiting(upper, copy path[at..], @outline.tree.entries[upper].asks_again)
+      }
+
+      return
+    }
+
     @marker = id
     if at == path.size - 1 {
       @revealing = :ended(:found)
@@ -67,18 +81,13 @@ fn TreeView.reveal_below(edit self, start: Id?, path: [Text]) {
     }
 
     @outline.open(id)
-    if @outline.tree.is_loading(id) {
-      @revealing = :waiting(id, copy path[at + 1..])
-      return
-    }
-
     parent = id
   }
 }
 
 // Returns the rest of the path, if the reveal is waiting for this branch.
 fn Reveal.path_below(self, id: Id) -> List<Text>? {
-  if self is :waiting(awaited, rest) and awaited == id { rest } else { none }
+  if self is :waiting(awaited, rest, _) and awaited == id { rest } else { none }
 }
 
 fn TreeView.cancel_reveal(edit self) {
@@ -87,7 +96,7 @@ fn TreeView.cancel_reveal(edit self) {
 
 // The whole path of a reveal that's waiting.
 spec fn TreeView.reveal_target(self) -> [Text] {
-  if @revealing is :waiting(id, rest) { path_at(@outline.tree.entries, id) + rest } else { [] }
+  if @revealing is :waiting(id, rest, _) { path_at(@outline.tree.entries, id) + rest } else { [] }
 }
 
 // Whether a node is on the way down to the path `target`, and isn't its end.
@@ -114,7 +123,7 @@ spec fn TreeView.has_opened_only_above(self, target: [Text], before: Set<Id>) ->
 spec fn TreeView.has_followed(self, target: [Text], before: [Id]) -> Bool {
   asked = @outline.tree.wanted.items()
   match @revealing {
-    :waiting(id, _) => @reveal_target() == target
+    :waiting(id, _, _) => @reveal_target() == target
       and @is_above(@id_at(id), target)
       and (asked == before or asked == before + [id])
     :ended(:found) => asked == before and path_at(@outline.tree.entries, @marker) == target

@@ -53,11 +53,11 @@ pub type TreeView<T: Owned> {
   claim @values.size == @outline.tree.entries.size
   claim @outline.is_shown(@marker) or @outline.is_blank()
   // A reveal that's waiting can go on from its branch, which nothing has hidden or closed.
-  claim if @revealing is :waiting(id, _) {
+  claim if @revealing is :waiting(id, _, _) {
     @outline.filter_text() is none and @outline.is_shown(id) and @outline.is_opened(id)
   }
   // It has further to go, and an answer is due.
-  claim if @revealing is :waiting(id, rest) { @outline.tree.is_loading(id) and rest.size > 0 }
+  claim if @revealing is :waiting(id, rest, _) { @outline.tree.is_loading(id) and rest.size > 0 }
   claim every pub method except [reveal_path] {
     if @is_revealing() {
       (old self).is_revealing() and @reveal_target() == (old self).reveal_target()

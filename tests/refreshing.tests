@@ -170,6 +170,59 @@ test "a marker whose node went while there were no rows comes back on an ancesto
   expect marked(view) == ["src/lib"]
 }
 
+test "a file that's created is found by a refresh and a reveal" {
+  var view = project()
+  view.refresh(["src"])
+  view.reveal_path(["src", "new"])
+  request = try view.next_request()
+  expect view.is_revealing() and view.next_request() is none
+  view.deliver(request, nodes_in(["src"], "lib/ a b c new"))
+  expect view.reveal_outcome() == :found and marked(view) == ["src/new"]
+}
+
+test "it's found whatever becomes of a request from before it was created" {
+  var view = project()
+  view.refresh(["src"])
+  older = try view.next_request()
+  view.refresh(["src"])
+  view.reveal_path(["src", "new"])
+  if each(true, false) { view.deliver(older, []) } else { view.report_failure(older, "busy") }
+  expect view.is_revealing() and serve(edit view, ["src/new"]) == ["src"]
+  expect view.reveal_outcome() == :found and marked(view) == ["src/new"]
+}
+
+test "a reveal that waits for a refresh ends as missing, or fails with it" {
+  var view = project()
+  view.refresh(["src"])
+  view.reveal_path(["src", "new"])
+  expect serve(edit view, paths) == ["src"] and view.reveal_outcome() == :missing
+
+  view.refresh(["src"])
+  view.reveal_path(["src", "new"])
+  request = try view.next_request()
+  if each(true, false) { view.refresh(["src"]) }
+  expect view.is_revealing()
+  view.report_failure(request, "offline")
+  expect view.reveal_outcome() == :load_failed and sketch(view) == at_first
+}
+
+test "a reveal doesn't wait for a refresh when its key is there" {
+  var view = project()
+  view.refresh(["src"])
+  view.reveal_path(["src", "lib", "y"])
+  expect view.reveal_outcome() == :found and marked(view) == ["src/lib/y"]
+}
+
+test "a reveal outlasts a merge above it, unless its branch is gone" {
+  var view = project()
+  view.refresh(["src", "lib"])
+  view.reveal_path(["src", "lib", "new"])
+  view.refresh_roots(nodes_in([], "z src/"))
+  expect view.is_revealing()
+  view.refresh_roots(nodes_in([], "z"))
+  expect view.reveal_outcome() == :missing and view.next_request() is none
+}
+
 test "a new top level keeps what remains, and ends a reveal whose branch is gone" {
   var view = project()
   view.reveal_path(["docs", "faq"])
