@@ -1,7 +1,7 @@
 import random
 import treeview { ArrowKey, Folding, Node, NodeId, NotRequested, Request, Row, TreeView }
 
-import ./model { Model, ModelRow, label_of }
+import ./model { Model, ModelRow }
 
 // Each number picks from what there is at the time: a node that has been seen, a request, some
 // children, a filter or a path.
@@ -16,11 +16,16 @@ type Step =
   | click_stale(u8)
   | set_filter(u8)
   | reveal_path(u8)
+  | refresh(u8)
+  | refresh_roots(u8)
   | reset
   | collect_requests(Bool)
 
 // A capital is a branch, and a small letter is a leaf.
 const families: List<Text> = ["A", "B", "c", "AB", "Ba", "CbA", "ABC", "bc", ""]
+
+// A filter can match one of these, two or none.
+const labels: List<Text> = ["Ax", "Bxy", "Cyz."]
 const filters: List<Text> = ["", "", "a", "b", "z", "x", "y", "nothing"]
 const targets: List<Text> = ["", "a", "ab", "bb", "aab", "bac", "aba", "abab", "baaba", "cc"]
 
@@ -31,24 +36,30 @@ type Pair {
   // While this is false, requests are left in the view's queue.
   is_collecting: Bool = true,
   unanswered: List<Request> = [],
-  // Those that were answered, or made before a reset.
+  // Those that were answered, made before a reset, or for a branch that's gone.
   spent: List<Request> = [],
-  // The ids that were seen before a reset.
+  // The ids that were seen before a reset, or whose nodes are gone.
   stale: List<NodeId> = [],
 }
 
-fn nodes_of(parent: Str, family: Str) -> List<Node<Text>> {
+// A `shift` gives each key another's label.
+fn nodes_of(parent: Str, family: Str, shift: Size = 0) -> List<Node<Text>> {
   family.char_list().map(letter => {
     key = "{letter.lower_ascii()}"
-    Node { key, label: label_of(key), is_branch: letter is 'A'..='Z', value: "{parent}{key}" }
+    label = labels[(Int(key[0] - 'a') + shift) % labels.size]
+    Node { key, label, is_branch: letter is 'A'..='Z', value: "{parent}{key}" }
   })
+}
+
+fn pick_nodes(parent: Str, pick: u8) -> List<Node<Text>> {
+  nodes_of(parent, families[pick % families.size], pick / families.size)
 }
 
 fn roots() -> List<Node<Text>> { nodes_of("", "ABc") }
 
 fn new_model(folding: Folding) -> Model {
-  var model = Model { folding, leaves: Set.of(["c"]) }
-  model.deliver("", roots().map(root => root.value))
+  var model = Model { folding }
+  model.merge("", roots())
   model
 }
 
@@ -64,24 +75,24 @@ fn Pair.apply(edit self, step: Step) {
       @view.press(key)
       @model.press(key)
     }
-    :open(pick) => {
+    :open(pick) => if not @seen.is_empty() {
       @view.open(@seen.value_at(pick % @seen.size))
       @model.open_chain(@seen.key_at(pick % @seen.size))
     }
-    :close(pick) => {
+    :close(pick) => if not @seen.is_empty() {
       @view.close(@seen.value_at(pick % @seen.size))
       @model.close(@seen.key_at(pick % @seen.size))
     }
-    :select(pick) => {
+    :select(pick) => if not @seen.is_empty() {
       @view.select(@seen.value_at(pick % @seen.size))
       @model.select(@seen.key_at(pick % @seen.size))
     }
     :deliver(pick, family) => if @take_request(pick) is some(request) {
       parent = request.path.join("")
-      nodes = nodes_of(parent, families[family % families.size])
+      nodes = pick_nodes(parent, family)
+      @retire(@model.lost_children(parent, nodes))
       @view.deliver(request, nodes)
-      @model.leaves.extend(nodes.filter(node => not node.is_branch).map(node => node.value))
-      @model.deliver(parent, nodes.map(node => node.value))
+      @model.deliver(parent, nodes)
     }
     :report_failure(pick) => if @take_request(pick) is some(request) {
       @view.report_failure(request, "no")
@@ -109,17 +120,38 @@ fn Pair.apply(edit self, step: Step) {
       @view.reveal_path(target.char_list().map(key => "{key}"))
       @model.reveal_path(target)
     }
+    :refresh(pick) => {
+      // Half of these are loaded branches, and the rest are any kind of path.
+      choices = if pick % 2 == 0 { @model.children.keys() } else { @seen.keys() + targets }
+      node = choices[pick / 2 % choices.size]
+      @view.refresh(node.char_list().map(key => "{key}"))
+      @model.refresh(node)
+    }
+    :refresh_roots(family) => {
+      nodes = pick_nodes("", family)
+      @retire(@model.lost_children("", nodes))
+      @view.refresh_roots(nodes)
+      @model.merge("", nodes)
+    }
     :collect_requests(is_collecting) => @is_collecting = is_collecting
     :reset => {
       @view.reset(roots())
       @model = new_model(@model.folding)
-      @stale.append(@seen.values())
-      @seen.clear()
-      @spent.append(replace(edit @unanswered, []))
+      @retire([""])
     }
   }
 
   @compare()
+}
+
+// Sets aside the ids and requests of these nodes and all that's below them.
+fn Pair.retire(edit self, lost: [Text]) {
+  for top in lost {
+    @stale.append(@seen.filter((node, _) => node.starts_with(top)).values())
+    @seen.retain((node, _) => not node.starts_with(top))
+    @spent.append(@unanswered.filter(request => request.path.join("").starts_with(top)))
+    @unanswered.retain(request => not request.path.join("").starts_with(top))
+  }
 }
 
 // Whether a user can see that a key has nowhere to go. Anywhere else, it has to do something.
@@ -182,7 +214,10 @@ fn Pair.compare(edit self) {
   expect @view.active() == rows.first_where(row => row.is_active)?.id
   for row in rows {
     expect row.depth == row.guides.size and row.id == row.parts.last()?.id
-    for part in row.parts { @seen[@view.value(part.id)] = part.id }
+    for part in row.parts {
+      node = @view.value(part.id)
+      expect @seen.get_or_insert(node, part.id) == part.id and part.label == @model.labels[node]
+    }
   }
 
   for node, id in @seen {
@@ -198,6 +233,20 @@ test "the view agrees with the model" (folding: Folding, steps: List<Step>) {
   for step in steps { pair.apply(step) }
 }
 
+fn random_step(edit rng: random.Rng, pick: u8) -> Step {
+  match rng.below(17) {
+    0..=3 => :press(ArrowKey.all[pick % 4])
+    4..=6 => :open(pick)
+    7 => :close(pick)
+    8 => :select(pick)
+    9..=12 => :deliver(pick, u8(rng.below(256)))
+    13 => :report_failure(pick)
+    14 => :set_filter(pick)
+    15 => :answer_again(pick)
+    else => :reveal_path(pick)
+  }
+}
+
 // Generated lists are too short to grow a deep tree, and these runs lean toward loading.
 test "the view agrees with the model over long sessions" {
   var pair = Pair(each(Folding.all)), rng = random.new(each(0..20))
@@ -207,16 +256,23 @@ test "the view agrees with the model over long sessions" {
     if at == 300 { pair.apply(:reset) }
     pick = u8(rng.below(256))
     if at >= 300 { pair.apply(:click_stale(pick)) }
-    pair.apply(match rng.below(17) {
-      0..=3 => :press(ArrowKey.all[pick % 4])
-      4..=6 => :open(pick)
-      7 => :close(pick)
-      8 => :select(pick)
-      9..=12 => :deliver(pick, u8(rng.below(256)))
-      13 => :report_failure(pick)
-      14 => :set_filter(pick)
-      15 => :answer_again(pick)
-      else => :reveal_path(pick)
+    pair.apply(random_step(edit rng, pick))
+  }
+}
+
+test "the view agrees with the model over long sessions in which the hierarchy changes" {
+  var pair = Pair(each(Folding.all)), rng = random.new(each(0..20))
+  collect_every = each(1, 5)
+  for at in 0..500 {
+    pair.is_collecting = at % collect_every == 0
+    pick = u8(rng.below(256))
+    if pair.seen.size < 2 { pair.apply(:refresh_roots(pick)) }
+    pair.apply(match rng.below(50) {
+      0 => :refresh_roots(pick)
+      1..=2 => :click_stale(pick)
+      3..=11 => :refresh(pick)
+      12..=15 => :deliver(pick, u8(rng.below(256)))
+      else => random_step(edit rng, pick)
     })
   }
 }

@@ -1,6 +1,6 @@
 // A slow, plain tree view, written from SPEC.md and NOTES.md. It names a node by its path, in which
 // each key is one letter, so "ab" is the child "b" of "a", and "" is above the top level.
-import treeview { ArrowKey, Folding, Guide, RevealOutcome, RowState }
+import treeview { ArrowKey, Folding, Guide, Node, RevealOutcome, RowState }
 
 pub data ModelRow { nodes: List<Text>, guides: List<Guide>, state: RowState, is_active: Bool }
 
@@ -8,7 +8,10 @@ pub data Model {
   folding: Folding,
   children: Map<Text, List<Text>> = Map(),
   leaves: Set<Text> = Set(),
+  labels: Map<Text, Text> = Map(),
   loading: Set<Text> = Set(),
+  // The branches that were refreshed while their requests were out.
+  asks_again: Set<Text> = Set(),
   failed: Set<Text> = Set(),
   requests: List<Text> = [],
   open: Set<Text> = Set(),
@@ -18,21 +21,19 @@ pub data Model {
   revealed: Set<Text> = Set(),
   marker: Text = "",
   target: Text? = none,
+  // The branch that the reveal waits at, and how many of the answers then due are still to come.
+  awaited: Text = "",
+  answers_due: Int = 0,
   outcome: RevealOutcome? = none,
 }
 
 fn parent_of(node: Str) -> Text { node[..node.size - 1] }
 
-// Labels are made so that a filter can match one key, two or all three.
-pub fn label_of(node: Str) -> Text {
-  if node.ends_with("a") { "Ax" } else if node.ends_with("b") { "Bxy" } else { "Cyz." }
-}
-
 pub fn Model.children_of(self, node: Str) -> List<Text> { @children.get(node) else [] }
 
 fn Model.leads_to_match(self, node: Str) -> Bool {
   text = @filter else return false
-  label_of(node).lower_ascii().contains(text) or @holds_match(node)
+  @labels[node].lower_ascii().contains(text) or @holds_match(node)
 }
 
 fn Model.holds_match(self, node: Str) -> Bool {
@@ -55,6 +56,7 @@ fn Model.joined_child(self, node: Str) -> Text? {
 fn Model.state(self, node: Str) -> RowState {
   if @leaves.has(node) { return :leaf }
   if not @is_open(node) { return :closed }
+  if @children.has(node) { return :open }
   if @loading.has(node) { :loading } else if @failed.has(node) { :failed("no") } else { :open }
 }
 
@@ -156,28 +158,34 @@ pub fn Model.reveal_path(edit self, node: Str) {
   @set_filter("")
   @settle()
   @target = node
+  @awaited = ""
   @outcome = none
   @walk_to(node)
 }
 
 fn Model.walk_to(edit self, target: Str) {
-  for size in 1..=target.size {
+  for size in @awaited.size + 1..=target.size {
     node = target[..size]
-    if not @children_of(parent_of(node)).has(node) { break }
+    parent = parent_of(node)
+    if not @children_of(parent).has(node) {
+      if not @loading.has(parent) { break }
+      @answers_due = if @asks_again.has(parent) { 2 } else { 1 }
+      @awaited = parent
+      return
+    }
+
     @marker = node
     if node == target { return @end_reveal(:found) }
     if not @open.has(node) { @revealed.add(node) }
     @open_one(node)
-    if @loading.has(node) { return }
   }
 
   @end_reveal(:missing)
 }
 
-// Whether the reveal's path goes through a branch, which is then the one that it's waiting for.
+// Returns the reveal's path, if it's waiting for this branch.
 fn Model.target_below(self, node: Str) -> Text? {
-  target = try @target
-  if target.starts_with(node) and target != node { target } else { none }
+  if @awaited == node { @target } else { none }
 }
 
 // Whether an earlier link of a node's chain is closed.
@@ -187,18 +195,76 @@ fn Model.is_cut_off(self, node: Str) -> Bool {
   not @is_open(parent) or @is_cut_off(parent)
 }
 
-pub fn Model.deliver(edit self, node: Str, children: [Text]) {
+pub fn Model.refresh(edit self, node: Str) {
+  if node.is_empty() or @requests.has(node) { return }
+  if @loading.has(node) {
+    @asks_again.add(node)
+  } else if @children.has(node) or @failed.has(node) {
+    @failed.swap_remove(node)
+    @loading.add(node)
+    @requests.push(node)
+  }
+}
+
+fn Model.end_request(edit self, node: Str) {
   @loading.swap_remove(node)
-  @children[node] = copy children
+  if @asks_again.swap_remove(node) { @refresh(node) }
+}
+
+// Returns the old children that have no node of the same key and kind. A node's value is its path.
+pub fn Model.lost_children(self, parent: Str, nodes: [Node<Text>]) -> List<Text> {
+  @children_of(parent).filter(child => {
+    not nodes.any(node => node.value == child and node.is_branch != @leaves.has(child))
+  })
+}
+
+fn Model.forget(edit self, node: Str) {
+  for child in @children.swap_remove(node) else [] { @forget(child) }
+  @leaves.swap_remove(node)
+  @loading.swap_remove(node)
+  @asks_again.swap_remove(node)
+  @failed.swap_remove(node)
+  @open.swap_remove(node)
+  @open_before_filter.swap_remove(node)
+  @revealed.swap_remove(node)
+  @requests.retain(request => request != node)
+  if @awaited == node { @end_reveal(:missing) }
+}
+
+pub fn Model.merge(edit self, parent: Str, nodes: [Node<Text>]) {
+  if @rows().first_where(row => row.is_active)?.nodes.last() is some(last) { @marker = last }
+  earlier = @children_of(parent)
+  lost = @lost_children(parent, nodes)
+  for child in lost { @forget(child) }
+  @children[parent] = nodes.map(node => node.value)
+  for node in nodes {
+    @labels[node.value] = node.label
+    if not node.is_branch { @leaves.add(node.value) }
+  }
+
+  if earlier.find_where(child => lost.has(child) and @marker.starts_with(child)) is some(at) {
+    siblings = (earlier[at..] + earlier[..at].reversed()).filter(child => not lost.has(child))
+    @marker = siblings.first_where(child => @nearest_visible(child) == child) else parent
+  }
+
+  @settle()
+}
+
+pub fn Model.deliver(edit self, node: Str, children: [Node<Text>]) {
+  is_first_load = not @children.has(node)
+  @merge(node, children)
+  @end_request(node)
   if @target_below(node) is some(target) {
     @walk_to(target)
-  } else if @open.has(node) and not @is_cut_off(node) {
+  } else if is_first_load and @open.has(node) and not @is_cut_off(node) {
     if @filter is not none or not @revealed.has(node) { @open_chain(node) }
   }
 }
 
 pub fn Model.report_failure(edit self, node: Str) {
-  @loading.swap_remove(node)
-  @failed.add(node)
-  if @target_below(node) is not none { @end_reveal(:load_failed) }
+  if not @children.has(node) { @failed.add(node) }
+  @end_request(node)
+  if @target_below(node) is none { return }
+  @answers_due -= 1
+  if @answers_due == 0 { @end_reveal(:load_failed) }
 }
