@@ -29,6 +29,11 @@ fn open_everything(edit view: TreeView<Int>, width: Size, levels: Int) {
   }
 }
 
+fn refresh_to(edit view: TreeView<Int>, path: [Text], take children: List<Node<Int>>) {
+  view.refresh(path)
+  view.deliver(view.next_request() else panic("it was refreshed"), children)
+}
+
 fn try_wide(width: Size, levels: Int, nodes: Int) {
   Console.print("{nodes} nodes, {width} to a branch")
   var view = TreeView<Int>.new([branch("Top", 0)])
@@ -58,6 +63,16 @@ fn try_wide(width: Size, levels: Int, nodes: Int) {
     view.clear_filter()
     view.row_count() == nodes
   })
+
+  timed("refresh the top's children into the opposite order", () => {
+    refresh_to(edit view, ["Top"], family(1, width, levels).reversed())
+    view.row_count() == nodes
+  })
+
+  timed("drop everything", () => {
+    view.refresh_roots([])
+    view.row_count() == 0
+  })
 }
 
 fn try_deep(levels: Int, folding: Folding) {
@@ -75,6 +90,11 @@ fn try_deep(levels: Int, folding: Folding) {
   timed("filter for its end", () => {
     view.set_filter("file")
     view.window(view.row_count() - 1, 1).any(row => row.is_active and row.state == :leaf)
+  })
+
+  timed("drop it from under the marker", () => {
+    view.refresh_roots(family(1, 1, 1))
+    view.row_count() == 1 and view.active_position() == 0
   })
 }
 
@@ -106,9 +126,36 @@ fn try_many_calls(width: Size, filter: Str, rows: Size) {
     view.deliver(view.next_request() else panic("it was opened again"), family(2, 1, 2))
   })
 
+  timed_calls("refresh", width, at => refresh_to(edit view, ["Folder {at}"], family(2, 1, 2)))
   timed_calls("select and close", width, at => {
     view.select(ids[at])
     if view.is_open(ids[at]) { view.close(ids[at]) }
+  })
+
+  timed("count the rows", () => view.row_count() == rows)
+}
+
+// Refreshes small folders that have a million nodes below them or beside them.
+fn try_small_refreshes(filter: Str, rows: Size) {
+  Console.print("small refreshes among a million nodes, with the filter \"{filter}\"")
+  var view = TreeView<Int>.new([branch("Top", 0)])
+  last: List<Text> = ["Top", "Wide", "Folder 999999"]
+  view.reveal_path(last + ["Note"])
+  levels: List<List<Node<Int>>> = [[branch("Wide", 0)], family(1, 1_000_000, 2), [leaf("Note", 2)]]
+  for nodes in take levels {
+    view.deliver(view.next_request() else panic("it's revealed"), nodes)
+  }
+
+  view.set_filter(filter)
+
+  timed_calls("split and join the chain above them", 200_000, at => {
+    var children: List<Node<Int>> = [branch("Wide", 0)]
+    if at % 2 == 0 { children.push(leaf("Extra", 0)) }
+    refresh_to(edit view, ["Top"], children)
+  })
+
+  timed_calls("lose and regain a file in the last of them", 200_000, at => {
+    refresh_to(edit view, last, if at % 2 == 0 { [] } else { [leaf("Note", 2)] })
   })
 
   timed("count the rows", () => view.row_count() == rows)
@@ -123,4 +170,7 @@ fn main() {
   try_many_calls(200_000, "folder", rows: 200_000)
   try_many_calls(200_000, "folder 199999", rows: 1)
   try_many_calls(200_000, "nothing", rows: 0)
+  try_small_refreshes("", rows: 1_000_001)
+  try_small_refreshes("folder", rows: 1_000_001)
+  try_small_refreshes("note", rows: 2)
 }
