@@ -50,31 +50,66 @@ pub fn TreeView.deliver(edit self, request: Request, take children: List<Node<T>
     fails NotRequested | DuplicateKey {
   claim succeeds == ((old self).is_waiting_for(request) and not has_duplicate_keys(old children))
   claim if fails { identical(self, old self) } else { answers_only(old self, self, request) }
-  claim if succeeds { @holds(request.id.index, old children) }
-  spec before = old @outline.tree.entries.get(request.id.index)
-  claim if before?.has_loaded == false { hides_nothing(old @outline, @outline) }
+  claim if succeeds { @has_merged(old self, request.id.index, old children) }
+  claim if succeeds { @has_reused(old self, request.id.index, old children) }
+
+  // A first load hides nothing.
+  spec is_refresh = (old @outline.tree.entries).get(request.id.index)?.has_loaded == true
+  claim is_refresh or hides_nothing(old @outline, @outline)
 
   // Apart from the request that a refresh left due, it makes at most one.
-  spec due = old @outline.tree.wanted.items()
-    + if before?.asks_again == true { [request.id.index] } else { [] }
+  spec due = (old @outline.tree).wanted_after(request.id.index)
   claim @outline.tree.wanted.size <= due.size + 1
-  claim if succeeds and old @revealing is :waiting(awaited, _, _) and awaited == request.id.index {
-    @has_followed((old self).reveal_target(), due)
+
+  spec is_awaited = old @revealing is :waiting(awaited, _, _) and awaited == request.id.index
+  claim if succeeds and is_awaited { @has_followed((old self).reveal_target(), due) }
+  claim if succeeds and is_awaited {
+    @has_opened_only_above((old self).reveal_target(), old @outline.opened)
   }
+
+  claim if succeeds and not is_awaited { @has_kept_place(old self) }
+  claim if succeeds and not is_awaited and is_refresh { @has_started_nothing(old self, due) }
 
   @check_awaited(request)
   check_keys(children)
   id = request.id.index
   is_first_load = not @outline.tree.entries[id].has_loaded
   to_reveal = @revealing.path_below(id)
-  if to_reveal is not none { @revealing = :idle }
-  @outline.finish_load(id)
-  @merge(id, children)
+  proof outline.row_is_shown(@outline, @marker)
+  @take_children(id, children)
+  spec merged = self
   if to_reveal is some(rest) {
     @reveal_below(id, rest)
   } else if is_first_load and @outline.is_opening_chain(id) {
     @outline.open_chain(id)
   }
+
+  proof queuing_keeps_merge(old self, merged, self, id, old children)
+  proof repeating_adds_nothing(old self, self, id, old children)
+}
+
+// Ends a branch's request with these children. A reveal that was waiting for them is left idle.
+fn TreeView.take_children(edit self, id: Id, take children: List<Node<T>>) {
+  proved require @outline.tree.entries.get(id)?.load is some(:requested(_))
+  proved require not has_duplicate_keys(children)
+  claim @has_merged(old self, id, old children) and @has_kept_place(old self)
+  claim @has_started_nothing(old self, (old @outline.tree).wanted_after(id))
+  claim extends(old @outline.tree.entries, @outline.tree.entries) and @resets == old @resets
+  claim filter_shields(old @outline, @outline)
+  claim (old @outline.tree.entries)[id].has_loaded or hides_nothing(old @outline, @outline)
+  claim @outline.tree.next_number == old @outline.tree.next_number
+  claim every other: Id {
+    every number: RequestNumber {
+      @outline.tree.awaits(other, number)
+        == (other != id and @outline.tree.has(other) and (old @outline.tree).awaits(other, number))
+    }
+  }
+
+  claim if @is_revealing() { @revealing == old @revealing }
+
+  if @revealing is :waiting(awaited, _, _) and awaited == id { @revealing = :idle }
+  @outline.finish_load(id)
+  @merge(id, children)
 }
 
 // Answers a request with the reason why the children couldn't be loaded. The branch's row shows it,
@@ -83,6 +118,9 @@ pub fn TreeView.deliver(edit self, request: Request, take children: List<Node<T>
 pub fn TreeView.report_failure(edit self, request: Request, reason: Str) fails NotRequested {
   claim succeeds == (old self).is_waiting_for(request)
   claim if fails { identical(self, old self) } else { answers_only(old self, self, request) }
+  claim if succeeds {
+    @has_started_nothing(old self, (old @outline.tree).wanted_after(request.id.index))
+  }
 
   @check_awaited(request)
   @outline.fail_load(request.id.index, reason)
@@ -129,7 +167,7 @@ pub spec fn TreeView.is_done_with(self, request: Request) -> Bool {
 spec fn answers_only<T: Owned>(before: TreeView<T>, after: TreeView<T>, request: Request) -> Bool {
   after.is_done_with(request) and every other: Request {
     if other.id.index != request.id.index and before.is_waiting_for(other) {
-      after.is_waiting_for(other)
+      after.is_waiting_for(other) == after.outline.tree.has(other.id.index)
     }
   }
 }

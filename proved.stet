@@ -12,6 +12,8 @@ pub type Action =
   | set_filter(Text)
   | clear_filter
   | reveal_path(List<Text>)
+  | refresh(List<Text>)
+  | refresh_roots(List<Node<Int>>)
   | reset(List<Node<Int>>)
 
 fn perform(edit view: TreeView<Int>, action: Action) {
@@ -26,6 +28,8 @@ fn perform(edit view: TreeView<Int>, action: Action) {
     :set_filter(text) => view.set_filter(text)
     :clear_filter => view.clear_filter()
     :reveal_path(path) => view.reveal_path(path)
+    :refresh(path) => view.refresh(path)
+    :refresh_roots(roots) => view.refresh_roots(roots) catch _ {}
     :reset(roots) => view.reset(roots) catch _ {}
   }
 }
@@ -92,11 +96,34 @@ pub fn reset_then_use(edit view: TreeView<Int>, roots: [Node<Int>], actions: [Ac
   }
 }
 
-// Clearing the filter restores exactly the branches that were open before it, whatever was done
-// while it was on.
+// Nor does an id that any other action dropped. Returns whether the first action dropped it.
+pub fn drop_then_use(
+  edit view: TreeView<Int>,
+  id: NodeId,
+  first: Action,
+  actions: [Action],
+) -> Bool {
+  proved require view.has(id)
+  claim if result { not view.has(id) }
+
+  perform(edit view, first)
+  if view.has(id) { return false }
+  for action in actions {
+    invariant view.has_dropped(id)
+
+    perform(edit view, action)
+  }
+
+  true
+}
+
+// Clearing the filter restores exactly the branches that were open before it, less those that are
+// gone, whatever was done while it was on.
 pub fn filter_then_clear(edit view: TreeView<Int>, text: Str, actions: [Action]) {
   require view.filter_text() is none
-  claim every id: NodeId { view.is_open(id) == (old view).is_open(id) }
+  claim every id: NodeId {
+    view.is_open(id) == ((old view).is_open(id) and view.has(id))
+  }
 
   browse_filtered(edit view, text, actions)
   if view.filter_text() is not none { view.clear_filter() }
@@ -107,7 +134,8 @@ pub fn filter_then_reveal(edit view: TreeView<Int>, text: Str, actions: [Action]
   require view.filter_text() is none
   claim view.filter_text() is none
   claim every id: NodeId {
-    view.is_open(id) == (old view).is_open(id) or (view.is_open(id) and view.is_above(id, path))
+    view.is_open(id) == ((old view).is_open(id) and view.has(id))
+      or (view.is_open(id) and view.is_above(id, path))
   }
 
   browse_filtered(edit view, text, actions)
@@ -117,11 +145,19 @@ pub fn filter_then_reveal(edit view: TreeView<Int>, text: Str, actions: [Action]
 // Sets a filter, and performs the actions until one clears it or is a reveal or a reset.
 fn browse_filtered(edit view: TreeView<Int>, text: Str, actions: [Action]) {
   claim every id: NodeId {
-    view.is_open_without_filter(id) == (old view).is_open_without_filter(id)
+    view.is_open_without_filter(id) == ((old view).is_open_without_filter(id) and view.has(id))
   }
 
   view.set_filter(text)
   for action in actions {
+    invariant every id: NodeId {
+      if (old view).is_open_without_filter(id) {
+        view.is_open_without_filter(id) or view.has_dropped(id)
+      } else {
+        not view.is_open_without_filter(id)
+      }
+    }
+
     if view.filter_text() is none or action is :reveal_path(_) | :reset(_) { return }
     perform(edit view, action)
   }

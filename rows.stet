@@ -140,6 +140,21 @@ fn chains_of(outline: Outline, shown: [Id]) -> List<[Id]> {
 
   var chains = List<[Id]>(), start: Size = 0
   for at, id in shown {
+    invariant chains.size <= start <= at and (at < shown.size or start == at)
+    invariant chains.flat_map(chain => chain) == shown[..start]
+    invariant every chain in chains { chain.size > 0 }
+    invariant if outline.keeps_rows_together(shown) {
+      every chain in chains {
+        every link in chain { outline.last_in_row(link) == chain[chain.size - 1] }
+      }
+    }
+
+    invariant if outline.keeps_rows_together(shown) {
+      every link in start..at {
+        outline.last_in_row(shown[link]) == outline.last_in_row(shown[at])
+      }
+    }
+
     if at == shown.size - 1 or outline.row_child(id) is none {
       chains.push(shown[start..at + 1])
       start = at + 1

@@ -7,8 +7,12 @@ import text_search
 import unicode
 
 import ./core/guides
-import ./core/hierarchy { Description, Hierarchy, Id, RequestNumber, extends, only_queues, path_at }
-import ./core/outline { Outline, filter_shields, first_shown_is_nearest, hides_nothing }
+import ./core/hierarchy {
+  Description, Hierarchy, Id, RequestNumber, extends, is_refreshed, only_queues, path_at,
+}
+import ./core/outline {
+  Outline, filter_shields, first_shown_is_nearest, hides_nothing, hides_only_gone, opens_the_same,
+}
 
 part filtering, loading, marker, refreshing, revealing, rows
 
@@ -51,6 +55,7 @@ pub type TreeView<T: Owned> {
   resets: Size,
 }
   claim @values.size == @outline.tree.entries.size
+  claim every id, value in @values { (value is not none) == @outline.tree.has(id) }
   claim @outline.is_shown(@marker) or @outline.is_blank()
   // A reveal that's waiting can go on from its branch, which nothing has hidden or closed.
   claim if @revealing is :waiting(id, _, _) {
@@ -58,6 +63,7 @@ pub type TreeView<T: Owned> {
   }
   // It has further to go, and an answer is due.
   claim if @revealing is :waiting(id, rest, _) { @outline.tree.is_loading(id) and rest.size > 0 }
+  claim if @revealing is :waiting(id, _, true) { @outline.tree.entries[id].asks_again }
   claim every pub method except [reveal_path] {
     if @is_revealing() {
       (old self).is_revealing() and @reveal_target() == (old self).reveal_target()
@@ -66,7 +72,8 @@ pub type TreeView<T: Owned> {
   claim every pub method except [set_filter, clear_filter, reveal_path, reset] {
     filter_shields(old @outline, @outline)
   }
-  // Whichever call hides the marked node, the marker goes to its nearest visible ancestor.
+  // Whichever call hides the marked node, the marker goes to its nearest visible ancestor. For a
+  // merge, this rule and the next are in `has_kept_place`.
   claim every pub method except [reveal_path, reset, deliver, refresh_roots] {
     if (old @outline).is_shown(old @marker) and not @outline.is_shown(old @marker) {
       @outline.is_nearest_shown(@marker, old @marker)
@@ -91,17 +98,23 @@ pub type TreeView<T: Owned> {
       if (old self).is_done_with(request) { @is_done_with(request) }
     }
   }
-  // An id lasts until a reset, and never comes back.
-  claim every pub method except [reset, deliver, refresh_roots] {
+  // An id lasts until a merge or a reset drops it, and never comes back.
+  claim every pub method {
     every id: NodeId {
-      if (old self).has(id) { @has(id) }
+      (if (old self).has(id) { @has(id) or @has_dropped(id) })
+        and if (old self).has_dropped(id) { @has_dropped(id) }
     }
   }
-  claim every pub method { @resets >= old @resets }
-  // A node keeps its path, its label and its value.
+  // A node keeps its path.
+  claim every pub method except [reset] {
+    @resets == old @resets and extends(old @outline.tree.entries, @outline.tree.entries)
+  }
+  // Only a merge or a reset drops a node, or changes its label or its value.
   claim every pub method except [reset, deliver, refresh_roots] {
-    extends(old @outline.tree.entries, @outline.tree.entries)
-      and identical(@values[..old @values.size], old @values)
+    identical(@values, old @values) and every id, entry in old @outline.tree.entries {
+      @outline.tree.has(id) == (entry.load is not :gone)
+        and @outline.tree.entries[id].label == entry.label
+    }
   }
 
 // Makes a view of these top-level nodes, all closed. `folding` says which only children share their

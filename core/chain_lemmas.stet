@@ -61,11 +61,26 @@ proof fn leading_is_transitive(tree: Hierarchy, upper: Id, middle: Id, id: Id) {
 
 proof fn passes_only_child(tree: Hierarchy, upper: Id, id: Id) {
   require upper < tree.entries.size and tree.entries[upper].children.size == 1
-  claim if tree.leads_to(upper, id) and id != upper {
+  claim if tree.has(id) and tree.leads_to(upper, id) and id != upper {
     tree.leads_to(tree.entries[upper].children[0], id)
   }
 
   decreases id
 
   if tree.parent_of(id) is some(parent) { passes_only_child(tree, upper, parent) }
+}
+
+proof fn same_links_same_rows(before: Outline, after: Outline, id: Id) {
+  require every each: Id { after.next_in_row(each) == before.next_in_row(each) }
+  claim after.last_in_row(id) == before.last_in_row(id)
+  decreases before.tree.entries.size - id
+
+  if before.next_in_row(id) is some(child) { same_links_same_rows(before, after, child) }
+}
+
+pub proof fn row_is_shown(outline: Outline, id: Id) {
+  claim if outline.is_shown(id) { outline.is_shown(outline.last_in_row(id)) }
+  decreases outline.tree.entries.size - id
+
+  if outline.next_in_row(id) is some(child) { row_is_shown(outline, child) }
 }

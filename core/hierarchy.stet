@@ -58,22 +58,21 @@ pub type Hierarchy {
   // search their siblings. One that's gone stays until another takes its place.
   asked: Map<(Id?, Text), Id> = Map(),
 }
+  claim are_linked(@entries) and are_children(@entries, @roots, none)
   claim every id, entry in @entries {
-    if entry.parent is some(parent) { parent < id }
+    if entry.parent is none and entry.load is not :gone { @roots.get(entry.position) == id }
   }
-  // The links up and the links down agree.
-  claim every id, entry in @entries {
-    entry.load is :gone
-      or if entry.parent is some(parent) {
-        @entries[parent].children.get(entry.position) == id
-      } else {
-        @roots.get(entry.position) == id
-      }
-  }
-  claim are_children(@entries, @roots, none)
-  claim every id, entry in @entries { are_children(@entries, entry.children, id) }
+  claim have_distinct_keys(@entries)
   // Only a loaded branch has children.
   claim every entry in @entries { entry.has_loaded or entry.children.size == 0 }
+  claim every entry in @entries {
+    match entry.load {
+      :leaf | :unloaded | :failed(_) => not entry.has_loaded and not entry.asks_again
+      :loaded => entry.has_loaded and not entry.asks_again
+      :queued => not entry.asks_again
+      :requested(_) | :gone => true
+    }
+  }
   claim every entry in @entries { entry.search_label == text_search.fold(entry.label) }
   claim every entry in @entries { entry.path == path_at(@entries, entry.parent) + [entry.key] }
   claim every entry in @entries {
@@ -84,6 +83,12 @@ pub type Hierarchy {
   claim every id in @wanted { id < @entries.size and @entries[id].load is :queued | :gone }
   claim every id, entry in @entries {
     if entry.load is :queued { @wanted.has(id) }
+  }
+  claim every name, id in @asked {
+    id < @entries.size and @entries[id].parent == name.0 and @entries[id].key == name.1
+  }
+  claim every id, entry in @entries {
+    if entry.was_asked_for() { @asked.get((entry.parent, entry.key)) == id }
   }
 
 pub fn Hierarchy.new(folding: Folding, next_number: RequestNumber = 0) -> Hierarchy {
@@ -131,7 +136,7 @@ pub fn Hierarchy.children_of(self, parent: Id?) -> [Id] {
 // Finds a child by its key. With no parent, it looks at the top level.
 pub fn Hierarchy.find_child(self, parent: Id?, key: Str) -> Id? {
   claim if result is some(id) {
-    id < @entries.size and @entries[id].parent == parent and @entries[id].key == key
+    @has(id) and @entries[id].parent == parent and @entries[id].key == key
   }
 
   @children_of(parent).first_where(id => @entries[id].key == key)
@@ -139,9 +144,53 @@ pub fn Hierarchy.find_child(self, parent: Id?, key: Str) -> Id? {
 
 // Finds the branch at a path, if its children have ever been asked for. It may be gone.
 fn Hierarchy.find_asked(self, path: [Text]) -> Id? {
+  claim if result is some(id) { id < @entries.size and @entries[id].path == path }
+  claim every id, entry in @entries {
+    if entry.was_asked_for() and entry.path == path { result == id }
+  }
+
+  prove every id, entry in @entries {
+    every size in 1..=path.size {
+      if entry.was_asked_for() and entry.path == path { @has_asked_at(path[..size]) }
+    }
+  } by {
+    ancestors_were_asked_for(self, id, size)
+  }
+
   var found: Id? = none
-  for key in path { found = try @asked.get((found, key)) }
+  for at, key in path {
+    invariant (found is none) == (at == 0) and path_at(@entries, found) == path[..at]
+    invariant every id, entry in @entries {
+      if entry.was_asked_for() and entry.path == path[..at] { found == id }
+    }
+
+    prove every entry in @entries {
+      if entry.was_asked_for() and entry.path == path[..at + 1] {
+        entry.parent == found and entry.key == key
+      }
+    } by {
+      prove path_at(@entries, entry.parent) == path[..at]
+    }
+
+    found = try @asked.get((found, key))
+  }
+
   found
+}
+
+spec fn Hierarchy.has_asked_at(self, path: [Text]) -> Bool {
+  any entry in @entries { entry.was_asked_for() and entry.path == path }
+}
+
+proof fn ancestors_were_asked_for(tree: Hierarchy, id: Id, size: Int) {
+  require id < tree.entries.size
+  claim if tree.entries[id].was_asked_for() and 1 <= size <= tree.entries[id].path.size {
+    tree.has_asked_at(tree.entries[id].path[..size])
+  }
+
+  decreases id
+
+  if tree.parent_of(id) is some(parent) { ancestors_were_asked_for(tree, parent, size) }
 }
 
 // Returns the only child that shares a node's row, if it has one.
@@ -162,9 +211,7 @@ pub fn Hierarchy.folded_parent(self, id: Id) -> Id? {
 
 // Asks for a branch's children, unless they're here or on their way.
 pub fn Hierarchy.want_children(edit self, id: Id) {
-  entry = @entries[id]
-  if entry.load is :unloaded { @asked[(entry.parent, entry.key)] = id }
-  if entry.load is :unloaded | :failed(_) { @queue(id) }
+  if @entries[id].load is :unloaded | :failed(_) { @queue(id) }
 }
 
 // Asks again for the children of the branch at a path, if they've been asked for before.
@@ -178,6 +225,10 @@ pub fn Hierarchy.refresh(edit self, path: [Text]) {
 }
 
 fn Hierarchy.queue(edit self, id: Id) {
+  require @entries[id].load is :unloaded | :failed(_) | :loaded
+
+  entry = @entries[id]
+  if entry.load is :unloaded { @asked[(entry.parent, entry.key)] = id }
   @entries[id].load = :queued
   @wanted.push_back(id)
 }
@@ -218,10 +269,58 @@ pub fn Hierarchy.fail_load(edit self, id: Id, reason: Str) {
 }
 
 fn Hierarchy.end_request(edit self, id: Id, take outcome: Load) {
+  proved require @entries.get(id)?.load is some(:requested(_))
+  proved require outcome is :loaded or (outcome is :failed(_) and not @entries[id].has_loaded)
+
   asks_again = replace(edit @entries[id].asks_again, false)
   @entries[id].has_loaded = outcome is :loaded
   @entries[id].load = outcome
   if asks_again { @queue(id) }
+}
+
+// Whether the links up and the links down agree.
+spec fn are_linked(entries: [Entry]) -> Bool {
+  every id, entry in entries {
+    (entry.load is not :gone or entry.children.size == 0)
+      and are_children(entries, entry.children, id)
+      and if entry.parent is some(parent) {
+        parent < id and (entry.load is :gone or entries[parent].children.get(entry.position) == id)
+      }
+  }
+}
+
+spec fn have_distinct_keys(entries: [Entry]) -> Bool {
+  every id, entry in entries {
+    every other_id, other in entries {
+      if entry.parent == other.parent and entry.key == other.key {
+        id == other_id or entry.load is :gone or other.load is :gone
+      }
+    }
+  }
+}
+
+pub spec fn Entry.was_asked_for(self) -> Bool {
+  @load is :queued | :requested(_) | :failed(_) | :loaded
+}
+
+// Whether the branch at a path, if it was ever asked for, has a request to come. Nothing else
+// changes.
+pub spec fn is_refreshed(before: Hierarchy, after: Hierarchy, path: [Text]) -> Bool {
+  after.next_number == before.next_number
+    and after.roots == before.roots
+    and after.entries.size == before.entries.size
+    and every id, entry in before.entries {
+      identical(
+        after.entries[id],
+        if entry.path != path or not entry.was_asked_for() {
+          entry
+        } else if entry.load is :requested(_) {
+          Entry { ..entry, asks_again: true }
+        } else {
+          Entry { ..entry, load: :queued }
+        },
+      )
+    }
 }
 
 spec fn are_children(entries: [Entry], ids: [Id], parent: Id?) -> Bool {
@@ -256,14 +355,10 @@ pub spec fn only_queues(before: Hierarchy, after: Hierarchy) -> Bool {
     }
 }
 
-// Whether every node of `before` is in `after`, with the same names and the same parent.
+// Whether every node of `before` is in `after`, with the same path and the same parent.
 pub spec fn extends(before: [Entry], after: [Entry]) -> Bool {
   before.size <= after.size and every id, entry in before {
-    after[id].parent == entry.parent
-      and after[id].key == entry.key
-      and after[id].path == entry.path
-      and after[id].label == entry.label
-      and after[id].search_label == entry.search_label
+    after[id].parent == entry.parent and after[id].key == entry.key and after[id].path == entry.path
   }
 }
 
@@ -279,6 +374,11 @@ pub spec fn Hierarchy.is_gone(self, id: Id) -> Bool {
 }
 
 pub spec fn Hierarchy.first_wanted(self) -> Id? { @wanted.items().first_where(id => @has(id)) }
+
+// The queue as it will be once this branch's request has been answered.
+pub spec fn Hierarchy.wanted_after(self, id: Id) -> [Id] {
+  if @entries.get(id)?.asks_again == true { @wanted.items() + [id] } else { @wanted.items() }
+}
 
 pub spec fn Hierarchy.parent_of(self, id: Id) -> Id? { @entries.get(id)?.parent }
 

@@ -2,7 +2,9 @@
 import text_search
 
 import ./filter { Filter }
-import ./hierarchy { Description, Hierarchy, Id, RequestNumber, extends, only_queues }
+import ./hierarchy {
+  Description, Hierarchy, Id, RequestNumber, changes_only_below, extends, is_merged, only_queues,
+}
 
 part chain_lemmas, outline_lemmas
 
@@ -32,10 +34,11 @@ pub fn Outline.is_opened(self, id: Id) -> Bool {
 
 // Whether the filter holds a branch open, because there's a match inside it.
 fn Outline.is_held_open(self, id: Id) -> Bool {
-  claim result
-    == (@search is some(search) and any child in 0..@tree.entries.size {
-      @tree.entries[id].children.has(child) and search.filter.keeps(child)
-    })
+  claim if @tree.has(id) {
+    result
+      == (@search is some(search)
+        and any child in @tree.entries[id].children { search.filter.keeps(child) })
+  }
 
   @search is some(search) and search.filter.kept_in(id) > 0
 }
@@ -174,7 +177,17 @@ fn Outline.push_listed(self, edit stack: List<Id>, parent: Id?) {
     if @is_listed(id) { stack.has(id) }
   }
 
-  for id in reverse @tree.children_of(parent) {
+  siblings = @tree.children_of(parent)
+  for at, id in reverse siblings {
+    invariant has_pushed(@tree, old stack, stack, parent) and stack.all_distinct(each => each)
+    invariant every pushed in old stack.size..stack.size {
+      @is_listed(stack[pushed]) and @tree.entries[stack[pushed]].position >= at
+    }
+
+    invariant every done in at..siblings.size {
+      if @is_listed(siblings[done]) { stack.has(siblings[done]) }
+    }
+
     if @is_listed(id) { stack.push(id) }
   }
 }
@@ -193,7 +206,7 @@ pub fn Outline.open(edit self, id: Id) {
 // Opens a branch and the only children that are folded after it, as far as they're loaded.
 pub fn Outline.open_chain(edit self, id: Id) {
   claim terminates
-  claim @has_opened(id)
+  claim if @tree.has(id) { @has_opened(id) }
   claim only_queues(old @tree, @tree) and @tree.wanted.size <= old @tree.wanted.size + 1
   claim filter_shields(old self, self) and closes_nothing(old self, self)
   claim hides_nothing(old self, self) and @is_blank() == (old self).is_blank()
@@ -201,7 +214,7 @@ pub fn Outline.open_chain(edit self, id: Id) {
   var next: Id? = id
   while next is some(link) {
     invariant @tree.wanted.size <= old @tree.wanted.size + if next is none { 1 } else { 0 }
-    invariant next == id or @has_opened(id)
+    invariant next == id or @has_opened(id) or not @tree.has(id)
     invariant only_queues(old @tree, @tree)
     invariant filter_shields(old self, self) and closes_nothing(old self, self)
     invariant hides_nothing(old self, self) and @is_blank() == (old self).is_blank()
@@ -262,7 +275,15 @@ pub fn Outline.refresh(edit self, path: [Text]) {
 
 // Replaces a branch's children, or the top level, and returns the nodes that are gone as a result.
 pub fn Outline.merge(edit self, parent: Id?, nodes: [Description]) -> List<Id> {
-  claim filter_shields(old self, self) and closes_nothing(old self, self)
+  proved require @tree.takes_children(parent) and nodes.all_distinct(node => node.key)
+  claim is_merged(old @tree, @tree, parent, nodes)
+    and hierarchy.lists_dropped(result, old @tree.entries, @tree.entries)
+  claim filter_shields(old self, self) and opens_the_same(old self, self)
+  claim if @search is none or (old @tree).children_of(parent).is_empty() {
+    hides_only_gone(old self, self)
+  } by {
+    merging_hides_only_gone(old self, self, parent)
+  }
 
   gone = @tree.merge(parent, nodes)
   if edit @search is some(search) { search.filter.catch_up(@tree, parent) }
@@ -271,6 +292,9 @@ pub fn Outline.merge(edit self, parent: Id?, nodes: [Description]) -> List<Id> {
 
 pub fn Outline.finish_load(edit self, id: Id) {
   claim hides_nothing(old self, self)
+  claim every each: Id { @last_in_row(each) == (old self).last_in_row(each) } by {
+    same_links_same_rows(old self, self, each)
+  }
 
   @tree.finish_load(id)
 }
@@ -301,7 +325,7 @@ pub spec fn Outline.first_shown_from(self, id: Id) -> Id? {
 
 pub spec fn Outline.next_in_row(self, id: Id) -> Id? {
   claim if result is some(child) {
-    id < child < @tree.entries.size and @tree.parent_of(child) == id
+    id < child and @tree.has(child) and @tree.parent_of(child) == id
   }
 
   if id >= @tree.entries.size { return none }
@@ -310,6 +334,7 @@ pub spec fn Outline.next_in_row(self, id: Id) -> Id? {
 }
 
 pub spec fn Outline.last_in_row(self, id: Id) -> Id {
+  claim if @tree.has(id) { @tree.has(result) }
   decreases @tree.entries.size - id
 
   if @next_in_row(id) is some(child) { @last_in_row(child) } else { id }
@@ -344,6 +369,17 @@ pub spec fn Outline.is_blank(self) -> Bool {
 pub spec fn closes_nothing(before: Outline, after: Outline) -> Bool {
   every id: Id {
     if before.is_opened(id) { after.is_opened(id) }
+  }
+}
+
+pub spec fn opens_the_same(before: Outline, after: Outline) -> Bool {
+  identical(after.opened, before.opened)
+    and every id: Id { after.is_opened(id) == before.is_opened(id) }
+}
+
+pub spec fn hides_only_gone(before: Outline, after: Outline) -> Bool {
+  every id: Id {
+    if before.is_shown(id) and after.tree.has(id) { after.is_shown(id) }
   }
 }
 

@@ -25,7 +25,7 @@ pub proof fn matches_are_shown(outline: Outline, id: Id, upper: Id) {
 }
 
 proof fn kept_is_shown(outline: Outline, id: Id) {
-  claim if outline.search is some(search) and search.filter.is_kept.get(id) == true {
+  claim if outline.search is some(search) and outline.tree.has(id) and search.filter.keeps(id) {
     outline.is_shown(id)
   }
 
@@ -61,11 +61,37 @@ spec fn lists_more(before: Outline, after: Outline) -> Bool {
 }
 
 proof fn stays_shown(before: Outline, after: Outline, id: Id) {
-  require lists_more(before, after)
-  claim if before.is_shown(id) { after.is_shown(id) }
+  require extends(before.tree.entries, after.tree.entries)
+  require every each in 0..before.tree.entries.size {
+    if before.is_listed(each) and after.tree.has(each) { after.is_listed(each) }
+  }
+
+  claim if before.is_shown(id) and after.tree.has(id) { after.is_shown(id) }
   decreases id
 
   if before.tree.entries.get(id)?.parent is some(parent) { stays_shown(before, after, parent) }
+}
+
+// Without a filter, labels don't matter. With one, a first load has no match to take away.
+proof fn merging_hides_only_gone(before: Outline, after: Outline, parent: Id?) {
+  require changes_only_below(before.tree, after.tree, parent)
+  require before.filter_text() == after.filter_text() and opens_the_same(before, after)
+  require before.search is none or before.tree.children_of(parent).is_empty()
+  claim hides_only_gone(before, after)
+
+  prove every id in 0..before.tree.entries.size {
+    if before.is_listed(id) and after.tree.has(id) { after.is_listed(id) }
+  } by {
+    if before.search is some(earlier) and after.search is some(later) {
+      filter.first_load_keeps(earlier.filter, before.tree, later.filter, after.tree, parent, id)
+    }
+  }
+
+  prove every id: Id {
+    if before.is_shown(id) and after.tree.has(id) { after.is_shown(id) }
+  } by {
+    stays_shown(before, after, id)
+  }
 }
 
 pub proof fn first_shown_is_nearest(outline: Outline, id: Id, upper: Id) {
