@@ -198,8 +198,6 @@ proof fn repeating_adds_nothing<T: Owned>(
 
   if before.holds(parent, nodes)
       and after.outline.tree.entries.get(before.values.size) is some(added) {
-    prove after.outline.tree.children_of(parent).get(added.position) == before.values.size
     prove nodes[added.position].key == added.key
-    prove after.outline.tree.has(before.outline.tree.children_of(parent)[added.position])
   }
 }

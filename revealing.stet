@@ -60,7 +60,6 @@ fn TreeView.reveal_below(edit self, start: Id?, path: [Text]) {
         and at < path.size)
     invariant path_at(@outline.tree.entries, parent) + path[at..] == target
     invariant @has_opened_only_above(target, old @outline.opened)
-    invariant @outline.is_shown(@marker) or @outline.is_blank()
     invariant if parent is some(upper) {
       @outline.is_shown(upper)
         and (@outline.is_opened(upper) or @outline.tree.entries[upper].load is :leaf)

@@ -142,12 +142,6 @@ fn chains_of(outline: Outline, shown: [Id]) -> List<[Id]> {
   for at, id in shown {
     invariant chains.size <= start <= at and (at < shown.size or start == at)
     invariant chains.flat_map(chain => chain) == shown[..start]
-    invariant every chain in chains { chain.size > 0 }
-    invariant if outline.keeps_rows_together(shown) {
-      every chain in chains {
-        every link in chain { outline.last_in_row(link) == chain[chain.size - 1] }
-      }
-    }
 
     invariant if outline.keeps_rows_together(shown) {
       every link in start..at {

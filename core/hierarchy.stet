@@ -168,8 +168,6 @@ fn Hierarchy.find_asked(self, path: [Text]) -> Id? {
       if entry.was_asked_for() and entry.path == path[..at + 1] {
         entry.parent == found and entry.key == key
       }
-    } by {
-      prove path_at(@entries, entry.parent) == path[..at]
     }
 
     found = try @asked.get((found, key))

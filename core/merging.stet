@@ -96,15 +96,7 @@ fn drop_subtrees(edit entries: [Entry], lost: [Id]) -> List<Id> {
   var gone = List<Id>(), pending = copy lost
   while pending.pop() is some(id) {
     invariant only_drops(old entries, entries)
-    invariant every each in pending {
-      any top in lost { top <= each }
-    }
 
-    invariant every each, entry in old entries {
-      identical(entries[each], entry) or any top in lost { top <= each }
-    }
-
-    invariant lists_dropped(gone, old entries, entries)
     invariant every each, entry in old entries {
       (is_gone_in(entries, each) or pending.has(each))
         == (entry.load is :gone or lost.has(each) or is_gone_in(entries, entry.parent))

@@ -89,7 +89,6 @@ pub fn Outline.nearest_shown(self, id: Id) -> Id? {
   if id >= @tree.entries.size { return none }
   var nearest: Id? = id, at = id
   loop {
-    invariant at < @tree.entries.size
     invariant @first_shown_from(id) == if @is_shown(at) { nearest } else { @first_shown_from(at) }
     decreases at
 
@@ -179,13 +178,8 @@ fn Outline.push_listed(self, edit stack: List<Id>, parent: Id?) {
 
   siblings = @tree.children_of(parent)
   for at, id in reverse siblings {
-    invariant has_pushed(@tree, old stack, stack, parent) and stack.all_distinct(each => each)
     invariant every pushed in old stack.size..stack.size {
       @is_listed(stack[pushed]) and @tree.entries[stack[pushed]].position >= at
-    }
-
-    invariant every done in at..siblings.size {
-      if @is_listed(siblings[done]) { stack.has(siblings[done]) }
     }
 
     if @is_listed(id) { stack.push(id) }
