@@ -74,11 +74,8 @@ pub fn Outline.first_shown(self) -> Id? {
 
   // While there are no rows, each delivery asks this again, so it mustn't search the top level.
   if not @has_rows() { return none }
-  for id in @tree.roots {
-    if @is_listed(id) { return id }
-  }
-
-  none
+  search = @search else return @tree.roots[0]
+  @tree.roots.first_where(id => search.filter.keeps(id))
 }
 
 // Returns a node if it's shown, or else its nearest ancestor that is.

@@ -161,6 +161,21 @@ fn try_small_refreshes(filter: Str, rows: Size) {
   timed("count the rows", () => view.row_count() == rows)
 }
 
+// The only match keeps moving between the last two branches, so the marker has to find the first
+// row.
+fn try_moving_match(width: Size) {
+  Console.print("a match that moves at the end of {width} top-level branches")
+  var view = TreeView<Int>.new(family(1, width, 2))
+  for row in view.window(width - 2, 2) { view.open(row.id) }
+  while view.next_request() is some(request) { view.deliver(request, []) }
+  view.set_filter("file")
+  timed_calls("gain and lose it 100 times", 100, at => {
+    path: List<Text> = ["Folder {width - 2 + at % 2}"]
+    refresh_to(edit view, path, family(2, 1, 2))
+    refresh_to(edit view, path, [])
+  })
+}
+
 fn main() {
   try_wide(1_000_000, 1, 1_000_001)
   try_wide(10, 6, 1_111_111)
@@ -173,4 +188,5 @@ fn main() {
   try_small_refreshes("", rows: 1_000_001)
   try_small_refreshes("folder", rows: 1_000_001)
   try_small_refreshes("note", rows: 2)
+  try_moving_match(1_000_000)
 }
