@@ -162,9 +162,10 @@ test "the marker passes over siblings that the filter hides" {
 test "a marker whose node went while there were no rows comes back on an ancestor" {
   var view = project()
   view.select(id_of(view, "src/lib/x"))
+  lib = id_of(view, "src/lib")
   view.set_filter(each("x", "nothing"))
+  if each(true, false) { view.open(lib) }
   refresh_to(edit view, ["src", "lib"], "w y")
-  view.set_filter("X")
   expect view.rows().is_empty() and view.active() is none
   view.clear_filter()
   expect marked(view) == ["src/lib"]
