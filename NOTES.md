@@ -31,6 +31,6 @@
 - If the filter hides the active row and all of its ancestors, the marker goes to the first row. If there are no rows, it keeps its place for when there are. If its node is gone by then, it goes to the nearest visible ancestor, or else the first row.
 - The marker follows a reveal down its path, and stays on the deepest node that was found. The path's last node isn't opened. If a merge splits that node's row and the reveal gets no further, the marker is where the merge put it.
 - A reveal that finds its next key goes on at once, even if that branch has a refresh due.
-- The reason why a loaded branch's refresh failed isn't kept.
+- A branch whose first load failed shows the new reason if a refresh of it fails too. The reason why a loaded branch's refresh failed isn't kept.
 - A key, a selection, a close or a filter cancels a reveal that's waiting, and another reveal replaces it.
 - Labels are returned in Unicode's composed form (NFC). Keys are compared exactly as they were given.

@@ -45,6 +45,31 @@ fn main() {
 
 [demo/main.stet](demo/main.stet) is a browser that takes typed commands. Build it with `stet build demo/main.stet -o tmp/demo`, and run `tmp/demo`.
 
+## Refreshing
+When a folder changes, refresh it by its path. The open branches, the marker and the filter stay.
+
+```stet
+var view = TreeView<Int>.new([branch("docs", 0)])
+view.press(:right)
+while view.next_request() is some(request) { view.deliver(request, [leaf("faq", 70)]) }
+
+// A file was created in docs, so ask for that folder again. The reveal waits for the answer.
+view.refresh(["docs"])
+view.reveal_path(["docs", "intro"])
+while view.next_request() is some(request) {
+  view.deliver(request, [leaf("faq", 70), leaf("intro", 0)])
+}
+
+// The top level has no request, so hand it over.
+view.refresh_roots([branch("art", 0), branch("docs", 0)])
+```
+
+The answer is merged. A child with the same key and kind (leaf or branch) remains: it takes its new label and value, and keeps its id, whether it was opened, and all that's below it. Any other old child is gone, with all that's below it. If the marker was there, it goes to the next visible sibling that remains, or else the nearest earlier one, the nearest visible ancestor or the first row.
+
+**If you answer requests later, expect `NotRequested`.** A branch can go while its load is under way, and then its answer is refused. In the same way, check an id that you've kept with `has`.
+
+**Gone nodes take memory until the next `reset`.** A gone node's value is dropped at once, but about 200 bytes stay, or more for a long key or label, or a branch that was loaded. So a million files that come and go leave about 200 MB. Repeating the same answer takes no more memory.
+
 ## Calls
 | Call | What it does |
 |-|-|
@@ -53,6 +78,8 @@ fn main() {
 | `leaf(name, value)`, `branch(name, value)` | Make a node. For a label that isn't also its key in a path, write `Node { key, label, is_branch, value }`. Siblings with the same key fail with `DuplicateKey`. |
 | `next_request()` | Returns the `id` and `path` of a branch whose children are needed. |
 | `deliver(request, children)`, `report_failure(request, reason)` | Answer a request. One that isn't being waited for fails with `NotRequested`. |
+| `refresh(keys)` | Asks again for a branch that's loaded, loading or failed, and ignores any other path. A request that isn't collected yet serves, and one that's out is followed by one more. A loaded branch's rows don't change until the answer, or at all if it's a failure. |
+| `refresh_roots(roots)` | Merges a new top level at once. |
 | `press(key)` | `:up` and `:down` move a row. `:right` opens a branch or enters it, and `:left` closes it or goes to the parent. |
 | `select(id)`, `open(id)`, `close(id)` | Do what a click does. Opening a branch opens its whole chain. |
 | `set_filter(text)`, `clear_filter()`, `filter_text()` | Show just the loaded nodes whose labels contain the text, ignoring case and accents, and their ancestors. |
@@ -60,9 +87,9 @@ fn main() {
 | `rows()`, `window(first, count)`, `row_count()` | Return the rows. Each has an `id`, `parts` (its nodes, with the spans that match), `depth`, `guides`, `state` and `is_active`. |
 | `active()`, `active_position()` | Return the active row's id, and its position for scrolling. In a chain, that's the last node's id, even if an earlier one was selected or revealed. |
 | `value(id)`, `path_of(id)`, `is_open(id)` | Read a node. Use an id only with the view that it came from, since another view may take it for one of its own. |
-| `has(id)` | Says whether an id still refers to a node. One from before a reset doesn't: `select`, `open` and `close` ignore it, it isn't open, and `value` and `path_of` panic. |
+| `has(id)` | Says whether an id still refers to a node. A gone node's doesn't, and nor does one from before a reset: `select`, `open` and `close` ignore it, it isn't open, and `value` and `path_of` panic. |
 
-A branch is loaded once, so call `reset` when the hierarchy changes. **Don't replace the view by a new one while a load is under way.** Two views that are made and used alike make equal requests, so the new one could take the old one's answer.
+To show a different hierarchy, call `reset`. **Don't replace the view by a new one while a load is under way.** Two views that are made and used alike make equal requests, so the new one could take the old one's answer.
 
 **If your hierarchy can have a cycle, call `report_failure` when `request.path` is too long.** Opening a chain of only children asks for links until it ends, so on a cycle the loop above would never finish.
 
@@ -70,25 +97,33 @@ A branch is loaded once, so call `reset` when the hierarchy changes. **Don't rep
 
 Moving the marker and getting rows take time in proportion to the visible nodes, and a new filter in proportion to the loaded ones. With a million rows visible, each takes under 0.1 s, or 0.4 s for all of `rows()`, so draw a long view with `window`.
 
+A refresh takes time in proportion to the branch's children and the nodes that go, and to how deep the branch and the marker are. A small folder among a million nodes takes about a microsecond, or up to a millisecond if the marker has to find the first row under a filter.
+
 ## What's proved
 **Rows**
 - `rows()` has every loaded match, with all of its ancestors. What matches is decided by std's `text_search.fold`, which the proofs take as given.
-- It has all that's in a visible branch that was opened, and without a filter, nothing else but the top level. No node appears twice. What's inside a branch comes straight after it, and siblings are in the order they were delivered.
+- It has all that's in a visible branch that was opened, and without a filter, nothing else but the top level. No node appears twice. What's inside a branch comes straight after it, and siblings are in the order they were last delivered.
 - `open` opens its branch, whose children are then loaded or asked for.
 - If there are any rows, exactly one of them is active.
 - `window` returns exactly that slice of `rows()`, and `row_count()`, `active()` and `active_position()` agree with `rows()`.
 
 **The filter and the marker**
-- Clearing the filter restores exactly the branches that were open before it, whatever keys, clicks, loads and other filter texts came between. So does a reveal, except that it may also open branches on the way down its path.
-- After `close`, a Left that closes a branch, or setting or clearing the filter, the marker is on its node if that's visible, and otherwise on the nearest visible ancestor if there is one. Any other call that hides the marked node does the same, apart from a reveal or a reset.
+- Clearing the filter restores exactly the branches that were open before it, less those that are gone, whatever keys, clicks, loads, refreshes and other filter texts came between. So does a reveal, except that it may also open branches on the way down its path.
+- After `close`, a Left that closes a branch, or setting or clearing the filter, the marker is on its node if that's visible, and otherwise on the nearest visible ancestor if there is one. Any other call that hides the marked node does the same, apart from a reveal or a reset. In a delivery or a new top level, the marked node is the last of the active row.
 - Unless a reveal is waiting, only a key, `select`, a reveal or a reset takes the marker from a node that stays visible.
 
 **Loading**
-- A request is handed out once. It's waited for from then until it's answered or the view is reset, and never after that, so at most one answer is taken. This is about one view: see above for a view that replaces another.
-- An answer is taken just when its request is waited for and, for a delivery, the keys differ. A reset is taken just when the keys differ. One that's refused changes nothing.
-- Delivered nodes become the children of the branch that asked, as leaves or branches as they were given. Until a reset, `value(id)` and `path_of(id)` give the value and path that a node was delivered with.
-- The ids in the rows and in a new request are never from before a reset. An id that the view `has` lasts until a reset, and never comes back. After that, `select`, `open` and `close` change nothing, and `value` and `path_of` give no answer.
-- A reveal, and each delivery that it waits for, makes at most one request. That's for a branch on the way down its path, which it then waits for. If it ends as `:found`, the marker is on that path's node. No other delivery makes more than one request either.
+- A request is handed out once. It's waited for from then until it's answered, its branch is gone or the view is reset, and never after that, so at most one answer is taken. This is about one view: see above for a view that replaces another.
+- An answer is taken just when its request is waited for and, for a delivery, the keys differ. A reset or a new top level is taken just when the keys differ. One that's refused changes nothing.
+- Delivered nodes become the children of the branch that asked, as leaves or branches as they were given. `value(id)` and `path_of(id)` give the value and path that a node was last delivered with.
+- The ids in the rows and in a new request are never a gone node's, or from before a reset. An id that the view `has` lasts until a merge or a reset drops it, and never comes back. After that, `select`, `open` and `close` change nothing, and `value` and `path_of` give no answer.
+- A reveal, and each delivery that it waits for, makes at most one request. That's for a branch on the way down its path, which it then waits for. If it ends as `:found`, the marker is on that path's node. No other delivery makes more than one request either. This doesn't count the request that follows an answer because of a refresh.
+
+**Refreshing**
+- `refresh` leaves one request to come for the branch at its path, if that has been asked for before. It changes no other load, and no node, nor what's opened, the filter's text, the marker or a reveal. If a request was out, its answer queues exactly one more for that branch.
+- After a merge, the children are exactly those given, in order. An old child keeps its id just when one of them has its key and kind, and what's below it stays or goes with it. Other nodes keep their ids, labels and values, and the loads under way go on unless their branches are gone.
+- A merge opens and closes no branch, and asks for no chain's next link. A reveal that was waiting for it may then open branches on its own path.
+- Merging the children that a branch already has stores no more nodes.
 
 The proofs are checked for views of Int values, and cover the calls that return. Those that span several calls are in proved.stet. Indexes, including a `NodeId`, are checked at run time.
 
@@ -98,6 +133,7 @@ These are compared with a plain model over random sessions:
 - That the filter hides what doesn't match.
 - Where each key and `select` move the marker, and that opening or closing a branch leaves the others alone.
 - Which loads are asked for when a branch is opened.
-- That a reveal finds a path that's there, when it ends as missing, failed or canceled, and what a reset forgets.
+- Where the marker goes when its node is gone, and that the rows stay the same while a refresh is due and after one fails.
+- That a reveal finds a path that's there, when it waits for a refresh, when it ends as missing, failed or canceled, and what a reset forgets.
 
-Apart from the model, random sessions check that each key does something unless it's at a dead end, that a closed chain stops loading, and that a reveal asks for nothing once it's canceled or replaced. The rows' labels and the spans to highlight are checked on generated labels and filters.
+Apart from the model, random sessions check that each key does something unless it's at a dead end, that a closed chain stops loading, and that a reveal asks for nothing once it's canceled or replaced. The rows' labels and the spans to highlight are checked on generated labels and filters. test/large.stet checks that small refreshes stay quick among a million nodes. Memory was measured by hand.

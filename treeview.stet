@@ -193,7 +193,7 @@ fn TreeView.index_of(self, id: NodeId) -> Id {
   id.index
 }
 
-// Returns the value that a node was delivered with. It panics unless the view `has` the id.
+// Returns the value that a node was last delivered with. It panics unless the view `has` the id.
 pub fn TreeView.value(self, id: NodeId) -> read T {
   claim @has(id) and identical(some(result), @values[id.index])
 
