@@ -1,8 +1,7 @@
 # Notes
 
 ## Open questions
-- **Does a reveal fail with an older request, when a refresh is due after it?** Here a reveal waits for the last load that was due when it began to wait, and fails only with that one. So if a request is out, and the caller creates a file, refreshes and reveals, the reveal outlasts that request's failure. A refresh that comes after the reveal began to wait doesn't save it.
-- **Is a branch that has no children yet refreshed like one that has?** Here a refresh during its first load is followed by one more request too, since the first answer may be out of date. But the first children to arrive are a first load, even if a refresh asked for them after a failure: an open branch shows as loading meanwhile, and a chain that the user was opening goes on.
+- **Should collapsing clear the filter?** Collapsing is meant to leave just the top level, with the marker there, but under a filter that would break rules 1 to 3. Here the filter stays, and collapsing closes only what was opened under it, as `close` does. So the matches and their ancestors stay visible, and clearing the filter restores what was open before it. The marker stays on its node, or goes to the nearest visible ancestor, even below the top level. A caller that wants the bare top level can call `clear_filter` first.
 
 ## Rules that must always hold
 1. Every loaded match appears, with all of its ancestors.
@@ -15,6 +14,8 @@
 8. A window, the row count, and the active row's id and position agree with the rows.
 9. A node has the value that it was last delivered with. A gone node's id, or one from before a reset, never refers to a node again.
 10. After a merge, the children are exactly those given, in order. Every node that remains keeps its id and whether it was opened.
+11. Collapsing makes no request, and every node keeps its id, label and value.
+12. Collapsing twice in a row is the same as collapsing once.
 
 ## Other rules
 - Top-level nodes have no guides, and are never folded into each other.
@@ -23,6 +24,8 @@
 - A chain has no limit on its links. One that a filter stopped doesn't go on when that's cleared, so its row shows as closed.
 - A reset forgets what was open, the marker, the filter, any reveal, and the requests that weren't collected.
 - A closed branch remembers which branches inside it were open, though opening it opens the whole of its own chain.
+- Without a filter, collapsing closes every branch, even inside one that's closed. The marker goes to the top-level node that it was on or inside.
+- Collapsing leaves requests alone, but their answers open nothing. It stops every chain that was being opened, even one from before the filter that's on.
 - A branch whose load failed stays open and shows why. Opening it again, by Right or by a reveal, makes a new request.
 - Up and Down stop at the ends. Right does nothing on a leaf, an empty branch or one that's loading.
 - The filter ignores the spaces around its text, and blank text clears it. It looks at one label at a time, so it doesn't match across a chain. Text that's all ignored, such as a lone accent, matches every label.
@@ -31,6 +34,8 @@
 - If the filter hides the active row and all of its ancestors, the marker goes to the first row. If there are no rows, it keeps its place for when there are. If its node is gone by then, it goes to the nearest visible ancestor, or else the first row.
 - The marker follows a reveal down its path, and stays on the deepest node that was found. The path's last node isn't opened. If a merge splits that node's row and the reveal gets no further, the marker is where the merge put it.
 - A reveal that finds its next key goes on at once, even if that branch has a refresh due.
+- A reveal waits for the last load that was due when it began to wait, and fails only with that one. So it outlasts the failure of an older request, but a refresh that comes after it began to wait doesn't save it.
+- A refresh during a branch's first load is followed by one more request too. The first children to arrive are a first load, even if a refresh asked for them after a failure: an open branch shows as loading meanwhile, and a chain that the user was opening goes on.
 - A branch whose first load failed shows the new reason if a refresh of it fails too. The reason why a loaded branch's refresh failed isn't kept.
-- A key, a selection, a close or a filter cancels a reveal that's waiting, and another reveal replaces it.
+- A key, a selection, a close, a collapse or a filter cancels a reveal that's waiting, and another reveal replaces it.
 - Labels are returned in Unicode's composed form (NFC). Keys are compared exactly as they were given.
