@@ -18,8 +18,8 @@ type Reveal = idle | waiting(Id, List<Text>, Bool) | ended(RevealOutcome)
 // that lacks the next key and has a refresh due. The marker follows it down, and stays on the
 // deepest node that was found.
 //
-// It first clears the filter, which could hide the path. A key, a selection, a close or a new
-// filter cancels it, so that a slow load can't take the marker away from the user.
+// It first clears the filter, which could hide the path. A key, a selection, a close, a collapse or
+// a new filter cancels it, so that a slow load can't take the marker away from the user.
 pub fn TreeView.reveal_path(edit self, path: [Text]) {
   claim @filter_text() is none and @has_opened_only_above(path, old @outline.opened)
   claim @has_followed(path, old @outline.tree.wanted.items())

@@ -233,3 +233,15 @@ pub fn TreeView.close(edit self, id: NodeId) {
   @outline.close(id.index)
   @marker = visible_marker(@outline, @marker)
 }
+
+// Closes every branch, at every depth, so that the marker goes to the top-level node that it was
+// inside. What's loaded stays, and requests are still handed out and answered, but their answers
+// open nothing. A reveal that's waiting is canceled.
+//
+// Under a filter it's like `close`: the matches stay visible, a marker that's hidden goes to the
+// nearest visible ancestor, and clearing the filter restores what was open before it.
+pub fn TreeView.collapse_all(edit self) {
+  @cancel_reveal()
+  @outline.close_all()
+  @marker = visible_marker(@outline, @marker)
+}

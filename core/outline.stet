@@ -15,7 +15,8 @@ pub type Outline {
   pub readonly tree: Hierarchy,
   // The branches that are open when there's no filter.
   pub readonly opened: Set<Id> = Set(),
-  // Those of them that were opened along with their chains, and not one at a time by a reveal.
+  // Those of them that were opened along with their chains, and not one at a time by a reveal,
+  // since the last `close_all`.
   opened_as_chain: Set<Id> = Set(),
   search: Search? = none,
 }
@@ -244,6 +245,13 @@ pub fn Outline.close(edit self, id: Id) {
     @opened.swap_remove(id)
     @opened_as_chain.swap_remove(id)
   }
+}
+
+// Under a filter, the branches from before it stay open for when it's cleared, but their chains
+// stop too.
+pub fn Outline.close_all(edit self) {
+  if edit @search is some(search) { search.opened = Set() } else { @opened = Set() }
+  @opened_as_chain = Set()
 }
 
 pub fn Outline.start_filter(edit self, text: Str) {
