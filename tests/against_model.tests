@@ -9,6 +9,7 @@ type Step =
   | press(ArrowKey)
   | open(u8)
   | close(u8)
+  | collapse_all
   | select(u8)
   | deliver(u8, u8)
   | report_failure(u8)
@@ -82,6 +83,10 @@ fn Pair.apply(edit self, step: Step) {
     :close(pick) => if not @seen.is_empty() {
       @view.close(@seen.value_at(pick % @seen.size))
       @model.close(@seen.key_at(pick % @seen.size))
+    }
+    :collapse_all => {
+      @view.collapse_all()
+      @model.collapse_all()
     }
     :select(pick) => if not @seen.is_empty() {
       @view.select(@seen.value_at(pick % @seen.size))
@@ -272,6 +277,21 @@ test "the view agrees with the model over long sessions in which the hierarchy c
       1..=2 => :click_stale(pick)
       3..=11 => :refresh(pick)
       12..=15 => :deliver(pick, u8(rng.below(256)))
+      else => random_step(edit rng, pick)
+    })
+  }
+}
+
+// These are sessions of their own, since collapsing would keep the others' trees small.
+test "the view agrees with the model over long sessions in which it's collapsed" {
+  var pair = Pair(each(Folding.all)), rng = random.new(each(0..10))
+  collect_every = each(1, 5)
+  for at in 0..400 {
+    pair.is_collecting = at % collect_every == 0
+    pick = u8(rng.below(256))
+    pair.apply(match rng.below(20) {
+      0..=1 => :collapse_all
+      2 => :refresh(pick)
       else => random_step(edit rng, pick)
     })
   }

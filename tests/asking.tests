@@ -55,3 +55,12 @@ test "unless the user opens a branch, only the reveal under way asks, and only o
     }
   }
 }
+
+test "after a collapse, no answer asks for more, even if the filter changes" (steps: List<Step>) {
+  var session = Session()
+  for step in steps { _ = session.apply(step) }
+  session.view.collapse_all()
+  session.view.set_filter(each(filters))
+  expect session.view.next_request() is none
+  while not session.unanswered.is_empty() { expect session.apply(:deliver(0)).is_empty() }
+}

@@ -17,8 +17,9 @@ pub data Model {
   open: Set<Text> = Set(),
   filter: Text? = none,
   open_before_filter: Set<Text> = Set(),
-  // The branches that are open, when there's no filter, only because a reveal passed through.
-  revealed: Set<Text> = Set(),
+  // The branches that are open when there's no filter, but whose chains don't go on: a reveal only
+  // passed through them, or a collapse stopped them.
+  stopped: Set<Text> = Set(),
   marker: Text = "",
   target: Text? = none,
   // The branch that the reveal waits at, and how many of the answers then due are still to come.
@@ -103,7 +104,7 @@ fn Model.open_one(edit self, node: Str) {
 
 pub fn Model.open_chain(edit self, node: Str) {
   @open_one(node)
-  if @filter is none { @revealed.swap_remove(node) }
+  if @filter is none { @stopped.swap_remove(node) }
   if @joined_child(node) is some(child) { @open_chain(child) }
 }
 
@@ -114,6 +115,16 @@ fn Model.end_reveal(edit self, outcome: RevealOutcome) {
 pub fn Model.close(edit self, node: Str) {
   @end_reveal(:canceled)
   @open.swap_remove(node)
+}
+
+pub fn Model.collapse_all(edit self) {
+  @end_reveal(:canceled)
+  @open = Set()
+  if @filter is none {
+    @marker = @marker.first_bytes(1)
+  } else {
+    @stopped.add_all(@open_before_filter)
+  }
 }
 
 pub fn Model.select(edit self, node: Str) {
@@ -176,7 +187,7 @@ fn Model.walk_to(edit self, target: Str) {
 
     @marker = node
     if node == target { return @end_reveal(:found) }
-    if not @open.has(node) { @revealed.add(node) }
+    if not @open.has(node) { @stopped.add(node) }
     @open_one(node)
   }
 
@@ -226,7 +237,7 @@ fn Model.forget(edit self, node: Str) {
   @failed.swap_remove(node)
   @open.swap_remove(node)
   @open_before_filter.swap_remove(node)
-  @revealed.swap_remove(node)
+  @stopped.swap_remove(node)
   @requests.retain(request => request != node)
   if @awaited == node { @end_reveal(:missing) }
 }
@@ -257,7 +268,7 @@ pub fn Model.deliver(edit self, node: Str, children: [Node<Text>]) {
   if @target_below(node) is some(target) {
     @walk_to(target)
   } else if is_first_load and @open.has(node) and not @is_cut_off(node) {
-    if @filter is not none or not @revealed.has(node) { @open_chain(node) }
+    if @filter is not none or not @stopped.has(node) { @open_chain(node) }
   }
 }
 
