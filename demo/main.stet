@@ -3,7 +3,8 @@
 import io
 import treeview { ArrowKey, Node, Part, Row, TreeView, branch, leaf }
 
-const usage = "Type up, down, left, right, filter TEXT, filter, or reveal Garden/Tools/Rakes."
+const usage =
+  "Type up, down, left, right, collapse, filter TEXT, filter, or reveal Garden/Tools/Rakes."
 
 // The caller's own data, which each node carries.
 data Category { products: Int? = none }
@@ -40,6 +41,8 @@ fn obey(edit view: TreeView<Category>, line: Str) {
   (command, argument) = line.trim().cut(' ')
   if ArrowKey.from_name(command) is some(key) {
     view.press(key)
+  } else if command == "collapse" {
+    view.collapse_all()
   } else if command == "filter" {
     view.set_filter(argument else "")
   } else if command == "reveal" and argument is some(path) {

@@ -24,3 +24,10 @@ test "the keys open a chain, and a branch that can't be loaded" {
     "  ▾ Clearance: not available",
   ]
 }
+
+test "collapse goes back to the top level, and closes what was open inside" {
+  commands = "reveal Kitchen/Cookware/Pots\ncollapse\n"
+  expect last_screen(commands) == ["> ▸ Kitchen", "  ▸ Garden", "  ▸ Clearance"]
+  expect last_screen("{commands}right\n")
+    == ["> ▾ Kitchen", "  ├─ ▸ Cookware", "  └─ ▸ Coffee", "  ▸ Garden", "  ▸ Clearance"]
+}
