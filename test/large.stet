@@ -87,6 +87,12 @@ fn try_deep(levels: Int, folding: Folding) {
     view.reveal_outcome() == :found
   })
 
+  var collapsed = copy view
+  timed("collapse it from its end", () => {
+    collapsed.collapse_all()
+    collapsed.rows().map(row => row.label()) == ["Folder 0"] and collapsed.active_position() == 0
+  })
+
   timed("filter for its end", () => {
     view.set_filter("file")
     view.window(view.row_count() - 1, 1).any(row => row.is_active and row.state == :leaf)
@@ -176,6 +182,22 @@ fn try_moving_match(width: Size) {
   })
 }
 
+// Collapses a wide top level whose branches are all open, and then again after opening each one.
+fn try_collapsing(width: Size, filter: Str, rows: Size) {
+  Console.print("collapsing {width} open branches, with the filter \"{filter}\"")
+  var view = TreeView<Int>.new(family(1, width, 2), :off)
+  ids = view.rows().map(row => row.id)
+  view.set_filter(filter)
+  for id in ids { view.open(id) }
+  while view.next_request() is some(request) { view.deliver(request, family(2, 1, 2)) }
+  timed_calls("collapse them all", 1, _ => view.collapse_all())
+  timed("count the rows", () => view.row_count() == rows)
+  timed_calls("open each and collapse", width, at => {
+    view.open(ids[at])
+    view.collapse_all()
+  })
+}
+
 fn main() {
   try_wide(1_000_000, 1, 1_000_001)
   try_wide(10, 6, 1_111_111)
@@ -189,4 +211,7 @@ fn main() {
   try_small_refreshes("folder", rows: 1_000_001)
   try_small_refreshes("note", rows: 2)
   try_moving_match(1_000_000)
+  try_collapsing(1_000_000, "", rows: 1_000_000)
+  try_collapsing(1_000_000, "folder", rows: 1_000_000)
+  try_collapsing(1_000_000, "nothing", rows: 0)
 }
