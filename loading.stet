@@ -69,6 +69,9 @@ pub fn TreeView.deliver(edit self, request: Request, take children: List<Node<T>
 
   claim if succeeds and not is_awaited { @has_kept_place(old self) }
   claim if succeeds and not is_awaited and is_refresh { @has_started_nothing(old self, due) }
+  claim if succeeds and (old self).is_collapsed() {
+    @is_collapsed() and @has_started_nothing(old self, due)
+  }
 
   @check_awaited(request)
   check_keys(children)
@@ -78,6 +81,7 @@ pub fn TreeView.deliver(edit self, request: Request, take children: List<Node<T>
   proof outline.row_is_shown(@outline, @marker)
   @take_children(id, children)
   spec merged = self
+  prove if (old self).is_collapsed() { to_reveal is none }
   if to_reveal is some(rest) {
     @reveal_below(id, rest)
   } else if is_first_load and @outline.is_opening_chain(id) {
@@ -96,6 +100,7 @@ fn TreeView.take_children(edit self, id: Id, take children: List<Node<T>>) {
   claim @has_started_nothing(old self, (old @outline.tree).wanted_after(id))
   claim extends(old @outline.tree.entries, @outline.tree.entries) and @resets == old @resets
   claim filter_shields(old @outline, @outline)
+  claim if (old self).is_collapsed() { @is_collapsed() }
   claim (old @outline.tree.entries)[id].has_loaded or hides_nothing(old @outline, @outline)
   claim @outline.tree.next_number == old @outline.tree.next_number
   claim every other: Id {

@@ -5,6 +5,7 @@ pub type Action =
   | press(ArrowKey)
   | open(NodeId)
   | close(NodeId)
+  | collapse_all
   | select(NodeId)
   | next_request
   | deliver(Request, List<Node<Int>>)
@@ -21,6 +22,7 @@ fn perform(edit view: TreeView<Int>, action: Action) {
     :press(key) => view.press(key)
     :open(id) => view.open(id)
     :close(id) => view.close(id)
+    :collapse_all => view.collapse_all()
     :select(id) => view.select(id)
     :next_request => _ = view.next_request()
     :deliver(request, children) => view.deliver(request, children) catch _ {}
@@ -160,6 +162,31 @@ fn browse_filtered(edit view: TreeView<Int>, text: Str, actions: [Action]) {
 
     if view.filter_text() is none or action is :reveal_path(_) | :reset(_) { return }
     perform(edit view, action)
+  }
+}
+
+// A second collapse changes nothing.
+pub fn collapse_twice(edit view: TreeView<Int>) -> ProofOnly<Bool> {
+  claim result
+
+  view.collapse_all()
+  spec once = view
+  view.collapse_all()
+  proof_only(identical(view, once))
+}
+
+// After a collapse every branch is closed, and stays closed however the requests are answered.
+pub fn collapse_then_answer(edit view: TreeView<Int>, actions: [Action]) {
+  require view.filter_text() is none
+  claim every id: NodeId { not view.is_open(id) }
+
+  view.collapse_all()
+  for action in actions {
+    invariant view.filter_text() is none and view.is_collapsed()
+
+    if action is :next_request | :deliver(_, _) | :report_failure(_, _) {
+      perform(edit view, action)
+    }
   }
 }
 

@@ -241,7 +241,24 @@ pub fn TreeView.close(edit self, id: NodeId) {
 // Under a filter it's like `close`: the matches stay visible, a marker that's hidden goes to the
 // nearest visible ancestor, and clearing the filter restores what was open before it.
 pub fn TreeView.collapse_all(edit self) {
+  // The nodes and their loads are untouched, so it makes no request and loses none.
+  claim identical(@outline.tree, old @outline.tree)
+  claim @revealing == if (old self).is_revealing() { :ended(:canceled) } else { old @revealing }
+  claim @is_collapsed()
+  claim @outline.is_nearest_shown(@marker, old @marker)
+  claim if @filter_text() is none {
+    every id: Id { @outline.is_shown(id) == @outline.tree.roots.has(id) }
+  }
+
+  claim if @filter_text() is none and not @outline.tree.roots.is_empty() {
+    @outline.tree.roots.has(@marker) and @outline.tree.leads_to(@marker, old @marker)
+  } by {
+    outline.has_shown_ancestor(@outline, old @marker)
+  }
+
   @cancel_reveal()
   @outline.close_all()
   @marker = visible_marker(@outline, @marker)
 }
+
+pub spec fn TreeView.is_collapsed(self) -> Bool { @outline.is_collapsed() }

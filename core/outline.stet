@@ -222,6 +222,8 @@ pub fn Outline.open_chain(edit self, id: Id) {
 // Closing any link above it stops that. Under a filter there are no reveals, so all is opened as a
 // chain.
 pub fn Outline.is_opening_chain(self, id: Id) -> Bool {
+  claim if @is_collapsed() { not result }
+
   is_asked_for = if @search is some(search) {
     search.opened.has(id)
   } else {
@@ -363,6 +365,11 @@ pub spec fn filter_shields(before: Outline, after: Outline) -> Bool {
 // Whether nothing at the top level is shown, and so nothing at all.
 pub spec fn Outline.is_blank(self) -> Bool {
   every id in @tree.roots { not @is_listed(id) }
+}
+
+// Whether no branch is opened, and no chain is left to go on when its next link arrives.
+pub spec fn Outline.is_collapsed(self) -> Bool {
+  every id: Id { not @is_opened(id) and not @opened_as_chain.has(id) }
 }
 
 pub spec fn closes_nothing(before: Outline, after: Outline) -> Bool {

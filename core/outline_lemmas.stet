@@ -108,6 +108,17 @@ pub proof fn first_shown_is_nearest(outline: Outline, id: Id, upper: Id) {
   }
 }
 
+// Without a filter, a node's ancestor at the top level is always shown.
+pub proof fn has_shown_ancestor(outline: Outline, id: Id) {
+  claim if outline.filter_text() is none and outline.tree.has(id) {
+    outline.first_shown_from(id) is some(found) and outline.tree.leads_to(found, id)
+  }
+
+  decreases id
+
+  if outline.tree.entries.get(id)?.parent is some(parent) { has_shown_ancestor(outline, parent) }
+}
+
 pub proof fn blank_shows_nothing(outline: Outline, id: Id) {
   claim if outline.is_blank() { not outline.is_shown(id) }
   decreases id
