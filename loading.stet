@@ -81,7 +81,6 @@ pub fn TreeView.deliver(edit self, request: Request, take children: List<Node<T>
   proof outline.row_is_shown(@outline, @marker)
   @take_children(id, children)
   spec merged = self
-  prove if (old self).is_collapsed() { to_reveal is none }
   if to_reveal is some(rest) {
     @reveal_below(id, rest)
   } else if is_first_load and @outline.is_opening_chain(id) {
