@@ -82,12 +82,15 @@ The answer is merged. A child with the same key and kind (leaf or branch) remain
 | `refresh_roots(roots)` | Merges a new top level at once. |
 | `press(key)` | `:up` and `:down` move a row. `:right` opens a branch or enters it, and `:left` closes it or goes to the parent. |
 | `select(id)`, `open(id)`, `close(id)` | Do what a click does. Opening a branch opens its whole chain. |
+| `collapse_all()` | Closes every branch, at every depth, and leaves the marker on the top-level node that it was on or inside. It cancels a reveal that's waiting. What's loaded stays, and so do requests, but their answers open nothing. See below for a filter. |
 | `set_filter(text)`, `clear_filter()`, `filter_text()` | Show just the loaded nodes whose labels contain the text, ignoring case and accents, and their ancestors. |
 | `reveal_path(keys)` | Clears the filter, opens the way to a node one load at a time, and marks it. `is_revealing()` and `reveal_outcome()` say how that's going. |
 | `rows()`, `window(first, count)`, `row_count()` | Return the rows. Each has an `id`, `parts` (its nodes, with the spans that match), `depth`, `guides`, `state` and `is_active`. |
 | `active()`, `active_position()` | Return the active row's id, and its position for scrolling. In a chain, that's the last node's id, even if an earlier one was selected or revealed. |
 | `value(id)`, `path_of(id)`, `is_open(id)` | Read a node. Use an id only with the view that it came from, since another view may take it for one of its own. |
 | `has(id)` | Says whether an id still refers to a node. A gone node's doesn't, and nor does one from before a reset: `select`, `open` and `close` ignore it, it isn't open, and `value` and `path_of` panic. |
+
+**Under a filter, `collapse_all` closes only what was opened under it.** The matches and their ancestors stay visible, the marker goes no higher than the nearest visible node, and clearing the filter restores what was open before it. For a button that always gives the bare top level, call `clear_filter` first.
 
 To show a different hierarchy, call `reset`. **Don't replace the view by a new one while a load is under way.** Two views that are made and used alike make equal requests, so the new one could take the old one's answer.
 
@@ -99,6 +102,8 @@ Moving the marker and getting rows take time in proportion to the visible nodes,
 
 A refresh takes time in proportion to the branch's children and the nodes that go, and to how deep the branch and the marker are. A small folder among a million nodes takes about a microsecond, or up to a millisecond if the marker has to find the first row under a filter.
 
+Collapsing takes time in proportion to how deep the marker is, and under a millisecond with a million branches open.
+
 ## What's proved
 **Rows**
 - `rows()` has every loaded match, with all of its ancestors. What matches is decided by std's `text_search.fold`, which the proofs take as given.
@@ -108,7 +113,7 @@ A refresh takes time in proportion to the branch's children and the nodes that g
 - `window` returns exactly that slice of `rows()`, and `row_count()`, `active()` and `active_position()` agree with `rows()`.
 
 **The filter and the marker**
-- Clearing the filter restores exactly the branches that were open before it, less those that are gone, whatever keys, clicks, loads, refreshes and other filter texts came between. So does a reveal, except that it may also open branches on the way down its path.
+- Clearing the filter restores exactly the branches that were open before it, less those that are gone, whatever keys, clicks, collapses, loads, refreshes and other filter texts came between. So does a reveal, except that it may also open branches on the way down its path.
 - After `close`, a Left that closes a branch, or setting or clearing the filter, the marker is on its node if that's visible, and otherwise on the nearest visible ancestor if there is one. Any other call that hides the marked node does the same, apart from a reveal or a reset. In a delivery or a new top level, the marked node is the last of the active row.
 - Unless a reveal is waiting, only a key, `select`, a reveal or a reset takes the marker from a node that stays visible.
 
@@ -125,6 +130,12 @@ A refresh takes time in proportion to the branch's children and the nodes that g
 - A merge opens and closes no branch, and asks for no chain's next link. A reveal that was waiting for it may then open branches on its own path.
 - Merging the children that a branch already has stores no more nodes.
 
+**Collapsing**
+- Without a filter, `collapse_all` closes every branch. The rows then have just the top level, and the marker is on the top-level node that it was on or inside. Under a filter, it keeps the filter, and leaves open only the branches with a match inside.
+- It makes no request and changes none, and every node keeps its id, label and value. A reveal that's waiting ends as canceled.
+- Collapsing twice in a row is the same as collapsing once.
+- Until a branch is opened again, or restored by clearing a filter, an answer opens none and asks for no chain's next link. A filter still shows the matches that arrive.
+
 The proofs are checked for views of Int values, and cover the calls that return. Those that span several calls are in proved.stet. Indexes, including a `NodeId`, are checked at run time.
 
 ## What's only tested
@@ -136,4 +147,4 @@ These are compared with a plain model over random sessions:
 - Where the marker goes when its node is gone, and that the rows stay the same while a refresh is due and after one fails.
 - That a reveal finds a path that's there, when it waits for a refresh, when it ends as missing, failed or canceled, and what a reset forgets.
 
-Apart from the model, random sessions check that each key does something unless it's at a dead end, that a closed chain stops loading, and that a reveal asks for nothing once it's canceled or replaced. The rows' labels and the spans to highlight are checked on generated labels and filters. test/large.stet checks that small refreshes stay quick among a million nodes. Memory was measured by hand.
+Apart from the model, random sessions check that each key does something unless it's at a dead end, that a closed chain stops loading, that a collapsed one does even if the filter then changes, and that a reveal asks for nothing once it's canceled or replaced. The rows' labels and the spans to highlight are checked on generated labels and filters. test/large.stet checks that small refreshes and collapses stay quick among a million nodes. Memory was measured by hand.
