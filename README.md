@@ -107,34 +107,36 @@ Collapsing takes time in proportion to how deep the marker is, and under a milli
 ## What's proved
 **Rows**
 - `rows()` has every loaded match, with all of its ancestors. What matches is decided by std's `text_search.fold`, which the proofs take as given.
-- It has all that's in a visible branch that was opened, and without a filter, nothing else but the top level. No node appears twice. What's inside a branch comes straight after it, and siblings are in the order they were last delivered.
+- A visible branch that was opened shows all of its children. Without a filter, the rows have just those and the top level.
+- No node appears twice. What's inside a branch comes straight after it, and siblings are in the order they were last delivered.
 - `open` opens its branch, whose children are then loaded or asked for.
 - If there are any rows, exactly one of them is active.
 - `window` returns exactly that slice of `rows()`, and `row_count()`, `active()` and `active_position()` agree with `rows()`.
 
 **The filter and the marker**
 - Clearing the filter restores exactly the branches that were open before it, less those that are gone, whatever keys, clicks, collapses, loads, refreshes and other filter texts came between. So does a reveal, except that it may also open branches on the way down its path.
-- After `close`, a Left that closes a branch, or setting or clearing the filter, the marker is on its node if that's visible, and otherwise on the nearest visible ancestor if there is one. Any other call that hides the marked node does the same, apart from a reveal or a reset. In a delivery or a new top level, the marked node is the last of the active row.
-- Unless a reveal is waiting, only a key, `select`, a reveal or a reset takes the marker from a node that stays visible.
+- When a call hides the marked node, the marker goes to the nearest visible ancestor, if there is one. This doesn't cover a reveal, a reset or a node that's gone.
+- Unless a reveal is waiting, only a key, `select`, a reveal or a reset takes the marker from a node that stays visible. But in a folded row, `deliver` and `refresh_roots` first move it to the row's last node.
 
 **Loading**
 - A request is handed out once. It's waited for from then until it's answered, its branch is gone or the view is reset, and never after that, so at most one answer is taken. This is about one view: see above for a view that replaces another.
-- An answer is taken just when its request is waited for and, for a delivery, the keys differ. A reset or a new top level is taken just when the keys differ. One that's refused changes nothing.
+- An answer is refused if its request isn't being waited for. A delivery, a reset or a new top level is refused if two siblings have the same key. Otherwise they're taken. A call that's refused changes nothing.
 - Delivered nodes become the children of the branch that asked, as leaves or branches as they were given. `value(id)` and `path_of(id)` give the value and path that a node was last delivered with.
 - The ids in the rows and in a new request are never a gone node's, or from before a reset. An id that the view `has` lasts until a merge or a reset drops it, and never comes back. After that, `select`, `open` and `close` change nothing, and `value` and `path_of` give no answer.
 - A reveal, and each delivery that it waits for, makes at most one request. That's for a branch on the way down its path, which it then waits for. If it ends as `:found`, the marker is on that path's node. No other delivery makes more than one request either. This doesn't count the request that follows an answer because of a refresh.
 
 **Refreshing**
-- `refresh` leaves one request to come for the branch at its path, if that has been asked for before. It changes no other load, and no node, nor what's opened, the filter's text, the marker or a reveal. If a request was out, its answer queues exactly one more for that branch.
-- After a merge, the children are exactly those given, in order. An old child keeps its id just when one of them has its key and kind, and what's below it stays or goes with it. Other nodes keep their ids, labels and values, and the loads under way go on unless their branches are gone.
-- A merge opens and closes no branch, and asks for no chain's next link. A reveal that was waiting for it may then open branches on its own path.
+- `refresh` leaves one request to come for the branch at its path, if that has been asked for before. If a request is out already, one more is due after its answer. That other calls don't lose a request before it's handed out is only tested.
+- `refresh` changes no other load, and no node, nor what's opened, the filter's text, the marker or a reveal.
+- After a merge (a new top level, or new children for a loaded branch), the children are exactly those given, in order. An old child keeps its id just when one of them has its key and kind, and what's below it stays or goes with it. Other nodes keep their ids, labels and values, and the loads under way go on unless their branches are gone.
+- A merge asks for no chain's next link. It opens and closes no branch, except that a filter follows the matches that come and go. A reveal that was waiting for it may then open branches on its own path.
 - Merging the children that a branch already has stores no more nodes.
 
 **Collapsing**
 - Without a filter, `collapse_all` closes every branch. The rows then have just the top level, and the marker is on the top-level node that it was on or inside. Under a filter, it keeps the filter, and leaves open only the branches with a match inside.
 - It makes no request and changes none, and every node keeps its id, label and value. A reveal that's waiting ends as canceled.
 - Collapsing twice in a row is the same as collapsing once.
-- Until a branch is opened again, or restored by clearing a filter, an answer opens none and asks for no chain's next link. A filter still shows the matches that arrive.
+- Answers that come straight after a collapse open no branch and ask for no chain's next link, though a filter still shows the matches that arrive. With other calls in between, such as a close or a new filter, that's only tested.
 
 The proofs are checked for views of Int values, and cover the calls that return. Those that span several calls are in proved.stet. Indexes, including a `NodeId`, are checked at run time.
 
@@ -147,4 +149,4 @@ These are compared with a plain model over random sessions:
 - Where the marker goes when its node is gone, and that the rows stay the same while a refresh is due and after one fails.
 - That a reveal finds a path that's there, when it waits for a refresh, when it ends as missing, failed or canceled, and what a reset forgets.
 
-Apart from the model, random sessions check that each key does something unless it's at a dead end, that a closed chain stops loading, that a collapsed one does even if the filter then changes, and that a reveal asks for nothing once it's canceled or replaced. The rows' labels and the spans to highlight are checked on generated labels and filters. test/large.stet checks that small refreshes and collapses stay quick among a million nodes. Memory was measured by hand.
+Apart from the model, random sessions check that each key does something unless it's at a dead end, that a closed chain stops loading, that a collapsed one stays stopped even if the filter then changes, and that a reveal asks for nothing once it's canceled or replaced. The rows' labels and the spans to highlight are checked on generated labels and filters. test/large.stet checks that small refreshes and collapses stay quick among a million nodes. Memory was measured by hand.
