@@ -1,7 +1,7 @@
 # Notes
 
 ## Open questions
-- **Should collapsing clear the filter?** Collapsing is meant to leave just the top level, with the marker there, but under a filter that would break rules 1 to 3. Here the filter stays, and collapsing closes only what was opened under it, as `close` does. So the matches and their ancestors stay visible, and clearing the filter restores what was open before it. The marker stays on its node, or goes to the nearest visible ancestor, even below the top level. A caller that wants the bare top level can call `clear_filter` first.
+None.
 
 ## Rules that must always hold
 1. Every loaded match appears, with all of its ancestors.
