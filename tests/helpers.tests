@@ -31,6 +31,25 @@ pub fn serve(edit view: TreeView<Text>, paths: [Text]) -> List<Text> {
   asked
 }
 
+// Reads a listing such as "lib/ a b=Label". Each node's value is its path.
+pub fn nodes_in(parent: [Text], listing: Str) -> List<Node<Text>> {
+  listing.words().map(word => {
+    (name, label) = word.cut('=')
+    key = name.trim_suffix("/")
+    value = (parent + [copy key]).join("/")
+    Node { key, label: label else key, is_branch: name.ends_with("/"), value }
+  })
+}
+
+// Refreshes a branch and answers, which has to take just one request.
+pub fn refresh_to(edit view: TreeView<Text>, path: [Text], listing: Str) {
+  view.refresh(path)
+  request = view.next_request() else panic("a refresh makes a request")
+  expect request.path == path
+  view.deliver(request, nodes_in(path, listing))
+  expect view.next_request() is none
+}
+
 // Returns the id of the visible node that has this path.
 pub fn id_of(view: TreeView<Text>, path: Str) -> NodeId {
   parts = view.rows().flat_map(row => row.parts)

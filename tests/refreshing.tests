@@ -1,8 +1,8 @@
 import sim
 import tasks
-import treeview { DuplicateKey, Node, NotRequested, TreeView, leaf }
+import treeview { DuplicateKey, NotRequested, TreeView, leaf }
 
-import ./helpers { id_of, marked, open_each, serve, sketch, view_of }
+import ./helpers { id_of, marked, nodes_in, open_each, refresh_to, serve, sketch, view_of }
 
 const paths: List<Text> = [
   "src/lib/x", "src/lib/y", "src/a", "src/b", "src/c", "docs/guide", "docs/faq", "z",
@@ -15,25 +15,6 @@ fn project() -> TreeView<Text> {
   var view = view_of(paths)
   open_each(edit view, paths, ["src", "src/lib"])
   view
-}
-
-// Reads a listing such as "lib/ a b=Label". Each node's value is its path.
-fn nodes_in(parent: [Text], listing: Str) -> List<Node<Text>> {
-  listing.words().map(word => {
-    (name, label) = word.cut('=')
-    key = name.trim_suffix("/")
-    value = (parent + [copy key]).join("/")
-    Node { key, label: label else key, is_branch: name.ends_with("/"), value }
-  })
-}
-
-// Refreshes a branch and answers, which has to take just one request.
-fn refresh_to(edit view: TreeView<Text>, path: [Text], listing: Str) {
-  view.refresh(path)
-  request = view.next_request() else panic("a refresh makes a request")
-  expect request.path == path
-  view.deliver(request, nodes_in(path, listing))
-  expect view.next_request() is none
 }
 
 test "the children that remain keep their ids, and take their new labels, values and order" {
