@@ -1,4 +1,9 @@
-import ./helpers { children_in, id_of, marked, open_each, press_each, serve, sketch, view_of }
+import treeview { TreeView }
+
+import ./helpers {
+  answer, children_in, id_of, marked, nodes_in, open_each, press_each, sample_view, serve, sketch,
+  view_of,
+}
 
 const paths: List<Text> = ["top/src/main/java/A", "top/src/main/java/B", "top/docs/intro"]
 
@@ -69,4 +74,54 @@ test "a chain stops loading when an earlier link is closed, and goes on when tha
   expect sketch(view) == ["top-", ".src+", ".docs+"]
   open_each(edit view, paths, ["top/src"])
   expect sketch(view) == ["top-", ".src/main/java-", "..A", "..B", ".docs+"]
+}
+
+// Answers each request with "loop/", and returns how many there were. It gives up after 100.
+fn serve_cycle(edit view: TreeView<Text>) -> Size {
+  var count: Size = 0
+  while count < 100 and view.next_request() is some(request) {
+    view.deliver(request, nodes_in(request.path, "loop/"))
+    count += 1
+  }
+
+  count
+}
+
+fn into_cycle(links: Size) -> List<Text> { ["docs"] + List.filled<Text>(links, "loop") }
+
+// Returns the sketch of a row that has "docs" and this many links.
+fn cycle_row(links: Size, state_mark: Str) -> Text { "{into_cycle(links).join("/")}{state_mark}" }
+
+test "a cycle stops at a row of 32 nodes, and opening that loads one more link" {
+  var view = sample_view()
+  view.open(id_of(view, "docs"))
+  expect serve_cycle(edit view) == 31
+  expect sketch(view)[5..] == [cycle_row(31, "+"), "z"]
+
+  view.select(view.rows()[5].id)
+  view.press(:right)
+  expect serve_cycle(edit view) == 1
+  expect sketch(view)[5..] == [cycle_row(32, "+"), "z"]
+
+  view.press(:right)
+  answer(edit view, into_cycle(32), "p q")
+  expect sketch(view)[5..] == [cycle_row(32, "-"), ".p", ".q", "z"]
+}
+
+test "a reveal goes as deep into a cycle as its path" {
+  var view = sample_view()
+  view.reveal_path(into_cycle(40))
+  expect serve_cycle(edit view) == 40 and view.reveal_outcome() == :found
+  expect sketch(view)[5..] == [cycle_row(40, "+"), "z"] and view.active_position() == 5
+}
+
+test "the links that are loaded all open at once, however many there are" {
+  var view = sample_view()
+  view.reveal_path(into_cycle(40))
+  _ = serve_cycle(edit view)
+  view.collapse_all()
+  view.press(:right)
+  expect sketch(view) == ["src+", cycle_row(40, "?"), "z"]
+  expect serve_cycle(edit view) == 1
+  expect sketch(view) == ["src+", cycle_row(41, "+"), "z"]
 }

@@ -20,6 +20,15 @@ pub fn view_of(paths: [Text], folding: Folding = :everything) -> TreeView<Text> 
   TreeView<Text>.new(children_in(paths, []), folding)
 }
 
+// The top level is "src/ docs/ z". "src" is open with "lib/ a", and "lib" is open with "x y".
+// "docs" isn't loaded, and the marker is on "src".
+pub fn sample_view() -> TreeView<Text> {
+  paths: List<Text> = ["src/lib/x", "src/lib/y", "src/a", "docs/", "z"]
+  var view = view_of(paths)
+  open_each(edit view, paths, ["src", "src/lib"])
+  view
+}
+
 // Answers requests until there are none, and returns the paths that were asked for.
 pub fn serve(edit view: TreeView<Text>, paths: [Text]) -> List<Text> {
   var asked = List<Text>()
@@ -41,12 +50,17 @@ pub fn nodes_in(parent: [Text], listing: Str) -> List<Node<Text>> {
   })
 }
 
+// Collects the next request, which has to be for this path, and answers it with a listing.
+pub fn answer(edit view: TreeView<Text>, path: [Text], listing: Str) {
+  request = view.next_request() else panic("there's no request")
+  expect request.path == path
+  view.deliver(request, nodes_in(path, listing))
+}
+
 // Refreshes a branch and answers, which has to take just one request.
 pub fn refresh_to(edit view: TreeView<Text>, path: [Text], listing: Str) {
   view.refresh(path)
-  request = view.next_request() else panic("a refresh makes a request")
-  expect request.path == path
-  view.deliver(request, nodes_in(path, listing))
+  answer(edit view, path, listing)
   expect view.next_request() is none
 }
 
