@@ -1,5 +1,5 @@
 // Laws about several calls. This file is only here for its proofs, and users can't import it.
-import ./treeview { ArrowKey, Node, NodeId, NotRequested, Request, TreeView }
+import ./treeview { ArrowKey, DuplicateKey, Node, NodeId, NotRequested, Request, TreeView }
 
 pub type Action =
   | press(ArrowKey)
@@ -188,6 +188,29 @@ pub fn collapse_then_answer(edit view: TreeView<Int>, actions: [Action]) {
       perform(edit view, action)
     }
   }
+}
+
+// By itself, opening a branch leads to fewer than 32 requests, whatever their answers are. Returns
+// how many there were. An answer that's none or is refused is reported as a failure.
+pub fn open_then_answer(edit view: TreeView<Int>, id: NodeId, answers: [List<Node<Int>>?]) -> Size {
+  require not view.is_revealing()
+  claim if succeeds { result < 32 }
+
+  // The requests from before it don't count.
+  while view.next_request() is not none {}
+  view.open(id)
+  var requests: Size = 0
+  for answer in answers {
+    request = view.next_request() else break
+    requests += 1
+    if answer is some(children) {
+      view.deliver(request, children) catch DuplicateKey(_) { view.report_failure(request, "") }
+    } else {
+      view.report_failure(request, "")
+    }
+  }
+
+  requests
 }
 
 // A window is that part of the rows, cut off where they end.
