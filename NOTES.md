@@ -16,12 +16,13 @@ None.
 10. After a merge, the children are exactly those given, in order. Every node that remains keeps its id and whether it was opened.
 11. Collapsing makes no request, and every node keeps its id, label and value.
 12. Collapsing twice in a row is the same as collapsing once.
+13. By itself, opening a branch leads to fewer than 32 requests, whatever their answers are.
 
 ## Other rules
 - Top-level nodes have no guides, and are never folded into each other.
 - A chain is folded by the children that were delivered, and not by those that the filter leaves. Its row has only the nodes that are visible, and the keys open and close the last of them.
-- Opening a chain keeps asking for its next link until it ends or any of its links is closed. It also stops at a link that arrives under a different filter, and a reveal that goes through it takes it over. Closing a branch above the chain doesn't stop it.
-- A chain has no limit on its links. One that a filter stopped doesn't go on when that's cleared, so its row shows as closed.
+- Opening a chain keeps asking for its next link until it ends, reaches the limit of 32 nodes or has any of its links closed. It also stops at a link that arrives under a different filter, and a reveal that goes through it takes it over. Closing a branch above the chain doesn't stop it.
+- A chain that a filter stopped doesn't go on when that's cleared, so its row shows as closed.
 - A reset forgets what was open, the marker, the filter, any reveal, and the requests that weren't collected.
 - A closed branch remembers which branches inside it were open, though opening it opens the whole of its own chain.
 - Without a filter, collapsing closes every branch, even inside one that's closed. The marker goes to the top-level node that it was on or inside.

@@ -81,7 +81,7 @@ The answer is merged. A child with the same key and kind (leaf or branch) remain
 | `refresh(keys)` | Asks again for a branch that's loaded, loading or failed, and ignores any other path. A request that isn't collected yet serves, and one that's out is followed by one more. A loaded branch's rows don't change until the answer, or at all if it's a failure. |
 | `refresh_roots(roots)` | Merges a new top level at once. |
 | `press(key)` | `:up` and `:down` move a row. `:right` opens a branch or enters it, and `:left` closes it or goes to the parent. |
-| `select(id)`, `open(id)`, `close(id)` | Do what a click does. Opening a branch opens its whole chain. |
+| `select(id)`, `open(id)`, `close(id)` | Do what a click does. Opening a branch opens its whole chain, but see the limit below. |
 | `collapse_all()` | Closes every branch, at every depth, and leaves the marker on the top-level node that it was on or inside. It cancels a reveal that's waiting. What's loaded stays, and so do requests, but their answers open nothing. See below for a filter. |
 | `set_filter(text)`, `clear_filter()`, `filter_text()` | Show just the loaded nodes whose labels contain the text, ignoring case and accents, and their ancestors. |
 | `reveal_path(keys)` | Clears the filter, opens the way to a node one load at a time, and marks it. `is_revealing()` and `reveal_outcome()` say how that's going. |
@@ -94,7 +94,7 @@ The answer is merged. A child with the same key and kind (leaf or branch) remain
 
 To show a different hierarchy, call `reset`. **Don't replace the view by a new one while a load is under way.** Two views that are made and used alike make equal requests, so the new one could take the old one's answer.
 
-**If your hierarchy can have a cycle, call `report_failure` when `request.path` is too long.** Opening a chain of only children asks for links until it ends, so on a cycle the loop above would never finish.
+**A chain stops loading at 32 nodes,** since a cycle can't be told from a long chain. An answer that makes a chain that long or longer, counting from its top, doesn't open its new link or ask for it. The row shows as closed, and opening it loads one more link. Links that are loaded already all open at once, and a reveal goes as deep as its path.
 
 [NOTES.md](NOTES.md) has the finer rules.
 
@@ -124,6 +124,7 @@ Collapsing takes time in proportion to how deep the marker is, and under a milli
 - Delivered nodes become the children of the branch that asked, as leaves or branches as they were given. `value(id)` and `path_of(id)` give the value and path that a node was last delivered with.
 - The ids in the rows and in a new request are never a gone node's, or from before a reset. An id that the view `has` lasts until a merge or a reset drops it, and never comes back. After that, `select`, `open` and `close` change nothing, and `value` and `path_of` give no answer.
 - A reveal, and each delivery that it waits for, makes at most one request. That's for a branch on the way down its path, which it then waits for. If it ends as `:found`, the marker is on that path's node. No other delivery makes more than one request either. This doesn't count the request that follows an answer because of a refresh.
+- Opening a branch leads to fewer than 32 requests, whatever their answers are, so long as no reveal is waiting and no other call comes between.
 
 **Refreshing**
 - `refresh` leaves one request to come for the branch at its path, if that has been asked for before. If a request is out already, one more is due after its answer. That other calls don't lose a request before it's handed out is only tested.
@@ -145,7 +146,7 @@ These are compared with a plain model over random sessions:
 - The rows' depths, guides and states, and which nodes are folded into one row.
 - That the filter hides what doesn't match.
 - Where each key and `select` move the marker, and that opening or closing a branch leaves the others alone.
-- Which loads are asked for when a branch is opened.
+- Which loads are asked for when a branch is opened, and that a chain stops at exactly 32 nodes.
 - Where the marker goes when its node is gone, and that the rows stay the same while a refresh is due and after one fails.
 - That a reveal finds a path that's there, when it waits for a refresh, when it ends as missing, failed or canceled, and what a reset forgets.
 

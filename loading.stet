@@ -36,6 +36,20 @@ pub fn TreeView.next_request(edit self) -> Request? {
       and not (old self).is_done_with(request)
   }
 
+  claim if result is some(request) {
+    @outline.tree.wanted.size < old @outline.tree.wanted.size
+      and (old @outline.tree.wanted).has(request.id.index)
+      and not @outline.tree.entries[request.id.index].asks_again
+  } else {
+    @outline.tree.wanted.size == 0
+  }
+
+  claim every id in 0..@outline.tree.entries.size {
+    @outline.tree.place_in_chain(id) == (old @outline.tree).place_in_chain(id)
+  } by {
+    hierarchy.keeps_place_in_chain(old @outline.tree, @outline.tree, id)
+  }
+
   (id, number) = try @outline.take_wanted()
   Request { id: @id_at(id), path: @outline.tree.path_of(id), number }
 }
@@ -60,6 +74,11 @@ pub fn TreeView.deliver(edit self, request: Request, take children: List<Node<T>
   // Apart from the request that a refresh left due, it makes at most one.
   spec due = (old @outline.tree).wanted_after(request.id.index)
   claim @outline.tree.wanted.size <= due.size + 1
+
+  // Unless a reveal makes it, that's for the next link of a chain that's still under the limit.
+  claim if succeeds and not (old self).is_revealing() {
+    @outline.tree.wanted.items() == due or @has_lengthened_chain(old self, request.id.index, due)
+  }
 
   spec is_awaited = old @revealing is :waiting(awaited, _, _) and awaited == request.id.index
   claim if succeeds and is_awaited { @has_followed((old self).reveal_target(), due) }
@@ -87,6 +106,13 @@ pub fn TreeView.deliver(edit self, request: Request, take children: List<Node<T>
     @outline.open_chain(id)
   }
 
+  prove if is_first_load {
+    hierarchy.folds_the_same(old @outline.tree, merged.outline.tree, id)
+  }
+
+  prove hierarchy.folds_the_same(merged.outline.tree, @outline.tree, id)
+  proof hierarchy.keeps_place_in_chain(old @outline.tree, merged.outline.tree, id)
+  proof hierarchy.keeps_place_in_chain(merged.outline.tree, @outline.tree, id)
   proof queuing_keeps_merge(old self, merged, self, id, old children)
   proof repeating_adds_nothing(old self, self, id, old children)
 }
@@ -101,6 +127,9 @@ fn TreeView.take_children(edit self, id: Id, take children: List<Node<T>>) {
   claim filter_shields(old @outline, @outline)
   claim if (old self).is_collapsed() { @is_collapsed() }
   claim (old @outline.tree.entries)[id].has_loaded or hides_nothing(old @outline, @outline)
+  claim (old @outline.tree.entries)[id].has_loaded
+    or (@outline.tree.is_last_loaded(id)
+      and hierarchy.folds_the_same(old @outline.tree, @outline.tree, id))
   claim @outline.tree.next_number == old @outline.tree.next_number
   claim every other: Id {
     every number: RequestNumber {
@@ -173,6 +202,23 @@ spec fn answers_only<T: Owned>(before: TreeView<T>, after: TreeView<T>, request:
     if other.id.index != request.id.index and before.is_waiting_for(other) {
       after.is_waiting_for(other) == after.outline.tree.has(other.id.index)
     }
+  }
+}
+
+// Whether the one request besides those that were `due` is a step further along a chain than `id`
+// was, and is under the limit.
+spec fn TreeView.has_lengthened_chain(self, before: TreeView<T>, id: Id, due: [Id]) -> Bool {
+  @outline.tree.wanted.items().last() is some(link)
+    and @outline.tree.wanted.items() == due + [link]
+    and @outline.tree.place_in_chain(link) == before.outline.tree.place_in_chain(id) + 1
+    and @outline.tree.place_in_chain(link) < outline.chain_limit
+}
+
+// Whether there's at most one request to come, for a branch that has at least this many links above
+// it in its chain, and only while that number leaves room under the limit.
+pub spec fn TreeView.has_asked_along_chain(self, links: Int) -> Bool {
+  @outline.tree.wanted.size <= 1 and every id in @outline.tree.wanted {
+    links < @outline.tree.place_in_chain(id) and links + 1 < outline.chain_limit
   }
 }
 

@@ -197,10 +197,15 @@ pub fn open_then_answer(edit view: TreeView<Int>, id: NodeId, answers: [List<Nod
   claim if succeeds { result < 32 }
 
   // The requests from before it don't count.
-  while view.next_request() is not none {}
+  while view.next_request() is not none {
+    invariant not view.is_revealing()
+  }
+
   view.open(id)
   var requests: Size = 0
   for answer in answers {
+    invariant requests < 32 and not view.is_revealing() and view.has_asked_along_chain(requests)
+
     request = view.next_request() else break
     requests += 1
     if answer is some(children) {

@@ -211,7 +211,8 @@ pub fn TreeView.path_of(self, id: NodeId) -> List<Text> {
 pub fn TreeView.is_open(self, id: NodeId) -> Bool { @has(id) and @outline.is_open(id.index) }
 
 // Opens a branch, and asks for its children if they're missing. A branch that's folded into its row
-// opens too, so one call opens a whole chain. On a leaf it does nothing.
+// opens too, so one call opens a whole chain. But an answer that makes the chain 32 nodes long or
+// longer leaves its new link closed. On a leaf it does nothing.
 pub fn TreeView.open(edit self, id: NodeId) {
   claim @has(id) or identical(self, old self)
   claim if @has(id) { @outline.has_opened(id.index) }

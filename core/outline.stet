@@ -8,6 +8,10 @@ import ./hierarchy {
 
 part chain_lemmas, outline_lemmas
 
+// A cycle can't be told from a long chain, so an answer that makes a chain this long doesn't open
+// its new link.
+pub const chain_limit = 32
+
 // All that a filter changes is in here, so dropping it undoes the filter.
 type Search { filter: Filter, opened: Set<Id> = Set() }
 
@@ -202,9 +206,19 @@ pub fn Outline.open_chain(edit self, id: Id) {
   claim only_queues(old @tree, @tree) and @tree.wanted.size <= old @tree.wanted.size + 1
   claim filter_shields(old self, self) and closes_nothing(old self, self)
   claim hides_nothing(old self, self) and @is_blank() == (old self).is_blank()
+  claim if (old @tree).is_last_loaded(id) { @tree.wants_only_link(old @tree.wanted.items(), id) }
 
   var next: Id? = id
   while next is some(link) {
+    invariant if (old @tree).is_last_loaded(id) {
+      if next is none {
+        @tree.wants_only_link(old @tree.wanted.items(), id)
+      } else {
+        @tree.wanted.items() == old @tree.wanted.items()
+          and (next == id or next == @tree.folded_child(id))
+      }
+    }
+
     invariant @tree.wanted.size <= old @tree.wanted.size + if next is none { 1 } else { 0 }
     invariant next == id or @has_opened(id) or not @tree.has(id)
     invariant only_queues(old @tree, @tree)
@@ -219,10 +233,11 @@ pub fn Outline.open_chain(edit self, id: Id) {
 }
 
 // Whether a chain is being opened at this branch, so that its only child should be opened too.
-// Closing any link above it stops that. Under a filter there are no reveals, so all is opened as a
-// chain.
+// Closing any link above it stops that, and so does `chain_limit`. Under a filter there are no
+// reveals, so all is opened as a chain.
 pub fn Outline.is_opening_chain(self, id: Id) -> Bool {
   claim if @is_collapsed() { not result }
+  claim if result { @tree.place_in_chain(id) + 1 < chain_limit }
 
   is_asked_for = if @search is some(search) {
     search.opened.has(id)
@@ -231,13 +246,16 @@ pub fn Outline.is_opening_chain(self, id: Id) -> Bool {
   }
 
   if not is_asked_for { return false }
-  var link = id
+  var link = id, length = 2  // This counts the branch and its new link.
   while @tree.folded_parent(link) is some(parent) {
+    invariant @tree.place_in_chain(link) + length == @tree.place_in_chain(id) + 2
+
     if not @is_listed(link) { return false }
     link = parent
+    length += 1
   }
 
-  true
+  length < chain_limit
 }
 
 pub fn Outline.close(edit self, id: Id) {

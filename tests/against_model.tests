@@ -296,3 +296,19 @@ test "the view agrees with the model over long sessions in which it's collapsed"
     })
   }
 }
+
+// The other sessions never make a chain that's near the limit. Here most answers are one branch.
+test "the view agrees with the model over sessions with long chains" {
+  var pair = Pair(each<Folding>(:everything, :branches)), rng = random.new(each(0..4))
+  pair.apply(:press(:right))
+  for _ in 0..28 { pair.apply(:deliver(0, 0)) }
+  for _ in 0..100 {
+    pick = u8(rng.below(256))
+    pair.apply(match rng.below(10) {
+      0..=3 => :deliver(pick, pick % 2)
+      4..=5 => :press(:right)
+      6 => :refresh(pick)
+      else => random_step(edit rng, pick)
+    })
+  }
+}

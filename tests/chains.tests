@@ -1,8 +1,8 @@
 import treeview { TreeView }
 
 import ./helpers {
-  answer, children_in, id_of, marked, nodes_in, open_each, press_each, sample_view, serve, sketch,
-  view_of,
+  answer, children_in, id_of, marked, nodes_in, open_each, press_each, refresh_to, sample_view,
+  serve, sketch, view_of,
 }
 
 const paths: List<Text> = ["top/src/main/java/A", "top/src/main/java/B", "top/docs/intro"]
@@ -106,6 +106,17 @@ test "a cycle stops at a row of 32 nodes, and opening that loads one more link" 
   view.press(:right)
   answer(edit view, into_cycle(32), "p q")
   expect sketch(view)[5..] == [cycle_row(32, "-"), ".p", ".q", "z"]
+}
+
+test "the limit counts from the chain's top, and not from the top level or the link that's opened" {
+  var view = sample_view()
+  refresh_to(edit view, ["src"], "a lib/")
+  refresh_to(edit view, ["src", "lib"], "loop/")
+  view.set_filter(each("", "loop"))
+  view.open(id_of(view, "src/lib/loop"))
+  expect serve_cycle(edit view) == 30
+  row = try view.rows().first_where(row => row.depth == 1 and row.state == :closed)
+  expect row.parts.size == 32
 }
 
 test "a reveal goes as deep into a cycle as its path" {

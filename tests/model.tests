@@ -206,6 +206,16 @@ fn Model.is_cut_off(self, node: Str) -> Bool {
   not @is_open(parent) or @is_cut_off(parent)
 }
 
+// The nodes from the top of a node's chain down to it.
+fn Model.chain_to(self, node: Str) -> List<Text> {
+  parent = parent_of(node)
+  if parent.is_empty() or @joined_child(parent) is none {
+    [node]
+  } else {
+    @chain_to(parent) + [copy node]
+  }
+}
+
 pub fn Model.refresh(edit self, node: Str) {
   if node.is_empty() or @requests.has(node) { return }
   if @loading.has(node) {
@@ -268,6 +278,7 @@ pub fn Model.deliver(edit self, node: Str, children: [Node<Text>]) {
   if @target_below(node) is some(target) {
     @walk_to(target)
   } else if is_first_load and @open.has(node) and not @is_cut_off(node) {
+    if @joined_child(node) is some(link) and @chain_to(link).size >= 32 { return }
     if @filter is not none or not @stopped.has(node) { @open_chain(node) }
   }
 }
