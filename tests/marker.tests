@@ -1,4 +1,6 @@
-import ./helpers { id_of, marked, open_each, press_each, sketch, view_of }
+import ./helpers {
+  answer, id_of, marked, open_each, press_each, refresh_to, sample_view, sketch, view_of,
+}
 
 const paths: List<Text> = ["a/x/1", "a/x/2", "a/y", "empty/", "z"]
 
@@ -54,6 +56,52 @@ test "Left keeps the marker on the row that it closes, even from the top of a ch
   view.select(id_of(view, each("a", "a/b")))
   view.press(:left)
   expect sketch(view) == ["first", "a/b+", "z"] and marked(view) == ["a/b"]
+}
+
+test "Left closes a folder with one file, and Right brings the file back" {
+  var view = sample_view()
+  view.select(id_of(view, "docs"))
+  view.press(:right)
+  answer(edit view, ["docs"], "faq")
+  before = view.rows()
+  expect sketch(view)[5] == "docs/faq" and view.active() == id_of(view, "docs/faq")
+  view.press(:left)
+  expect sketch(view) == ["src-", ".lib-", "..x", "..y", ".a", "docs+", "z"]
+  expect marked(view) == ["docs"]
+  view.press(:right)
+  expect view.rows() == before and view.next_request() is none
+}
+
+test "Left closes the parent of a chain's leaf, unless that leaf is a match" {
+  var view = sample_view()
+  refresh_to(edit view, ["src", "lib"], "deep/")
+  deep = id_of(view, "src/lib/deep")
+  view.open(deep)
+  answer(edit view, ["src", "lib", "deep"], "x")
+  x = id_of(view, "src/lib/deep/x")
+  view.select(x)
+  view.press(:left)
+  expect sketch(view)[1] == ".lib/deep+" and view.active() == deep
+  view.press(:left)
+  expect marked(view) == ["src"]
+
+  view.open(deep)
+  view.set_filter("x")
+  view.select(x)
+  view.press(:left)
+  expect sketch(view) == ["src-", ".lib/deep/x"] and marked(view) == ["src"]
+  view.clear_filter()
+  expect sketch(view)[1] == ".lib/deep/x"
+}
+
+test "under a filter, Left hides a folder's one file if that isn't a match" {
+  var view = sample_view()
+  view.set_filter("docs")
+  view.press(:right)
+  answer(edit view, ["docs"], "faq")
+  expect sketch(view) == ["docs/faq"]
+  view.press(:left)
+  expect sketch(view) == ["docs+"] and marked(view) == ["docs"]
 }
 
 test "a branch that closes elsewhere leaves the marker alone" {
