@@ -171,6 +171,18 @@ fn is_dead_end(rows: [Row], key: ArrowKey) -> Bool {
   }
 }
 
+// Whether a user can see that a row's last branch is open, and that no match inside keeps it so.
+fn looks_closable(rows: [Row], at: Int) -> Bool {
+  row = rows[at]
+  if row.state == :leaf {
+    return row.parts.size > 1 and row.parts[row.parts.size - 1].matches.is_empty()
+  }
+
+  below = rows[at + 1..]
+  inside = below[..below.find_where(other => other.depth <= row.depth) else below.size]
+  row.state != :closed and inside.all(other => other.parts.all(part => part.matches.is_empty()))
+}
+
 fn Pair.take_request(edit self, pick: u8) -> Request? {
   if @unanswered.is_empty() { return none }
   request = @unanswered.remove(pick % @unanswered.size)
@@ -212,6 +224,14 @@ fn Pair.compare(edit self) {
     var pressed = copy @view
     pressed.press(key)
     expect pressed.rows() != rows or is_dead_end(rows, key)
+  }
+
+  // Left closes whatever looks as if it can be closed, and stays on its row.
+  if @view.active_position() is some(at) and looks_closable(rows, at) {
+    var pressed = copy @view
+    pressed.press(:left)
+    row = pressed.rows()[at]
+    expect row.state == :closed and row.is_active and row.parts[0] == rows[at].parts[0]
   }
 
   expect rows.count(row => row.is_active) == min(rows.size, 1)
