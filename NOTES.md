@@ -20,7 +20,7 @@ None.
 
 ## Other rules
 - Top-level nodes have no guides, and are never folded into each other.
-- A chain is folded by the children that were delivered, and not by those that the filter leaves. Its row has only the nodes that are visible, and the keys open and close the last of them.
+- A chain is folded by the children that were delivered, and not by those that the filter leaves. Its row has only the nodes that are visible, and the keys open and close the last branch among them.
 - Opening a chain keeps asking for its next link until it ends, reaches the limit of 32 nodes or has any of its links closed. It also stops at a link that arrives under a different filter, and a reveal that goes through it takes it over. Closing a branch above the chain doesn't stop it.
 - A chain that a filter stopped doesn't go on when that's cleared, so its row shows as closed.
 - A reset forgets what was open, the marker, the filter, any reveal, and the requests that weren't collected.

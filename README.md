@@ -80,7 +80,7 @@ The answer is merged. A child with the same key and kind (leaf or branch) remain
 | `deliver(request, children)`, `report_failure(request, reason)` | Answer a request. One that isn't being waited for fails with `NotRequested`. |
 | `refresh(keys)` | Asks again for a branch that's loaded, loading or failed, and ignores any other path. A request that isn't collected yet serves, and one that's out is followed by one more. A loaded branch's rows don't change until the answer, or at all if it's a failure. |
 | `refresh_roots(roots)` | Merges a new top level at once. |
-| `press(key)` | `:up` and `:down` move a row. `:right` opens a branch or enters it, and `:left` closes it or goes to the parent. |
+| `press(key)` | `:up` and `:down` move a row. `:right` opens a branch or enters it, and `:left` closes it or goes to the parent. In a chain that ends in a leaf, `:left` closes the leaf's parent, unless the leaf matches the filter. |
 | `select(id)`, `open(id)`, `close(id)` | Do what a click does. Opening a branch opens its whole chain, but see the limit below. |
 | `collapse_all()` | Closes every branch, at every depth, and leaves the marker on the top-level node that it was on or inside. It cancels a reveal that's waiting. What's loaded stays, and so do requests, but their answers open nothing. See below for a filter. |
 | `set_filter(text)`, `clear_filter()`, `filter_text()` | Show just the loaded nodes whose labels contain the text, ignoring case and accents, and their ancestors. |
@@ -150,4 +150,4 @@ These are compared with a plain model over random sessions:
 - Where the marker goes when its node is gone, and that the rows stay the same while a refresh is due and after one fails.
 - That a reveal finds a path that's there, when it waits for a refresh, when it ends as missing, failed or canceled, and what a reset forgets.
 
-Apart from the model, random sessions check that each key does something unless it's at a dead end, that a closed chain stops loading, that a collapsed one stays stopped even if the filter then changes, and that a reveal asks for nothing once it's canceled or replaced. The rows' labels and the spans to highlight are checked on generated labels and filters. test/large.stet checks that small refreshes and collapses stay quick among a million nodes. Memory was measured by hand.
+Apart from the model, random sessions check that each key does something unless it's at a dead end, that Left closes any row that looks open unless a match is inside, that a closed chain stops loading, that a collapsed one stays stopped even if the filter then changes, and that a reveal asks for nothing once it's canceled or replaced. The rows' labels and the spans to highlight are checked on generated labels and filters. test/large.stet checks that small refreshes and collapses stay quick among a million nodes. Memory was measured by hand.

@@ -29,10 +29,13 @@ pub fn TreeView.select(edit self, id: NodeId) {
 }
 
 // Up and Down move by one row, and stop at the ends. Right opens the active branch, or goes to its
-// first child. Left closes it, or goes to its parent.
+// first child. Left closes it, or goes to its parent. In a chain that ends in a leaf, Left closes
+// the leaf's parent.
 pub fn TreeView.press(edit self, key: ArrowKey) {
-  claim if key is :left and (old self).active() is some(id) and (old @outline).can_close(id.index) {
-    not @outline.is_opened(id.index) and @outline.is_nearest_shown(@marker, old @marker)
+  claim if key is :left
+      and (old self).active() is some(id)
+      and (old @outline).branch_to_close(id.index) is some(closed) {
+    not @outline.is_opened(closed) and @outline.is_nearest_shown(@marker, old @marker)
   }
 
   @cancel_reveal()
@@ -54,7 +57,7 @@ fn TreeView.move_by(edit self, rows: Int) {
 }
 
 fn TreeView.close_or_leave(edit self, id: NodeId) {
-  if @outline.can_close(id.index) { return @close(id) }
+  if @outline.branch_to_close(id.index) is some(open) { return @close(@id_at(open)) }
   var row_start = id.index
   while @outline.tree.folded_parent(row_start) is some(link) { row_start = link }
   if @outline.tree.entries[row_start].parent is some(parent) { @select(@id_at(parent)) }

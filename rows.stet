@@ -16,7 +16,8 @@ pub data Part {
 }
 
 pub data Row {
-  // The last of the parts, which is the node that the row opens and closes.
+  // The last of the parts, which is the node that the row opens and closes. If that's a leaf, the
+  // part before it is the one to close.
   id: NodeId,
   // One node, or a folded chain from its top down.
   parts: List<Part>,

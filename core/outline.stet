@@ -52,12 +52,19 @@ pub fn Outline.is_open(self, id: Id) -> Bool { @is_opened(id) or @is_held_open(i
 
 // Whether closing a branch would change what's shown. The filter may be keeping all of its
 // children.
-pub fn Outline.can_close(self, id: Id) -> Bool {
+fn Outline.can_close(self, id: Id) -> Bool {
   claim if not @is_held_open(id) { result == @is_opened(id) }
 
   if not @is_opened(id) { return false }
   search = @search else return true
   @tree.entries[id].children.any(child => not search.filter.keeps(child)) or not @is_held_open(id)
+}
+
+// Returns the last branch of the row that ends at this node, if closing it would change what's
+// shown.
+pub fn Outline.branch_to_close(self, last: Id) -> Id? {
+  branch = if @tree.entries[last].load is :leaf { try @tree.folded_parent(last) } else { last }
+  if @can_close(branch) { branch } else { none }
 }
 
 // Whether a node is shown whenever its parent is.

@@ -144,10 +144,11 @@ pub fn Model.press(edit self, key: ArrowKey) {
   at = rows.find_where(row => row.is_active) else return
   row = rows[at]
   last = row.nodes[row.nodes.size - 1]
+  last_branch = row.nodes.last_where(node => not @leaves.has(node)) else last
   match key {
     :up => if at > 0 { @marker = rows[at - 1].nodes[0] }
     :down => if at + 1 < rows.size { @marker = rows[at + 1].nodes[0] }
-    :left if @rows_after_closing(last) != rows => @close(last)
+    :left if @rows_after_closing(last_branch) != rows => @close(last_branch)
     :left => if row.nodes[0].size > 1 { @marker = parent_of(row.nodes[0]) }
     :right if row.state is :closed | :failed(_) => @open_chain(last)
     :right => if @visible_children(last).first() is some(child) { @marker = child }
