@@ -27,9 +27,9 @@ fn group(name: Str) -> Node<Category> { branch(name, Category {}) }
 fn shelf(name: Str, products: Int) -> Node<Category> { leaf(name, Category { products }) }
 
 // A real program could start each load here, and answer whenever it's done.
-fn answer_requests(edit view: TreeView<Category>) {
+fn answer_requests(edit view: TreeView<Category>, fetch: fn([Text]) -> List<Node<Category>>?) {
   while view.next_request() is some(request) {
-    if fetch_children(request.path) is some(children) {
+    if fetch(request.path) is some(children) {
       view.deliver(request, children)
     } else {
       view.report_failure(request, "not available")
@@ -89,7 +89,7 @@ fn main() {
   draw(view)
   io.each_stdin_line(line => {
     obey(edit view, line.utf8_lossy())
-    answer_requests(edit view)
+    answer_requests(edit view, fetch_children)
     draw(view)
   })
 }

@@ -31,3 +31,10 @@ test "collapse goes back to the top level, and closes what was open inside" {
   expect last_screen("{commands}right\n")
     == ["> ▾ Kitchen", "  ├─ ▸ Cookware", "  └─ ▸ Coffee", "  ▸ Garden", "  ▸ Clearance"]
 }
+
+test "a listing with a duplicate key is shown as a failure" {
+  var view = TreeView<Category>.new([group("Garden")])
+  view.press(:right)
+  answer_requests(edit view, _ => [shelf("Rakes", 6), shelf("Rakes", 7)])
+  expect view.rows()[0].state == :failed("two siblings have the key \"Rakes\"")
+}

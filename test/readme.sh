@@ -1,0 +1,27 @@
+#!/bin/sh
+# Callers copy the first loop in README.md, so this tests that very text.
+set -e
+mkdir -p tmp/readme
+trap 'rm -r tmp/readme' EXIT
+
+imports=$(grep -m 1 '^import acme/treeview' README.md | sed 's|acme/||')
+loop=$(sed -n '/^  while view.next_request()/,/^  }/p; /^```$/q' README.md)
+cat > tmp/readme/first_loop.stet <<END
+$imports
+
+fn answer_requests(edit view: TreeView<Int>, list_folder: fn([Text]) -> List<Node<Int>>?) {
+$loop
+}
+
+test "a listing with a duplicate key fails its request, which can be tried again" {
+  var view = TreeView<Int>.new([branch("src", 0), branch("docs", 0), leaf("z", 0)])
+  view.reveal_path(["docs", "faq"])
+  answer_requests(edit view, _ => [leaf("faq", 1), leaf("faq", 2)])
+  expect view.rows()[1].state is :failed(reason) and reason.contains("faq")
+  expect view.reveal_outcome() == :load_failed
+  view.press(:right)
+  expect view.next_request()?.path == ["docs"]
+}
+END
+
+stet test tmp/readme/first_loop.stet
