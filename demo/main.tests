@@ -38,3 +38,18 @@ test "a listing with a duplicate key is shown as a failure" {
   answer_requests(edit view, _ => [shelf("Rakes", 6), shelf("Rakes", 7)])
   expect view.rows()[0].state == :failed("two siblings have the key \"Rakes\"")
 }
+
+// There's a listing for each depth, whose items are a key and whether it's a branch.
+test "whatever the listings are, the demo goes on and leaves nothing loading" (
+  listings: List<List<(Bool, Bool)>?>,
+) {
+  var view = TreeView<Category>.new([group("a"), group("b")])
+  view.press(:right)
+  view.reveal_path(["b", "true", "false"])
+  answer_requests(edit view, path => {
+    listing = try try listings.get(path.size - 1)
+    listing.map(((key, is_branch)) => Node { ..group("{key}"), is_branch })
+  })
+
+  expect view.rows().all(row => row.state != :loading) and not view.is_revealing()
+}

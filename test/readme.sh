@@ -22,6 +22,21 @@ test "a listing with a duplicate key fails its request, which can be tried again
   view.press(:right)
   expect view.next_request()?.path == ["docs"]
 }
+
+// There's a listing for each depth, whose items are a key and whether it's a branch.
+test "whatever the listings are, the loop goes on and leaves nothing loading" (
+  listings: List<List<(Bool, Bool)>?>,
+) {
+  var view = TreeView<Int>.new([branch("a", 0), branch("b", 0)])
+  view.press(:right)
+  view.reveal_path(["b", "true", "false"])
+  answer_requests(edit view, path => {
+    listing = try try listings.get(path.size - 1)
+    listing.map(((key, is_branch)) => Node { ..leaf("{key}", 0), is_branch })
+  })
+
+  expect view.rows().all(row => row.state != :loading) and not view.is_revealing()
+}
 END
 
 stet test tmp/readme/first_loop.stet
