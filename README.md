@@ -4,7 +4,7 @@ A Stet package that turns a big, lazily loaded hierarchy into the rows of a file
 Add it with `stet add PATH/TO/THIS/FOLDER acme/treeview`, and then:
 
 ```stet
-import acme/treeview { Node, TreeView, branch, leaf }
+import acme/treeview { DuplicateKey, Node, TreeView, branch, leaf }
 
 // Each node carries a value of any type that you choose. Here it's a size in bytes.
 fn list_folder(path: [Text]) -> List<Node<Int>>? {
@@ -22,7 +22,8 @@ fn main() {
   // After each change, collect the requests. The answers can come later, and in any order.
   while view.next_request() is some(request) {
     if list_folder(request.path) is some(children) {
-      view.deliver(request, children)
+      // An answer that's refused leaves its request waiting, so report that as the failure.
+      view.deliver(request, children) catch DuplicateKey(e) { view.report_failure(request, "{e}") }
     } else {
       view.report_failure(request, "can't be read")
     }
@@ -43,12 +44,15 @@ fn main() {
   └─ menu.stet
 ```
 
+**A refused answer leaves its request waiting.** If two children have the same key, `deliver` fails with `DuplicateKey` and changes nothing. Until you deliver again or call `report_failure`, the branch is still loading, and neither opening nor refreshing it makes a request.
+
 [demo/main.stet](demo/main.stet) is a browser that takes typed commands. Build it with `stet build demo/main.stet -o tmp/demo`, and run `tmp/demo`.
 
 ## Refreshing
 When a folder changes, refresh it by its path. The open branches, the marker and the filter stay.
 
 ```stet
+// These listings are fixed. Answer with real ones as the loop above does.
 var view = TreeView<Int>.new([branch("docs", 0)])
 view.press(:right)
 while view.next_request() is some(request) { view.deliver(request, [leaf("faq", 70)]) }
@@ -150,4 +154,4 @@ These are compared with a plain model over random sessions:
 - Where the marker goes when its node is gone, and that the rows stay the same while a refresh is due and after one fails.
 - That a reveal finds a path that's there, when it waits for a refresh, when it ends as missing, failed or canceled, and what a reset forgets.
 
-Apart from the model, random sessions check that each key does something unless it's at a dead end, that Left closes any row that looks open unless a match is inside, that a closed chain stops loading, that a collapsed one stays stopped even if the filter then changes, and that a reveal asks for nothing once it's canceled or replaced. The rows' labels and the spans to highlight are checked on generated labels and filters. test/large.stet checks that small refreshes and collapses stay quick among a million nodes. Memory was measured by hand.
+Apart from the model, random sessions check that each key does something unless it's at a dead end, that Left closes any row that looks open unless a match is inside, that a closed chain stops loading, that a collapsed one stays stopped even if the filter then changes, and that a reveal asks for nothing once it's canceled or replaced. The rows' labels and the spans to highlight are checked on generated labels and filters. The first loop above and the demo's are run on generated listings, some with duplicate keys. test/large.stet checks that small refreshes and collapses stay quick among a million nodes. Memory was measured by hand.

@@ -55,7 +55,8 @@ pub fn TreeView.next_request(edit self) -> Request? {
 }
 
 // Answers a request with the branch's children, in the order to show them. If it fails, nothing
-// changes.
+// changes. So after a `DuplicateKey` the request is still waited for, and needs another answer,
+// such as `report_failure`.
 //
 // After a refresh, a child with the same key and kind as before remains. It takes its new label and
 // value, and keeps its id, whether it was opened, and all that's below it. The other old children

@@ -1,7 +1,7 @@
 // A browser for a shop's categories. It reads a command from each line of its input, and draws the
 // tree after each.
 import io
-import treeview { ArrowKey, Node, Part, Row, TreeView, branch, leaf }
+import treeview { ArrowKey, DuplicateKey, Node, Part, Row, TreeView, branch, leaf }
 
 const usage =
   "Type up, down, left, right, collapse, filter TEXT, filter, or reveal Garden/Tools/Rakes."
@@ -30,7 +30,8 @@ fn shelf(name: Str, products: Int) -> Node<Category> { leaf(name, Category { pro
 fn answer_requests(edit view: TreeView<Category>, fetch: fn([Text]) -> List<Node<Category>>?) {
   while view.next_request() is some(request) {
     if fetch(request.path) is some(children) {
-      view.deliver(request, children)
+      // An answer that's refused leaves its request waiting, so report that as the failure.
+      view.deliver(request, children) catch DuplicateKey(e) { view.report_failure(request, "{e}") }
     } else {
       view.report_failure(request, "not available")
     }
