@@ -1,4 +1,6 @@
-import ./helpers { children_in, id_of, marked, open_each, serve, sketch, view_of }
+import ./helpers {
+  answer, children_in, id_of, marked, open_each, sample_view, serve, sketch, view_of,
+}
 
 const paths: List<Text> = ["a/b/c/1", "a/b/c/2", "a/d/e/3", "z/4", "z/5"]
 
@@ -100,4 +102,41 @@ test "a reveal that's canceled or replaced asks for no more, and doesn't open it
   if each(true, false) { view.press(:down) } else { view.reveal_path(["z"]) }
   expect serve(edit view, paths) == ["a/d"]
   expect sketch(view) == ["a-", ".b+", ".d/e+", "z+"]
+}
+
+test "a reveal waits for a refresh that may have made a file into a folder" {
+  var view = sample_view()
+  view.select(id_of(view, each("src", "z")))
+  view.refresh(["src"])
+  view.reveal_path(["src", "a", "new"])
+  expect view.is_revealing() and marked(view) == ["src"]
+  answer(edit view, ["src"], "lib/ a/")
+  answer(edit view, ["src", "a"], "new old")
+  expect view.reveal_outcome() == :found and marked(view) == ["src/a/new"]
+  expect view.next_request() is none
+}
+
+test "a reveal through what's still a file ends on that file" {
+  var view = sample_view()
+  is_refreshed = each(true, false)
+  if is_refreshed { view.refresh(["src"]) }
+  view.reveal_path(["src", "a", "new"])
+  if is_refreshed { answer(edit view, ["src"], "lib/ a") }
+  expect view.reveal_outcome() == :missing and marked(view) == ["src/a"]
+  expect view.next_request() is none
+}
+
+test "a reveal that waits at a file's folder fails with that folder's refresh" {
+  var view = sample_view()
+  view.refresh(["src"])
+  view.reveal_path(["src", "a", "new"])
+  view.report_failure(try view.next_request(), "offline")
+  expect view.reveal_outcome() == :load_failed and marked(view) == ["src"]
+}
+
+test "a reveal doesn't wait for a file that ends its path" {
+  var view = sample_view()
+  view.refresh(["src"])
+  view.reveal_path(["src", "a"])
+  expect view.reveal_outcome() == :found and marked(view) == ["src/a"]
 }
