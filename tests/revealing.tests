@@ -140,3 +140,41 @@ test "a reveal doesn't wait for a file that ends its path" {
   view.reveal_path(["src", "a"])
   expect view.reveal_outcome() == :found and marked(view) == ["src/a"]
 }
+
+// Any of these can be a file or a folder, depending on which others are there.
+const places: List<Text> = ["a", "b", "a/a", "a/b", "b/a", "a/a/a", "a/a/b", "a/b/a", "a/a/a/a"]
+
+fn keys_of(path: Str) -> List<Text> { path.split('/').map(key => copy key) }
+
+fn is_there(hierarchy: [Text], keys: [Text]) -> Bool {
+  every at, key in keys {
+    children_in(hierarchy, keys[..at])
+      .any(child => child.key == key and (child.is_branch or at == keys.size - 1))
+  }
+}
+
+test "however the hierarchy changed, refreshing it and revealing a path that's there finds it" (
+  earlier: List<u8>,
+  later: List<u8>,
+  is_deepest_first: Bool,
+) {
+  before = earlier.map(pick => copy places[pick % places.size])
+  after = later.map(pick => copy places[pick % places.size])
+  var view = view_of(before)
+  for path in before {
+    view.reveal_path(keys_of(path))
+    _ = serve(edit view, before)
+  }
+
+  view.refresh_roots(children_in(after, []))
+  for place in if is_deepest_first { places.reversed() } else { places } {
+    view.refresh(keys_of(place))
+  }
+
+  for target in places.filter(place => is_there(after, keys_of(place))) {
+    var revealed = copy view
+    revealed.reveal_path(keys_of(target))
+    _ = serve(edit revealed, after)
+    expect revealed.reveal_outcome() == :found
+  }
+}
