@@ -34,7 +34,7 @@ None.
 - A branch can't be closed over a match. Left hides any children that it shows besides those that the filter keeps, and otherwise goes to its parent. Right enters it, so only `open` brings those children back.
 - If the filter hides the active row and all of its ancestors, the marker goes to the first row. If there are no rows, it keeps its place for when there are. If its node is gone by then, it goes to the nearest visible ancestor, or else the first row.
 - The marker follows a reveal down its path, and stays on the deepest node that was found. The path's last node isn't opened. If a merge splits that node's row and the reveal gets no further, the marker is where the merge put it.
-- A reveal that finds its next key goes on at once, even if that branch has a refresh due.
+- A reveal that finds its next key goes on at once, even if that branch has a refresh due. But if the key is a leaf's and the path goes further, it waits at the branch as for a key that isn't there. If that's still a leaf after the wait, it ends as missing with the marker on the leaf. If the load fails, so does the reveal, with the marker still on the branch.
 - A reveal waits for the last load that was due when it began to wait, and fails only with that one. So it outlasts the failure of an older request, but a refresh that comes after it began to wait doesn't save it.
 - A refresh during a branch's first load is followed by one more request too. The first children to arrive are a first load, even if a refresh asked for them after a failure: an open branch shows as loading meanwhile, and a chain that the user was opening goes on.
 - A branch whose first load failed shows the new reason if a refresh of it fails too. The reason why a loaded branch's refresh failed isn't kept.

@@ -154,4 +154,4 @@ These are compared with a plain model over random sessions:
 - Where the marker goes when its node is gone, and that the rows stay the same while a refresh is due and after one fails.
 - That a reveal finds a path that's there, when it waits for a refresh, when it ends as missing, failed or canceled, and what a reset forgets.
 
-Apart from the model, random sessions check that each key does something unless it's at a dead end, that Left closes any row that looks open unless a match is inside, that a closed chain stops loading, that a collapsed one stays stopped even if the filter then changes, and that a reveal asks for nothing once it's canceled or replaced. The rows' labels and the spans to highlight are checked on generated labels and filters. The first loop above and the demo's are run on generated listings, some with duplicate keys. test/large.stet checks that small refreshes and collapses stay quick among a million nodes. Memory was measured by hand.
+Apart from the model, random sessions check that each key does something unless it's at a dead end, that Left closes any row that looks open unless a match is inside, that a refresh and a reveal find any path that's there after a change, that a closed chain stops loading, that a collapsed one stays stopped even if the filter then changes, and that a reveal asks for nothing once it's canceled or replaced. The rows' labels and the spans to highlight are checked on generated labels and filters. The first loop above and the demo's are run on generated listings, some with duplicate keys. test/large.stet checks that small refreshes and collapses stay quick among a million nodes. Memory was measured by hand.

@@ -15,8 +15,8 @@ type Reveal = idle | waiting(Id, List<Text>, Bool) | ended(RevealOutcome)
 
 // Opens the branches on the way to a path, and makes its row the active one. At each branch that
 // isn't loaded it makes one request, and goes on when that's delivered. It also waits at a branch
-// that lacks the next key and has a refresh due. The marker follows it down, and stays on the
-// deepest node that was found.
+// that has a refresh due, if the next key isn't there or is a leaf's and the path goes further. The
+// marker follows it down, and stays on the deepest node that was found.
 //
 // It first clears the filter, which could hide the path. A key, a selection, a close, a collapse or
 // a new filter cancels it, so that a slow load can't take the marker away from the user.
@@ -60,21 +60,20 @@ fn TreeView.reveal_below(edit self, start: Id?, path: [Text]) {
         and at < path.size)
     invariant path_at(@outline.tree.entries, parent) + path[at..] == target
     invariant @has_opened_only_above(target, old @outline.opened)
-    invariant if parent is some(upper) {
-      @outline.is_shown(upper)
-        and (@outline.is_opened(upper) or @outline.tree.entries[upper].load is :leaf)
-    }
+    invariant if parent is some(upper) { @outline.is_shown(upper) and @outline.is_opened(upper) }
 
-    id = @outline.tree.find_child(parent, key) else {
-      if parent is some(upper) and @outline.tree.is_loading(upper) {
-        @revealing = :waiting(upper, copy path[at..], @outline.tree.entries[upper].asks_again)
-      }
-
+    child = @outline.tree.find_child(parent, key)
+    is_last = at == path.size - 1
+    has_way_on = child is some(next) and (is_last or @outline.tree.entries[next].load is not :leaf)
+    if not has_way_on and parent is some(upper) and @outline.tree.is_loading(upper) {
+      @revealing = :waiting(upper, copy path[at..], @outline.tree.entries[upper].asks_again)
       return
     }
 
+    id = child else return
     @marker = id
-    if at == path.size - 1 {
+    if not has_way_on { return }
+    if is_last {
       @revealing = :ended(:found)
       return
     }

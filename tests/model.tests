@@ -179,13 +179,14 @@ fn Model.walk_to(edit self, target: Str) {
   for size in @awaited.size + 1..=target.size {
     node = target[..size]
     parent = parent_of(node)
-    if not @children_of(parent).has(node) {
-      if not @loading.has(parent) { break }
+    is_there = @children_of(parent).has(node)
+    if @loading.has(parent) and (not is_there or (@leaves.has(node) and node != target)) {
       @answers_due = if @asks_again.has(parent) { 2 } else { 1 }
       @awaited = parent
       return
     }
 
+    if not is_there { break }
     @marker = node
     if node == target { return @end_reveal(:found) }
     if not @open.has(node) { @stopped.add(node) }
