@@ -218,6 +218,37 @@ pub fn open_then_answer(edit view: TreeView<Int>, id: NodeId, answers: [List<Nod
   requests
 }
 
+// A reveal waits for at most two answers at any branch, whatever is done short of another reveal.
+// Returns how many answers that branch took while the reveal was waiting there.
+pub fn reveal_then_use(
+  edit view: TreeView<Int>,
+  path: [Text],
+  branch: NodeId,
+  actions: [Action],
+) -> ProofOnly<Int> {
+  claim result <= 2
+
+  view.reveal_path(path)
+  spec var answers = 0
+  for action in actions {
+    spec is_waiting = view.reveal_waits_at(branch)
+    match action {
+      :reveal_path(_) => break
+      :deliver(request, children) if request.id == branch => {
+        view.deliver(request, children) catch _ { continue }
+        spec answers += if is_waiting { 1 } else { 0 }
+      }
+      :report_failure(request, reason) if request.id == branch => {
+        view.report_failure(request, reason) catch _ { continue }
+        spec answers += if is_waiting { 1 } else { 0 }
+      }
+      else => perform(edit view, action)
+    }
+  }
+
+  proof_only(answers)
+}
+
 // A window is that part of the rows, cut off where they end.
 pub proof fn window_is_a_slice(view: TreeView<Int>, first: Size, count: Size) {
   claim if view.rows() returns rows and view.window(first, count) returns window {

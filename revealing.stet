@@ -97,6 +97,10 @@ spec fn TreeView.reveal_target(self) -> [Text] {
   if @revealing is :waiting(id, rest, _) { path_at(@outline.tree.entries, id) + rest } else { [] }
 }
 
+pub spec fn TreeView.reveal_waits_at(self, id: NodeId) -> Bool {
+  @revealing is :waiting(awaited, _, _) and awaited == id.index
+}
+
 // Whether a node is on the way down to the path `target`, and isn't its end.
 pub spec fn TreeView.is_above(self, id: NodeId, target: [Text]) -> Bool {
   @outline.tree.entries.get(id.index) is some(entry)
