@@ -17,6 +17,7 @@ None.
 11. Collapsing makes no request, and every node keeps its id, label and value.
 12. Collapsing twice in a row is the same as collapsing once.
 13. By itself, opening a branch leads to fewer than 32 requests, whatever their answers are.
+14. A reveal waits for at most two answers at each branch on its path, however often that's refreshed.
 
 ## Other rules
 - Top-level nodes have no guides, and are never folded into each other.
@@ -35,7 +36,7 @@ None.
 - If the filter hides the active row and all of its ancestors, the marker goes to the first row. If there are no rows, it keeps its place for when there are. If its node is gone by then, it goes to the nearest visible ancestor, or else the first row.
 - The marker follows a reveal down its path, and stays on the deepest node that was found. The path's last node isn't opened. If a merge splits that node's row and the reveal gets no further, the marker is where the merge put it.
 - A reveal that finds its next key goes on at once, even if that branch has a refresh due. But if the key is a leaf's and the path goes further, it waits at the branch as for a key that isn't there. If that's still a leaf after the wait, it ends as missing with the marker on the leaf. If the load fails, so does the reveal, with the marker still on the branch.
-- A reveal waits for the last load that was due when it began to wait, and fails only with that one. So it outlasts the failure of an older request, but a refresh that comes after it began to wait doesn't save it.
+- At each branch, a reveal waits for the last load that was due when it began to wait there. It fails only with that one, so it outlasts the failure of an older request. If that load's answer gives it no way on, it ends as missing. Later refreshes are still made, but don't prolong the wait.
 - A refresh during a branch's first load is followed by one more request too. The first children to arrive are a first load, even if a refresh asked for them after a failure: an open branch shows as loading meanwhile, and a chain that the user was opening goes on.
 - A branch whose first load failed shows the new reason if a refresh of it fails too. The reason why a loaded branch's refresh failed isn't kept.
 - A key, a selection, a close, a collapse or a filter cancels a reveal that's waiting, and another reveal replaces it.

@@ -70,6 +70,8 @@ view.refresh_roots([branch("art", 0), branch("docs", 0)])
 
 The answer is merged. A child with the same key and kind (leaf or branch) remains: it takes its new label and value, and keeps its id, whether it was opened, and all that's below it. Any other old child is gone, with all that's below it. If the marker was there, it goes to the next visible sibling that remains, or else the nearest earlier one, the nearest visible ancestor or the first row.
 
+A reveal waits for a refresh if the next key isn't there yet, or is a leaf's and the path goes further. It waits only for the loads that were due when it reached that branch, so it ends even in a folder that keeps changing.
+
 **If you answer requests later, expect `NotRequested`.** A branch can go while its load is under way, and then its answer is refused. In the same way, check an id that you've kept with `has`.
 
 **Gone nodes take memory until the next `reset`.** A gone node's value is dropped at once, but about 200 bytes stay, or more for a long key or label, or a branch that was loaded. So a million files that come and go leave about 200 MB. Repeating the same answer takes no more memory.
@@ -128,6 +130,7 @@ Collapsing takes time in proportion to how deep the marker is, and under a milli
 - Delivered nodes become the children of the branch that asked, as leaves or branches as they were given. `value(id)` and `path_of(id)` give the value and path that a node was last delivered with.
 - The ids in the rows and in a new request are never a gone node's, or from before a reset. An id that the view `has` lasts until a merge or a reset drops it, and never comes back. After that, `select`, `open` and `close` change nothing, and `value` and `path_of` give no answer.
 - A reveal, and each delivery that it waits for, makes at most one request. That's for a branch on the way down its path, which it then waits for. If it ends as `:found`, the marker is on that path's node. No other delivery makes more than one request either. This doesn't count the request that follows an answer because of a refresh.
+- A reveal waits for at most two answers at each branch, whatever refreshes and other calls come between.
 - Opening a branch leads to fewer than 32 requests, whatever their answers are, so long as no reveal is waiting and no other call comes between.
 
 **Refreshing**

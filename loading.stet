@@ -81,7 +81,11 @@ pub fn TreeView.deliver(edit self, request: Request, take children: List<Node<T>
     @outline.tree.wanted.items() == due or @has_lengthened_chain(old self, request.id.index, due)
   }
 
-  spec is_awaited = old @revealing is :waiting(awaited, _, _) and awaited == request.id.index
+  spec is_awaited = (old self).reveal_waits_at(request.id)
+  claim if succeeds and is_awaited {
+    @answers_left(request.id) < (old self).answers_left(request.id)
+  }
+
   claim if succeeds and is_awaited { @has_followed((old self).reveal_target(), due) }
   claim if succeeds and is_awaited {
     @has_opened_only_above((old self).reveal_target(), old @outline.opened)
@@ -97,12 +101,12 @@ pub fn TreeView.deliver(edit self, request: Request, take children: List<Node<T>
   check_keys(children)
   id = request.id.index
   is_first_load = not @outline.tree.entries[id].has_loaded
-  to_reveal = @revealing.path_below(id)
+  wait = @revealing.wait_at(id)
   proof outline.row_is_shown(@outline, @marker)
   @take_children(id, children)
   spec merged = self
-  if to_reveal is some(rest) {
-    @reveal_below(id, rest)
+  if wait is some((rest, is_behind_older)) {
+    @reveal_below(id, rest, may_wait_at_start: is_behind_older)
   } else if is_first_load and @outline.is_opening_chain(id) {
     @outline.open_chain(id)
   }
@@ -154,6 +158,10 @@ pub fn TreeView.report_failure(edit self, request: Request, reason: Str) fails N
   claim if fails { identical(self, old self) } else { answers_only(old self, self, request) }
   claim if succeeds {
     @has_started_nothing(old self, (old @outline.tree).wanted_after(request.id.index))
+  }
+
+  claim if succeeds and (old self).reveal_waits_at(request.id) {
+    @answers_left(request.id) < (old self).answers_left(request.id)
   }
 
   @check_awaited(request)

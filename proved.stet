@@ -231,6 +231,8 @@ pub fn reveal_then_use(
   view.reveal_path(path)
   spec var answers = 0
   for action in actions {
+    invariant answers + view.answers_left(branch) <= 2
+
     spec is_waiting = view.reveal_waits_at(branch)
     match action {
       :reveal_path(_) => break

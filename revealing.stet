@@ -16,7 +16,8 @@ type Reveal = idle | waiting(Id, List<Text>, Bool) | ended(RevealOutcome)
 // Opens the branches on the way to a path, and makes its row the active one. At each branch that
 // isn't loaded it makes one request, and goes on when that's delivered. It also waits at a branch
 // that has a refresh due, if the next key isn't there or is a leaf's and the path goes further. The
-// marker follows it down, and stays on the deepest node that was found.
+// marker follows it down, and stays on the deepest node that was found. At each branch it waits
+// only for the loads that were due when it got there.
 //
 // It first clears the filter, which could hide the path. A key, a selection, a close, a collapse or
 // a new filter cancels it, so that a slow load can't take the marker away from the user.
@@ -26,7 +27,7 @@ pub fn TreeView.reveal_path(edit self, path: [Text]) {
   claim @outline.tree.wanted.size <= old @outline.tree.wanted.size + 1
 
   @clear_filter()
-  @reveal_below(none, path)
+  @reveal_below(none, path, may_wait_at_start: false)
 }
 
 pub fn TreeView.is_revealing(self) -> Bool { @revealing is :waiting(_, _, _) }
@@ -36,7 +37,8 @@ pub fn TreeView.reveal_outcome(self) -> RevealOutcome? {
   if @revealing is :ended(outcome) { outcome } else { none }
 }
 
-fn TreeView.reveal_below(edit self, start: Id?, path: [Text]) {
+// Follows a path from a branch, or from the top level if there's no start.
+fn TreeView.reveal_below(edit self, start: Id?, path: [Text], may_wait_at_start: Bool) {
   require @filter_text() is none
   require if start is some(id) { @outline.nearest_shown(id) == id and @outline.is_opened(id) }
   spec target = path_at(old @outline.tree.entries, start) + path
@@ -46,6 +48,12 @@ fn TreeView.reveal_below(edit self, start: Id?, path: [Text]) {
   claim filter_shields(old @outline, @outline) and hides_nothing(old @outline, @outline)
   claim only_queues(old @outline.tree, @outline.tree) and identical(@values, old @values)
   claim @outline.tree.wanted.size <= old @outline.tree.wanted.size + 1
+  claim if start is some(first) and @revealing is :waiting(id, _, is_behind_older) {
+    first < id
+      or (first == id
+        and may_wait_at_start
+        and is_behind_older == (old @outline.tree.entries)[id].asks_again)
+  }
 
   @revealing = :ended(:missing)
   var parent = start
@@ -60,12 +68,19 @@ fn TreeView.reveal_below(edit self, start: Id?, path: [Text]) {
         and at < path.size)
     invariant path_at(@outline.tree.entries, parent) + path[at..] == target
     invariant @has_opened_only_above(target, old @outline.opened)
+    invariant if at == 0 {
+      parent == start
+    } else {
+      parent is some(upper) and if start is some(first) { first < upper }
+    }
+
     invariant if parent is some(upper) { @outline.is_shown(upper) and @outline.is_opened(upper) }
 
     child = @outline.tree.find_child(parent, key)
     is_last = at == path.size - 1
     has_way_on = child is some(next) and (is_last or @outline.tree.entries[next].load is not :leaf)
-    if not has_way_on and parent is some(upper) and @outline.tree.is_loading(upper) {
+    may_wait = at > 0 or may_wait_at_start
+    if not has_way_on and may_wait and parent is some(upper) and @outline.tree.is_loading(upper) {
       @revealing = :waiting(upper, copy path[at..], @outline.tree.entries[upper].asks_again)
       return
     }
@@ -83,9 +98,14 @@ fn TreeView.reveal_below(edit self, start: Id?, path: [Text]) {
   }
 }
 
-// Returns the rest of the path, if the reveal is waiting for this branch.
-fn Reveal.path_below(self, id: Id) -> List<Text>? {
-  if self is :waiting(awaited, rest, _) and awaited == id { rest } else { none }
+// If the reveal is waiting at this branch, returns the rest of its path, and whether it's behind an
+// older request.
+fn Reveal.wait_at(self, id: Id) -> (List<Text>, Bool)? {
+  if self is :waiting(awaited, rest, is_behind_older) and awaited == id {
+    (rest, is_behind_older)
+  } else {
+    none
+  }
 }
 
 fn TreeView.cancel_reveal(edit self) {
@@ -99,6 +119,16 @@ spec fn TreeView.reveal_target(self) -> [Text] {
 
 pub spec fn TreeView.reveal_waits_at(self, id: NodeId) -> Bool {
   @revealing is :waiting(awaited, _, _) and awaited == id.index
+}
+
+// How many more of a branch's answers the reveal may wait for. A child comes after its parent, so
+// the reveal has left behind any branch that's before the one that it waits at.
+pub spec fn TreeView.answers_left(self, id: NodeId) -> Int {
+  if @revealing is :waiting(awaited, _, is_behind_older) and awaited <= id.index {
+    if awaited == id.index and not is_behind_older { 1 } else { 2 }
+  } else {
+    0
+  }
 }
 
 // Whether a node is on the way down to the path `target`, and isn't its end.

@@ -69,6 +69,10 @@ pub type TreeView<T: Owned> {
       (old self).is_revealing() and @reveal_target() == (old self).reveal_target()
     }
   }
+  // Nothing prolongs a reveal's wait.
+  claim every pub method except [reveal_path] {
+    every id: NodeId { @answers_left(id) <= (old self).answers_left(id) }
+  }
   claim every pub method except [set_filter, clear_filter, reveal_path, reset] {
     filter_shields(old @outline, @outline)
   }

@@ -181,9 +181,12 @@ fn Model.walk_to(edit self, target: Str) {
     parent = parent_of(node)
     is_there = @children_of(parent).has(node)
     if @loading.has(parent) and (not is_there or (@leaves.has(node) and node != target)) {
-      @answers_due = if @asks_again.has(parent) { 2 } else { 1 }
+      if @awaited != parent {
+        @answers_due = if @asks_again.has(parent) { 2 } else { 1 }
+      }
+
       @awaited = parent
-      return
+      if @answers_due > 0 { return }
     }
 
     if not is_there { break }
@@ -278,6 +281,7 @@ pub fn Model.deliver(edit self, node: Str, children: [Node<Text>]) {
   @merge(node, children)
   @end_request(node)
   if @target_below(node) is some(target) {
+    @answers_due -= 1
     @walk_to(target)
   } else if is_first_load and @open.has(node) and not @is_cut_off(node) {
     if @joined_child(node) is some(link) and @chain_to(link).size >= 32 { return }
