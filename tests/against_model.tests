@@ -332,3 +332,19 @@ test "the view agrees with the model over sessions with long chains" {
     })
   }
 }
+
+// In the other sessions, a reveal is seldom left waiting for long enough to meet a refresh.
+test "the view agrees with the model over sessions that reveal paths in busy folders" {
+  var pair = Pair(each(Folding.all)), rng = random.new(each(0..10))
+  collect_every = each(1, 2)
+  for at in 0..300 {
+    pair.is_collecting = at % collect_every == 0
+    pick = u8(rng.below(256))
+    pair.apply(match rng.below(10) {
+      0..=3 => :refresh(pick)
+      4 => :report_failure(pick)
+      5..=6 if not pair.view.is_revealing() => :reveal_path(pick)
+      else => :deliver(pick, u8(rng.below(256)))
+    })
+  }
+}
