@@ -93,6 +93,13 @@ fn try_deep(levels: Int, folding: Folding) {
     collapsed.rows().map(row => row.label()) == ["Folder 0"] and collapsed.active_position() == 0
   })
 
+  var pressed = copy view
+  timed("press Left on its end", () => {
+    pressed.press(:left)
+    parent = pressed.active() else return false
+    pressed.value(parent) == levels - 1 and pressed.is_open(parent) == (folding == :off)
+  })
+
   timed("filter for its end", () => {
     view.set_filter("file")
     view.window(view.row_count() - 1, 1).any(row => row.is_active and row.state == :leaf)
@@ -198,11 +205,44 @@ fn try_collapsing(width: Size, filter: Str, rows: Size) {
   })
 }
 
+// Opens every branch of a wide top level at once, where each is a cycle.
+fn try_cycles(width: Size) {
+  Console.print("{width} top-level branches that are cycles")
+  var view = TreeView<Int>.new(family(1, width, 2))
+  timed("open them all", () => {
+    for row in view.rows() { view.open(row.id) }
+    for _ in 0..31 * width {
+      view.deliver(view.next_request() else return false, family(1, 1, 2))
+    }
+
+    view.next_request() is none
+  })
+}
+
+// Reveals a path through the last file of a folder that's refreshed before each answer.
+fn try_busy_reveal(width: Size) {
+  Console.print("a reveal in a busy folder of {width} files")
+  var view = TreeView<Int>.new([branch("Top", 0)])
+  view.press(:right)
+  timed("wait for two answers", () => {
+    for at in 0..2 {
+      request = view.next_request() else return false
+      view.refresh(["Top"])
+      if at == 0 { view.reveal_path(["Top", "File {width - 1}.txt", "Inside"]) }
+      view.deliver(request, family(1, width, 1))
+    }
+
+    view.reveal_outcome() == :missing and view.active_position() == width
+  })
+}
+
 fn main() {
   try_wide(1_000_000, 1, 1_000_001)
   try_wide(10, 6, 1_111_111)
   try_deep(5_000, :everything)
   try_deep(5_000, :off)
+  try_cycles(30_000)
+  try_busy_reveal(1_000_000)
   try_many_calls(200_000, "", rows: 200_000)
   try_many_calls(200_000, "folder", rows: 200_000)
   try_many_calls(200_000, "folder 199999", rows: 1)
