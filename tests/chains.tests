@@ -110,7 +110,6 @@ test "a cycle stops at a row of 32 nodes, and opening that loads one more link" 
 
 test "the limit counts from the chain's top, and not from the top level or the link that's opened" {
   var view = sample_view()
-  refresh_to(edit view, ["src"], "a lib/")
   refresh_to(edit view, ["src", "lib"], "loop/")
   view.set_filter(each("", "loop"))
   view.open(id_of(view, "src/lib/loop"))
