@@ -147,7 +147,15 @@ fn TreeView.take_children(edit self, id: Id, take children: List<Node<T>>) {
 
   if @revealing is :waiting(awaited, _, _) and awaited == id { @revealing = :idle }
   @outline.finish_load(id)
+  spec finished = @outline.tree
   @merge(id, children)
+
+  // Without this step, the proof needs the prover's longer search.
+  prove if not (old @outline.tree.entries)[id].has_loaded {
+    hierarchy.folds_the_same(old @outline.tree, @outline.tree, id)
+  } by {
+    hierarchy.first_load_keeps_folding(finished, @outline.tree, id)
+  }
 }
 
 // Answers a request with the reason why the children couldn't be loaded. The branch's row shows it,

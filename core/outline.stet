@@ -318,6 +318,7 @@ pub fn Outline.merge(edit self, parent: Id?, nodes: [Description]) -> List<Id> {
 
 pub fn Outline.finish_load(edit self, id: Id) {
   claim hides_nothing(old self, self)
+  claim hierarchy.folds_the_same(old @tree, @tree, id)
   claim every each: Id { @last_in_row(each) == (old self).last_in_row(each) } by {
     same_links_same_rows(old self, self, each)
   }
