@@ -1,7 +1,7 @@
 # Notes
 
 ## Open questions
-None.
+- **Should a reveal wait for a refresh when its last key is there?** Replace the file `src/a` by a folder, refresh `src`, and reveal `src/a` itself. It ends as found at once, on the old file, and the answer then moves the marker to a sibling. A reveal waits on a leaf only if its path goes further, so this is left as it is.
 
 ## Rules that must always hold
 1. Every loaded match appears, with all of its ancestors.

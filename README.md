@@ -104,7 +104,7 @@ To show a different hierarchy, call `reset`. **Don't replace the view by a new o
 
 [NOTES.md](NOTES.md) has the finer rules.
 
-Moving the marker and getting rows take time in proportion to the visible nodes, and a new filter in proportion to the loaded ones. With a million rows visible, each takes under 0.1 s, or 0.4 s for all of `rows()`, so draw a long view with `window`.
+Moving the marker and getting rows take time in proportion to the visible nodes and any siblings of theirs that a filter hides, and a new filter in proportion to the loaded nodes. With a million rows visible, each takes under 0.1 s, or 0.4 s for all of `rows()`, so draw a long view with `window`.
 
 A refresh takes time in proportion to the branch's children and the nodes that go, and to how deep the branch and the marker are. A small folder among a million nodes takes about a microsecond, or up to a millisecond if the marker has to find the first row under a filter.
 
@@ -157,4 +157,4 @@ These are compared with a plain model over random sessions:
 - Where the marker goes when its node is gone, and that the rows stay the same while a refresh is due and after one fails.
 - That a reveal finds a path that's there, when it waits for a refresh, when it ends as missing, failed or canceled, and what a reset forgets.
 
-Apart from the model, random sessions check that each key does something unless it's at a dead end, that Left closes any row that looks open unless a match is inside, that a refresh and a reveal find any path that's there after a change, that a closed chain stops loading, that a collapsed one stays stopped even if the filter then changes, and that a reveal asks for nothing once it's canceled or replaced. The rows' labels and the spans to highlight are checked on generated labels and filters. The first loop above and the demo's are run on generated listings, some with duplicate keys. test/large.stet checks that small refreshes and collapses stay quick among a million nodes. Memory was measured by hand.
+Apart from the model, random sessions check that each key does something unless it's at a dead end, that Left closes any row that looks open unless a match is inside, that a closed chain stops loading, that a collapsed one stays stopped even if the filter then changes, and that a reveal asks for nothing once it's canceled or replaced. Generated hierarchies check that a refresh and a reveal find any path that's there after a change. The rows' labels and the spans to highlight are checked on generated labels and filters. The first loop above and the demo's are run on generated listings, some with duplicate keys. test/large.stet checks that small refreshes and collapses stay quick among a million nodes. Memory was measured by hand.
