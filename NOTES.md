@@ -1,8 +1,5 @@
 # Notes
 
-## Open questions
-- **Should a reveal wait for a refresh when its last key is there?** Replace the file `src/a` by a folder, refresh `src`, and reveal `src/a` itself. It ends as found at once, on the old file, and the answer then moves the marker to a sibling. A reveal waits on a leaf only if its path goes further, so this is left as it is.
-
 ## Rules that must always hold
 1. Every loaded match appears, with all of its ancestors.
 2. Clearing the filter restores exactly the branches that were open before it, less those that are gone. A reveal then opens its own path, and nothing else.
@@ -35,7 +32,7 @@
 - A branch can't be closed over a match. Left hides any children that it shows besides those that the filter keeps, and otherwise goes to its parent. Right enters it, so only `open` brings those children back.
 - If the filter hides the active row and all of its ancestors, the marker goes to the first row. If there are no rows, it keeps its place for when there are. If its node is gone by then, it goes to the nearest visible ancestor, or else the first row.
 - The marker follows a reveal down its path, and stays on the deepest node that was found. The path's last node isn't opened. If a merge splits that node's row and the reveal gets no further, the marker is where the merge put it.
-- A reveal that finds its next key goes on at once, even if that branch has a refresh due. But if the key is a leaf's and the path goes further, it waits at the branch as for a key that isn't there. If that's still a leaf after the wait, it ends as missing with the marker on the leaf. If the load fails, so does the reveal, with the marker still on the branch.
+- A reveal that finds its next key goes on at once, even if that branch has a refresh due. So one whose last key is there is found at once, even if the refresh then replaces that node. But if the key is a leaf's and the path goes further, it waits at the branch as for a key that isn't there. If that's still a leaf after the wait, it ends as missing with the marker on the leaf. If the load fails, so does the reveal, with the marker still on the branch.
 - At each branch, a reveal waits for the last load that was due when it began to wait there. It fails only with that one, so it outlasts the failure of an older request. If that load's answer gives it no way on, it ends as missing. Later refreshes are still made, but don't prolong the wait.
 - A refresh during a branch's first load is followed by one more request too. The first children to arrive are a first load, even if a refresh asked for them after a failure: an open branch shows as loading meanwhile, and a chain that the user was opening goes on.
 - A branch whose first load failed shows the new reason if a refresh of it fails too. The reason why a loaded branch's refresh failed isn't kept.
