@@ -76,6 +76,32 @@ test "a chain stops loading when an earlier link is closed, and goes on when tha
   expect sketch(view) == ["top-", ".src/main/java-", "..A", "..B", ".docs+"]
 }
 
+test "a chain goes on loading when a branch above it is closed" {
+  var view = sample_view()
+  refresh_to(edit view, ["src"], "lib/ gen/")
+  view.open(id_of(view, "src/gen"))
+  view.close(id_of(view, "src"))
+  answer(edit view, ["src", "gen"], "deep/")
+  answer(edit view, ["src", "gen", "deep"], "p q")
+  expect sketch(view) == ["src+", "docs+", "z"]
+  view.press(:right)
+  expect sketch(view) == ["src-", ".lib-", "..x", "..y", ".gen/deep-", "..p", "..q", "docs+", "z"]
+  expect view.next_request() is none
+}
+
+test "a row that ends in a leaf has the leaf's id, and is closed by the part before it" {
+  var view = sample_view()
+  view.open(id_of(view, "docs"))
+  answer(edit view, ["docs"], "faq")
+  view.reveal_path(["docs"])
+  expect view.reveal_outcome() == :found and view.active() == id_of(view, "docs/faq")
+  before = view.rows()
+  view.close(try view.active())
+  expect view.rows() == before
+  view.close(before[5].parts[0].id)
+  expect sketch(view)[5] == "docs+" and marked(view) == ["docs"]
+}
+
 // Answers each request with "loop/", and returns how many there were. It gives up after 100.
 fn serve_cycle(edit view: TreeView<Text>) -> Size {
   var count: Size = 0

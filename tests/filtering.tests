@@ -1,6 +1,8 @@
 import treeview { TreeView }
 
-import ./helpers { id_of, marked, open_each, press_each, serve, sketch, view_of }
+import ./helpers {
+  answer, id_of, marked, open_each, press_each, sample_view, serve, sketch, view_of,
+}
 
 const paths: List<Text> = [
   "fruit/apple",
@@ -110,6 +112,18 @@ test "a filter that matches nothing keeps the user's place" {
   press_each(edit view, paths, [:up, :left])
   view.clear_filter()
   expect marked(view) == ["nuts/walnut"] and sketch(view) == unfiltered
+}
+
+test "a filter doesn't match across the labels of a chain" {
+  var view = sample_view()
+  view.open(id_of(view, "docs"))
+  answer(edit view, ["docs"], "faq")
+  view.select(id_of(view, "src/lib/y"))
+  view.set_filter("docs/faq")
+  expect view.rows().is_empty() and view.active() is none
+  view.clear_filter()
+  expect sketch(view) == ["src-", ".lib-", "..x", "..y", ".a", "docs/faq", "z"]
+  expect marked(view) == ["src/lib/y"]
 }
 
 test "matching ignores case, accents and composition, and says what to highlight" {

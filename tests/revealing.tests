@@ -27,6 +27,32 @@ test "the end of the path isn't opened, even in a chain" {
   expect sketch(view) == ["a-", ".b+", ".d/e+", "z+"] and marked(view) == ["a/d/e"]
 }
 
+test "a reveal takes over a chain that was being opened, and leaves its end closed" {
+  var view = sample_view()
+  view.open(id_of(view, "docs"))
+  view.reveal_path(["docs", "api"])
+  answer(edit view, ["docs"], "api/")
+  expect view.reveal_outcome() == :found and view.next_request() is none
+  expect sketch(view)[5] == "docs/api+" and marked(view) == ["docs/api"]
+  view.press(:right)
+  expect view.next_request()?.path == ["docs", "api"]
+}
+
+test "keys that differ only in how they're composed are different keys, with the same label" {
+  composed = "caf\u{e9}"
+  decomposed = "cafe\u{301}"
+  var view = sample_view()
+  view.open(id_of(view, "docs"))
+  answer(edit view, ["docs"], "{composed} {decomposed}")
+  expect sketch(view)[5..] == ["docs-", ".{composed}", ".{composed}", "z"]
+  view.reveal_path(["docs", decomposed])
+  expect view.reveal_outcome() == :found and view.active_position() == 7
+  view.reveal_path(["docs", composed])
+  expect view.reveal_outcome() == :found and view.active_position() == 6
+  view.reveal_path(["docs", "cafe"])
+  expect view.reveal_outcome() == :missing and marked(view) == ["docs"]
+}
+
 test "a loaded path is revealed at once, and the filter is cleared" {
   var view = view_of(paths)
   view.reveal_path(["z", "4"])
@@ -141,6 +167,38 @@ test "a reveal doesn't wait for a file that ends its path" {
   view.refresh(["src"])
   view.reveal_path(["src", "a"])
   expect view.reveal_outcome() == :found and marked(view) == ["src/a"]
+}
+
+test "a file that was found stays found when the refresh makes it a folder" {
+  var view = sample_view()
+  view.refresh(["src"])
+  view.reveal_path(["src", "a"])
+  expect view.reveal_outcome() == :found and marked(view) == ["src/a"]
+  answer(edit view, ["src"], "lib/ a/")
+  expect sketch(view) == ["src-", ".lib-", "..x", "..y", ".a+", "docs+", "z"]
+  expect marked(view) == ["src/lib"] and view.reveal_outcome() == :found
+  expect view.next_request() is none
+}
+
+test "a reveal outlasts an older request's failure, and the row shows the latest reason" {
+  var view = sample_view()
+  view.open(id_of(view, "docs"))
+  older = try view.next_request()
+  view.refresh(["docs"])
+  view.reveal_path(["docs", "new"])
+  view.report_failure(older, "busy")
+  expect sketch(view)[5] == "docs?" and view.is_revealing()
+
+  newer = try view.next_request()
+  expect newer.path == ["docs"] and view.next_request() is none
+  view.report_failure(newer, "offline")
+  expect sketch(view)[5] == "docs!offline" and marked(view) == ["docs"]
+  expect view.reveal_outcome() == :load_failed
+
+  view.refresh(["docs"])
+  expect sketch(view)[5] == "docs?"
+  view.report_failure(try view.next_request(), "denied")
+  expect sketch(view)[5] == "docs!denied"
 }
 
 // Answers a branch's request, but only after the branch has been refreshed again.
