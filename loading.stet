@@ -105,8 +105,8 @@ pub fn TreeView.deliver(edit self, request: Request, take children: List<Node<T>
   proof outline.row_is_shown(@outline, @marker)
   @take_children(id, children)
   spec merged = self
-  if wait is some((rest, is_behind_older)) {
-    @reveal_below(id, rest, may_wait_at_start: is_behind_older)
+  if wait is some(answered) {
+    @reveal_below(id, answered.rest, may_wait_at_start: answered.is_behind_older)
   } else if is_first_load and @outline.is_opening_chain(id) {
     @outline.open_chain(id)
   }
@@ -145,7 +145,7 @@ fn TreeView.take_children(edit self, id: Id, take children: List<Node<T>>) {
 
   claim if @is_revealing() { @revealing == old @revealing }
 
-  if @revealing is :waiting(awaited, _, _) and awaited == id { @revealing = :idle }
+  if @revealing is :waiting(wait) and wait.branch == id { @revealing = :idle }
   @outline.finish_load(id)
   spec finished = @outline.tree
   @merge(id, children)
@@ -174,8 +174,12 @@ pub fn TreeView.report_failure(edit self, request: Request, reason: Str) fails N
 
   @check_awaited(request)
   @outline.fail_load(request.id.index, reason)
-  if @revealing is :waiting(id, rest, is_behind_older) and id == request.id.index {
-    @revealing = if is_behind_older { :waiting(id, rest, false) } else { :ended(:load_failed) }
+  if @revealing is :waiting(wait) and wait.branch == request.id.index {
+    @revealing = if wait.is_behind_older {
+      :waiting(Wait { ..wait, is_behind_older: false })
+    } else {
+      :ended(:load_failed)
+    }
   }
 }
 

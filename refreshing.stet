@@ -48,7 +48,7 @@ fn TreeView.merge(edit self, parent: Id?, take nodes: List<Node<T>>) {
   }
 
   claim @revealing
-    == if old @revealing is :waiting(id, _, _) and not @outline.tree.has(id) {
+    == if old @revealing is :waiting(wait) and not @outline.tree.has(wait.branch) {
       :ended(:missing)
     } else {
       old @revealing
@@ -69,7 +69,7 @@ fn TreeView.merge(edit self, parent: Id?, take nodes: List<Node<T>>) {
   store_values(edit @values, @outline.tree.children_of(parent), nodes)
 
   @marker = visible_marker(@outline, successor(@outline, marked, earlier) else marked)
-  if @revealing is :waiting(id, _, _) and not @outline.tree.has(id) {
+  if @revealing is :waiting(wait) and not @outline.tree.has(wait.branch) {
     @revealing = :ended(:missing)
   }
 }

@@ -9,9 +9,17 @@ pub type RevealOutcome =
   | load_failed
   | canceled
 
-// `waiting` has the branch that's loading, the keys of the path below it, and whether an older
-// request has to be answered before the one that it's waiting for.
-type Reveal = idle | waiting(Id, List<Text>, Bool) | ended(RevealOutcome)
+type Reveal = idle | waiting(Wait) | ended(RevealOutcome)
+
+// Where a reveal has stopped until a branch's children arrive.
+type Wait {
+  branch: Id,
+  // The keys of the path below that branch.
+  rest: List<Text>,
+  // Whether an older request has to be answered before the one that the reveal waits for. This is
+  // settled when the wait begins, so that later refreshes don't prolong it.
+  is_behind_older: Bool,
+}
 
 // Opens the branches on the way to a path, and makes its row the active one. At each branch that
 // isn't loaded it makes one request, and goes on when that's delivered. It also waits at a branch
@@ -30,7 +38,7 @@ pub fn TreeView.reveal_path(edit self, path: [Text]) {
   @reveal_below(none, path, may_wait_at_start: false)
 }
 
-pub fn TreeView.is_revealing(self) -> Bool { @revealing is :waiting(_, _, _) }
+pub fn TreeView.is_revealing(self) -> Bool { @revealing is :waiting(_) }
 
 // Returns how the latest reveal ended, or none if it's still waiting or there hasn't been one.
 pub fn TreeView.reveal_outcome(self) -> RevealOutcome? {
@@ -48,11 +56,11 @@ fn TreeView.reveal_below(edit self, start: Id?, path: [Text], may_wait_at_start:
   claim filter_shields(old @outline, @outline) and hides_nothing(old @outline, @outline)
   claim only_queues(old @outline.tree, @outline.tree) and identical(@values, old @values)
   claim @outline.tree.wanted.size <= old @outline.tree.wanted.size + 1
-  claim if start is some(first) and @revealing is :waiting(id, _, is_behind_older) {
-    first < id
-      or (first == id
+  claim if start is some(first) and @revealing is :waiting(wait) {
+    first < wait.branch
+      or (first == wait.branch
         and may_wait_at_start
-        and is_behind_older == (old @outline.tree.entries)[id].asks_again)
+        and wait.is_behind_older == (old @outline.tree.entries)[first].asks_again)
   }
 
   @revealing = :ended(:missing)
@@ -81,7 +89,12 @@ fn TreeView.reveal_below(edit self, start: Id?, path: [Text], may_wait_at_start:
     has_way_on = child is some(next) and (is_last or @outline.tree.entries[next].load is not :leaf)
     may_wait = at > 0 or may_wait_at_start
     if not has_way_on and may_wait and parent is some(upper) and @outline.tree.is_loading(upper) {
-      @revealing = :waiting(upper, copy path[at..], @outline.tree.entries[upper].asks_again)
+      @revealing = :waiting(Wait {
+        branch: upper,
+        rest: copy path[at..],
+        is_behind_older: @outline.tree.entries[upper].asks_again,
+      })
+
       return
     }
 
@@ -98,14 +111,8 @@ fn TreeView.reveal_below(edit self, start: Id?, path: [Text], may_wait_at_start:
   }
 }
 
-// If the reveal is waiting at this branch, returns the rest of its path, and whether it's behind an
-// older request.
-fn Reveal.wait_at(self, id: Id) -> (List<Text>, Bool)? {
-  if self is :waiting(awaited, rest, is_behind_older) and awaited == id {
-    (rest, is_behind_older)
-  } else {
-    none
-  }
+fn Reveal.wait_at(self, id: Id) -> Wait? {
+  if self is :waiting(wait) and wait.branch == id { wait } else { none }
 }
 
 fn TreeView.cancel_reveal(edit self) {
@@ -114,18 +121,22 @@ fn TreeView.cancel_reveal(edit self) {
 
 // The whole path of a reveal that's waiting.
 spec fn TreeView.reveal_target(self) -> [Text] {
-  if @revealing is :waiting(id, rest, _) { path_at(@outline.tree.entries, id) + rest } else { [] }
+  if @revealing is :waiting(wait) {
+    path_at(@outline.tree.entries, wait.branch) + wait.rest
+  } else {
+    []
+  }
 }
 
 pub spec fn TreeView.reveal_waits_at(self, id: NodeId) -> Bool {
-  @revealing is :waiting(awaited, _, _) and awaited == id.index
+  @revealing is :waiting(wait) and wait.branch == id.index
 }
 
 // How many more of a branch's answers the reveal may wait for. A child comes after its parent, so
 // the reveal has left behind any branch that's before the one that it waits at.
 pub spec fn TreeView.answers_left(self, id: NodeId) -> Int {
-  if @revealing is :waiting(awaited, _, is_behind_older) and awaited <= id.index {
-    if awaited == id.index and not is_behind_older { 1 } else { 2 }
+  if @revealing is :waiting(wait) and wait.branch <= id.index {
+    if wait.branch == id.index and not wait.is_behind_older { 1 } else { 2 }
   } else {
     0
   }
@@ -155,9 +166,9 @@ spec fn TreeView.has_opened_only_above(self, target: [Text], before: Set<Id>) ->
 spec fn TreeView.has_followed(self, target: [Text], before: [Id]) -> Bool {
   asked = @outline.tree.wanted.items()
   match @revealing {
-    :waiting(id, _, _) => @reveal_target() == target
-      and @is_above(@id_at(id), target)
-      and (asked == before or asked == before + [id])
+    :waiting(wait) => @reveal_target() == target
+      and @is_above(@id_at(wait.branch), target)
+      and (asked == before or asked == before + [wait.branch])
     :ended(:found) => asked == before and path_at(@outline.tree.entries, @marker) == target
     :ended(:missing) => asked == before
     :idle | :ended(:load_failed) | :ended(:canceled) => false

@@ -58,12 +58,17 @@ pub type TreeView<T: Owned> {
   claim every id, value in @values { (value is not none) == @outline.tree.has(id) }
   claim @outline.is_shown(@marker) or @outline.is_blank()
   // A reveal that's waiting can go on from its branch, which nothing has hidden or closed.
-  claim if @revealing is :waiting(id, _, _) {
-    @outline.filter_text() is none and @outline.is_shown(id) and @outline.is_opened(id)
+  claim if @revealing is :waiting(wait) {
+    @outline.filter_text() is none
+      and @outline.is_shown(wait.branch)
+      and @outline.is_opened(wait.branch)
   }
-  // It has further to go, and an answer is due.
-  claim if @revealing is :waiting(id, rest, _) { @outline.tree.is_loading(id) and rest.size > 0 }
-  claim if @revealing is :waiting(id, _, true) { @outline.tree.entries[id].asks_again }
+  // It has further to go, and the answers that it waits for are due.
+  claim if @revealing is :waiting(wait) {
+    wait.rest.size > 0
+      and @outline.tree.is_loading(wait.branch)
+      and if wait.is_behind_older { @outline.tree.entries[wait.branch].asks_again }
+  }
   claim every pub method except [reveal_path] {
     if @is_revealing() {
       (old self).is_revealing() and @reveal_target() == (old self).reveal_target()
