@@ -13,7 +13,7 @@ pub fn TreeView.set_filter(edit self, text: Str) {
 
   typed = unicode.nfc(unicode.trim(text))
   if typed.is_empty() { return @clear_filter() }
-  @cancel_reveal()
+  @revealing.cancel()
   if @outline.filter_text() != typed { @outline.start_filter(typed) }
   @marker = visible_marker(@outline, @marker)
 }

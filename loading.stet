@@ -101,12 +101,12 @@ pub fn TreeView.deliver(edit self, request: Request, take children: List<Node<T>
   check_keys(children)
   id = request.id.index
   is_first_load = not @outline.tree.entries[id].has_loaded
-  wait = @revealing.wait_at(id)
+  paused = @revealing.pause_at(id)
   proof outline.row_is_shown(@outline, @marker)
   @take_children(id, children)
   spec merged = self
-  if wait is some(answered) {
-    @reveal_below(id, answered.rest, may_wait_at_start: answered.is_behind_older)
+  if paused is some(wait) {
+    @resume_reveal(wait)
   } else if is_first_load and @outline.is_opening_chain(id) {
     @outline.open_chain(id)
   }
@@ -122,10 +122,10 @@ pub fn TreeView.deliver(edit self, request: Request, take children: List<Node<T>
   proof repeating_adds_nothing(old self, self, id, old children)
 }
 
-// Ends a branch's request with these children. A reveal that was waiting for them is left idle.
+// Ends a branch's request with these children.
 fn TreeView.take_children(edit self, id: Id, take children: List<Node<T>>) {
   proved require @outline.tree.entries.get(id)?.load is some(:requested(_))
-  proved require not has_duplicate_keys(children)
+  proved require not has_duplicate_keys(children) and not @reveal_waits_at(@id_at(id))
   claim @has_merged(old self, id, old children) and @has_kept_place(old self)
   claim @has_started_nothing(old self, (old @outline.tree).wanted_after(id))
   claim extends(old @outline.tree.entries, @outline.tree.entries) and @resets == old @resets
@@ -145,7 +145,6 @@ fn TreeView.take_children(edit self, id: Id, take children: List<Node<T>>) {
 
   claim if @is_revealing() { @revealing == old @revealing }
 
-  if @revealing is :waiting(wait) and wait.branch == id { @revealing = :idle }
   @outline.finish_load(id)
   spec finished = @outline.tree
   @merge(id, children)
@@ -174,13 +173,7 @@ pub fn TreeView.report_failure(edit self, request: Request, reason: Str) fails N
 
   @check_awaited(request)
   @outline.fail_load(request.id.index, reason)
-  if @revealing is :waiting(wait) and wait.branch == request.id.index {
-    @revealing = if wait.is_behind_older {
-      :waiting(Wait { ..wait, is_behind_older: false })
-    } else {
-      :ended(:load_failed)
-    }
-  }
+  @revealing.take_failure(request.id.index)
 }
 
 // The path is compared too, since another view's request may have the same id and number.

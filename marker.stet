@@ -24,7 +24,7 @@ pub fn TreeView.select(edit self, id: NodeId) {
   claim @has(id) or identical(self, old self)
 
   if not @has(id) { return }
-  @cancel_reveal()
+  @revealing.cancel()
   if @outline.nearest_shown(id.index) is some(shown) { @marker = shown }
 }
 
@@ -38,7 +38,7 @@ pub fn TreeView.press(edit self, key: ArrowKey) {
     not @outline.is_opened(closed) and @outline.is_nearest_shown(@marker, old @marker)
   }
 
-  @cancel_reveal()
+  @revealing.cancel()
   id = @active() else return
   match key {
     :up => @move_by(-1)

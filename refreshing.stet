@@ -69,9 +69,7 @@ fn TreeView.merge(edit self, parent: Id?, take nodes: List<Node<T>>) {
   store_values(edit @values, @outline.tree.children_of(parent), nodes)
 
   @marker = visible_marker(@outline, successor(@outline, marked, earlier) else marked)
-  if @revealing is :waiting(wait) and not @outline.tree.has(wait.branch) {
-    @revealing = :ended(:missing)
-  }
+  @revealing.end_if_branch_is_gone(@outline.tree)
 }
 
 // Drops the values of the nodes that are gone, and adds empty places up to `size`.

@@ -115,8 +115,36 @@ fn Reveal.wait_at(self, id: Id) -> Wait? {
   if self is :waiting(wait) and wait.branch == id { wait } else { none }
 }
 
-fn TreeView.cancel_reveal(edit self) {
-  if @is_revealing() { @revealing = :ended(:canceled) }
+// If the reveal is waiting at this branch, returns its wait for `resume_reveal`, and leaves it idle
+// until then. A reveal may only be waiting at a branch that's loading, and in between, the branch's
+// load ends and its children are merged.
+fn Reveal.pause_at(edit self, id: Id) -> Wait? {
+  wait = try @wait_at(id)
+  self = :idle
+  wait
+}
+
+// Goes on from the branch whose children have just arrived.
+fn TreeView.resume_reveal(edit self, wait: Wait) {
+  @reveal_below(wait.branch, wait.rest, wait.is_behind_older)
+}
+
+// A reveal fails with the load that it waits for, and outlasts the failure of an older one.
+fn Reveal.take_failure(edit self, id: Id) {
+  wait = @wait_at(id) else return
+  self = if wait.is_behind_older {
+    :waiting(Wait { ..wait, is_behind_older: false })
+  } else {
+    :ended(:load_failed)
+  }
+}
+
+fn Reveal.end_if_branch_is_gone(edit self, tree: Hierarchy) {
+  if self is :waiting(wait) and not tree.has(wait.branch) { self = :ended(:missing) }
+}
+
+fn Reveal.cancel(edit self) {
+  if self is :waiting(_) { self = :ended(:canceled) }
 }
 
 // The whole path of a reveal that's waiting.

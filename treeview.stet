@@ -239,7 +239,7 @@ pub fn TreeView.close(edit self, id: NodeId) {
   }
 
   if not @has(id) { return }
-  @cancel_reveal()
+  @revealing.cancel()
   @outline.close(id.index)
   @marker = visible_marker(@outline, @marker)
 }
@@ -266,7 +266,7 @@ pub fn TreeView.collapse_all(edit self) {
     outline.has_shown_ancestor(@outline, old @marker)
   }
 
-  @cancel_reveal()
+  @revealing.cancel()
   @outline.close_all()
   @marker = visible_marker(@outline, @marker)
 }
