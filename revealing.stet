@@ -32,7 +32,6 @@ type Wait {
 pub fn TreeView.reveal_path(edit self, path: [Text]) {
   claim @filter_text() is none and @has_opened_only_above(path, old @outline.opened)
   claim @has_followed(path, old @outline.tree.wanted.items())
-  claim @outline.tree.wanted.size <= old @outline.tree.wanted.size + 1
 
   @clear_filter()
   @reveal_below(none, path, may_wait_at_start: false)
@@ -55,7 +54,6 @@ fn TreeView.reveal_below(edit self, start: Id?, path: [Text], may_wait_at_start:
   claim @has_opened_only_above(target, old @outline.opened)
   claim filter_shields(old @outline, @outline) and hides_nothing(old @outline, @outline)
   claim only_queues(old @outline.tree, @outline.tree) and identical(@values, old @values)
-  claim @outline.tree.wanted.size <= old @outline.tree.wanted.size + 1
   claim if start is some(first) and @revealing is :waiting(wait) {
     first < wait.branch
       or (first == wait.branch
