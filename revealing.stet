@@ -34,7 +34,7 @@ pub fn TreeView.reveal_path(edit self, path: [Text]) {
   claim @has_followed(path, old @outline.tree.wanted.items())
 
   @clear_filter()
-  @reveal_below(none, path, may_wait_at_start: false)
+  @reveal_below(none, path, is_behind_older: false)
 }
 
 pub fn TreeView.is_revealing(self) -> Bool { @revealing is :waiting(_) }
@@ -44,8 +44,10 @@ pub fn TreeView.reveal_outcome(self) -> RevealOutcome? {
   if @revealing is :ended(outcome) { outcome } else { none }
 }
 
-// Follows a path from a branch, or from the top level if there's no start.
-fn TreeView.reveal_below(edit self, start: Id?, path: [Text], may_wait_at_start: Bool) {
+// Follows a path from a branch, or from the top level if there's no start, until the reveal ends or
+// has to wait. It has had an answer at `start` already, so it waits there again only if it was
+// behind an older request.
+fn TreeView.reveal_below(edit self, start: Id?, path: [Text], is_behind_older: Bool) {
   require @filter_text() is none
   require if start is some(id) { @outline.nearest_shown(id) == id and @outline.is_opened(id) }
   spec target = path_at(old @outline.tree.entries, start) + path
@@ -57,11 +59,10 @@ fn TreeView.reveal_below(edit self, start: Id?, path: [Text], may_wait_at_start:
   claim if start is some(first) and @revealing is :waiting(wait) {
     first < wait.branch
       or (first == wait.branch
-        and may_wait_at_start
+        and is_behind_older
         and wait.is_behind_older == (old @outline.tree.entries)[first].asks_again)
   }
 
-  @revealing = :ended(:missing)
   var parent = start
   for at, key in path {
     invariant filter_shields(old @outline, @outline) and hides_nothing(old @outline, @outline)
@@ -85,29 +86,28 @@ fn TreeView.reveal_below(edit self, start: Id?, path: [Text], may_wait_at_start:
     child = @outline.tree.find_child(parent, key)
     is_last = at == path.size - 1
     has_way_on = child is some(next) and (is_last or @outline.tree.entries[next].load is not :leaf)
-    may_wait = at > 0 or may_wait_at_start
+    may_wait = at > 0 or is_behind_older
     if not has_way_on and may_wait and parent is some(upper) and @outline.tree.is_loading(upper) {
-      @revealing = :waiting(Wait {
-        branch: upper,
-        rest: copy path[at..],
-        is_behind_older: @outline.tree.entries[upper].asks_again,
-      })
-
-      return
+      return @revealing.begin_wait(@outline.tree, upper, path[at..])
     }
 
-    id = child else return
+    id = child else return @revealing.end(:missing)
     @marker = id
-    if not has_way_on { return }
-    if is_last {
-      @revealing = :ended(:found)
-      return
-    }
-
+    if is_last { return @revealing.end(:found) }
+    if not has_way_on { return @revealing.end(:missing) }  // A leaf is in the way.
     @outline.open(id)
     parent = id
   }
+
+  @revealing.end(:missing)  // The path is empty.
 }
+
+fn Reveal.begin_wait(edit self, tree: Hierarchy, branch: Id, rest: [Text]) {
+  self =
+    :waiting(Wait { branch, rest: copy rest, is_behind_older: tree.entries[branch].asks_again })
+}
+
+fn Reveal.end(edit self, outcome: RevealOutcome) { self = :ended(outcome) }
 
 fn Reveal.wait_at(self, id: Id) -> Wait? {
   if self is :waiting(wait) and wait.branch == id { wait } else { none }
@@ -130,19 +130,16 @@ fn TreeView.resume_reveal(edit self, wait: Wait) {
 // A reveal fails with the load that it waits for, and outlasts the failure of an older one.
 fn Reveal.take_failure(edit self, id: Id) {
   wait = @wait_at(id) else return
-  self = if wait.is_behind_older {
-    :waiting(Wait { ..wait, is_behind_older: false })
-  } else {
-    :ended(:load_failed)
-  }
+  if not wait.is_behind_older { return @end(:load_failed) }
+  self = :waiting(Wait { ..wait, is_behind_older: false })
 }
 
 fn Reveal.end_if_branch_is_gone(edit self, tree: Hierarchy) {
-  if self is :waiting(wait) and not tree.has(wait.branch) { self = :ended(:missing) }
+  if self is :waiting(wait) and not tree.has(wait.branch) { @end(:missing) }
 }
 
 fn Reveal.cancel(edit self) {
-  if self is :waiting(_) { self = :ended(:canceled) }
+  if self is :waiting(_) { @end(:canceled) }
 }
 
 // The whole path of a reveal that's waiting.
