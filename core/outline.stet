@@ -6,7 +6,7 @@ import ./hierarchy {
   Description, Hierarchy, Id, RequestNumber, changes_only_below, extends, is_merged, only_queues,
 }
 
-part chain_lemmas, outline_lemmas
+part row_lemmas, shown_lemmas
 
 // A cycle can't be told from a long chain, so an answer that makes a chain this long doesn't open
 // its new link.

@@ -1,3 +1,6 @@
+// Which nodes are shown: why they include every match, why some changes hide none of them, and why
+// `shown_nodes` finds them all, in order.
+
 part of outline
 
 // A node at the top level counts as having its parent among any nodes.
