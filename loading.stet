@@ -78,7 +78,8 @@ pub fn TreeView.deliver(edit self, request: Request, take children: List<Node<T>
 
   // Unless a reveal makes it, that's for the next link of a chain that's still under the limit.
   claim if succeeds and not (old self).is_revealing() {
-    @outline.tree.wanted.items() == due or @has_lengthened_chain(old self, request.id.index, due)
+    @outline.tree.wanted.items() == due
+      or outline.has_lengthened_chain(old @outline.tree, @outline.tree, request.id.index, due)
   }
 
   spec is_awaited = (old self).reveal_waits_at(request.id)
@@ -107,17 +108,15 @@ pub fn TreeView.deliver(edit self, request: Request, take children: List<Node<T>
   spec merged = self
   if paused is some(wait) {
     @resume_reveal(wait)
-  } else if is_first_load and @outline.is_opening_chain(id) {
-    @outline.open_chain(id)
+  } else if is_first_load {
+    @outline.continue_chain(id)
   }
 
   prove if is_first_load {
     hierarchy.folds_the_same(old @outline.tree, merged.outline.tree, id)
   }
 
-  prove hierarchy.folds_the_same(merged.outline.tree, @outline.tree, id)
   proof hierarchy.keeps_place_in_chain(old @outline.tree, merged.outline.tree, id)
-  proof hierarchy.keeps_place_in_chain(merged.outline.tree, @outline.tree, id)
   proof queuing_keeps_merge(old self, merged, self, id, old children)
   proof repeating_adds_nothing(old self, self, id, old children)
 }
@@ -133,8 +132,7 @@ fn TreeView.take_children(edit self, id: Id, take children: List<Node<T>>) {
   claim if (old self).is_collapsed() { @is_collapsed() }
   claim (old @outline.tree.entries)[id].has_loaded or hides_nothing(old @outline, @outline)
   claim (old @outline.tree.entries)[id].has_loaded
-    or (@outline.tree.is_last_loaded(id)
-      and hierarchy.folds_the_same(old @outline.tree, @outline.tree, id))
+    or hierarchy.folds_the_same(old @outline.tree, @outline.tree, id)
   claim @outline.tree.next_number == old @outline.tree.next_number
   claim every other: Id {
     every number: RequestNumber {
@@ -217,15 +215,6 @@ spec fn answers_only<T: Owned>(before: TreeView<T>, after: TreeView<T>, request:
       after.is_waiting_for(other) == after.outline.tree.has(other.id.index)
     }
   }
-}
-
-// Whether the one request besides those that were `due` is a step further along a chain than `id`
-// was, and is under the limit.
-spec fn TreeView.has_lengthened_chain(self, before: TreeView<T>, id: Id, due: [Id]) -> Bool {
-  @outline.tree.wanted.items().last() is some(link)
-    and @outline.tree.wanted.items() == due + [link]
-    and @outline.tree.place_in_chain(link) == before.outline.tree.place_in_chain(id) + 1
-    and @outline.tree.place_in_chain(link) < outline.chain_limit
 }
 
 // Whether there's at most one request to come, for a branch that has at least this many links above

@@ -396,19 +396,6 @@ pub proof fn keeps_place_in_chain(before: Hierarchy, after: Hierarchy, id: Id) {
   if before.parent_of(id) is some(parent) { keeps_place_in_chain(before, after, parent) }
 }
 
-// Whether a branch has its children, and none of them has any of its own yet.
-pub spec fn Hierarchy.is_last_loaded(self, id: Id) -> Bool {
-  @entries.get(id) is some(entry)
-    and entry.has_loaded
-    and every child in entry.children { not @entries[child].has_loaded }
-}
-
-// Whether the queue is what was `due`, and at most this branch's next link besides.
-pub spec fn Hierarchy.wants_only_link(self, due: [Id], id: Id) -> Bool {
-  @wanted.items() == due
-    or (id < @entries.size and @folded_child(id) is some(link) and @wanted.items() == due + [link])
-}
-
 pub spec fn Hierarchy.is_gone(self, id: Id) -> Bool {
   id < @entries.size and @entries[id].load is :gone
 }

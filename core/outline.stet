@@ -6,11 +6,7 @@ import ./hierarchy {
   Description, Hierarchy, Id, RequestNumber, changes_only_below, extends, is_merged, only_queues,
 }
 
-part row_lemmas, shown_lemmas
-
-// A cycle can't be told from a long chain, so an answer that makes a chain this long doesn't open
-// its new link.
-pub const chain_limit = 32
+part chains, row_lemmas, shown_lemmas
 
 // All that a filter changes is in here, so dropping it undoes the filter.
 type Search { filter: Filter, opened: Set<Id> = Set() }
@@ -204,64 +200,6 @@ pub fn Outline.open(edit self, id: Id) {
   if @tree.entries[id].load is :leaf { return }
   if edit @search is some(search) { search.opened.add(id) } else { @opened.add(id) }
   @tree.want_children(id)
-}
-
-// Opens a branch and the only children that are folded after it, as far as they're loaded.
-pub fn Outline.open_chain(edit self, id: Id) {
-  claim terminates
-  claim if @tree.has(id) { @has_opened(id) }
-  claim only_queues(old @tree, @tree) and @tree.wanted.size <= old @tree.wanted.size + 1
-  claim filter_shields(old self, self) and closes_nothing(old self, self)
-  claim hides_nothing(old self, self) and @is_blank() == (old self).is_blank()
-  claim if (old @tree).is_last_loaded(id) { @tree.wants_only_link(old @tree.wanted.items(), id) }
-
-  var next: Id? = id
-  while next is some(link) {
-    invariant if (old @tree).is_last_loaded(id) {
-      if next is none {
-        @tree.wants_only_link(old @tree.wanted.items(), id)
-      } else {
-        @tree.wanted.items() == old @tree.wanted.items()
-          and (next == id or next == @tree.folded_child(id))
-      }
-    }
-
-    invariant @tree.wanted.size <= old @tree.wanted.size + if next is none { 1 } else { 0 }
-    invariant next == id or @has_opened(id) or not @tree.has(id)
-    invariant only_queues(old @tree, @tree)
-    invariant hides_nothing(old self, self) and @is_blank() == (old self).is_blank()
-    decreases if next is some(pending) { @tree.entries.size - pending } else { 0 }
-
-    @open(link)
-    if @search is none and @opened.has(link) { @opened_as_chain.add(link) }
-    next = @tree.folded_child(link)
-  }
-}
-
-// Whether a chain is being opened at this branch, so that its only child should be opened too.
-// Closing any link above it stops that, and so does `chain_limit`. Under a filter there are no
-// reveals, so all is opened as a chain.
-pub fn Outline.is_opening_chain(self, id: Id) -> Bool {
-  claim if @is_collapsed() { not result }
-  claim if result { @tree.place_in_chain(id) + 1 < chain_limit }
-
-  is_asked_for = if @search is some(search) {
-    search.opened.has(id)
-  } else {
-    @opened_as_chain.has(id)
-  }
-
-  if not is_asked_for { return false }
-  var link = id, length = 2  // This counts the branch and its new link.
-  while @tree.folded_parent(link) is some(parent) {
-    invariant @tree.place_in_chain(link) + length == @tree.place_in_chain(id) + 2
-
-    if not @is_listed(link) { return false }
-    link = parent
-    length += 1
-  }
-
-  length < chain_limit
 }
 
 pub fn Outline.close(edit self, id: Id) {
