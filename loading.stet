@@ -45,9 +45,9 @@ pub fn TreeView.next_request(edit self) -> Request? {
   }
 
   claim every id in 0..@outline.tree.entries.size {
-    @outline.tree.place_in_chain(id) == (old @outline.tree).place_in_chain(id)
+    place_in_chain(@outline.tree, id) == place_in_chain(old @outline.tree, id)
   } by {
-    hierarchy.keeps_place_in_chain(old @outline.tree, @outline.tree, id)
+    outline.keeps_place_in_chain(old @outline.tree, @outline.tree, id)
   }
 
   (id, number) = try @outline.take_wanted()
@@ -112,11 +112,6 @@ pub fn TreeView.deliver(edit self, request: Request, take children: List<Node<T>
     @outline.continue_chain(id)
   }
 
-  prove if is_first_load {
-    hierarchy.folds_the_same(old @outline.tree, merged.outline.tree, id)
-  }
-
-  proof hierarchy.keeps_place_in_chain(old @outline.tree, merged.outline.tree, id)
   proof queuing_keeps_merge(old self, merged, self, id, old children)
   proof repeating_adds_nothing(old self, self, id, old children)
 }
@@ -132,7 +127,7 @@ fn TreeView.take_children(edit self, id: Id, take children: List<Node<T>>) {
   claim if (old self).is_collapsed() { @is_collapsed() }
   claim (old @outline.tree.entries)[id].has_loaded or hides_nothing(old @outline, @outline)
   claim (old @outline.tree.entries)[id].has_loaded
-    or hierarchy.folds_the_same(old @outline.tree, @outline.tree, id)
+    or place_in_chain(@outline.tree, id) == place_in_chain(old @outline.tree, id)
   claim @outline.tree.next_number == old @outline.tree.next_number
   claim every other: Id {
     every number: RequestNumber {
@@ -146,13 +141,7 @@ fn TreeView.take_children(edit self, id: Id, take children: List<Node<T>>) {
   @outline.finish_load(id)
   spec finished = @outline.tree
   @merge(id, children)
-
-  // Without this step, the proof needs the prover's longer search.
-  prove if not (old @outline.tree.entries)[id].has_loaded {
-    hierarchy.folds_the_same(old @outline.tree, @outline.tree, id)
-  } by {
-    hierarchy.first_load_keeps_folding(finished, @outline.tree, id)
-  }
+  proof outline.first_load_keeps_place(finished, @outline.tree, id)
 }
 
 // Answers a request with the reason why the children couldn't be loaded. The branch's row shows it,
@@ -217,12 +206,9 @@ spec fn answers_only<T: Owned>(before: TreeView<T>, after: TreeView<T>, request:
   }
 }
 
-// Whether there's at most one request to come, for a branch that has at least this many links above
-// it in its chain, and only while that number leaves room under the limit.
+// This lets proved.stet, which can't see the outline, state the chain limit's invariant.
 pub spec fn TreeView.has_asked_along_chain(self, links: Int) -> Bool {
-  @outline.tree.wanted.size <= 1 and every id in @outline.tree.wanted {
-    links < @outline.tree.place_in_chain(id) and links + 1 < outline.chain_limit
-  }
+  outline.has_asked_along_chain(@outline.tree, links)
 }
 
 spec fn has_duplicate_keys<T: Owned>(siblings: [Node<T>]) -> Bool {

@@ -12,6 +12,7 @@ import ./core/hierarchy {
 }
 import ./core/outline {
   Outline, filter_shields, first_shown_is_nearest, hides_nothing, hides_only_gone, opens_the_same,
+  place_in_chain,
 }
 
 part filtering, loading, marker, refreshing, revealing, rows

@@ -1,10 +1,11 @@
-// Opening a chain of only children, one link after another as they're loaded.
+// Opening a chain of only children, one link after another as they're loaded. The proof that this
+// stops is in chain_lemmas.stet.
 
 part of outline
 
 // A cycle can't be told from a long chain, so an answer that makes a chain this long doesn't open
 // its new link.
-pub const chain_limit = 32
+const chain_limit = 32
 
 // Opens a branch and the only children that are folded after it, as far as they're loaded.
 pub fn Outline.open_chain(edit self, id: Id) {
@@ -40,7 +41,7 @@ pub fn Outline.continue_chain(edit self, id: Id) {
   link = @tree.folded_child(id) else return
   length = @open_length_to(link) else return
   if length < chain_limit { @open_link(link) }
-  proof hierarchy.keeps_place_in_chain(old @tree, @tree, link)
+  proof keeps_place_in_chain(old @tree, @tree, link)
 }
 
 fn Outline.open_link(edit self, link: Id) {
@@ -56,11 +57,11 @@ fn Outline.is_opened_as_chain(self, id: Id) -> Bool {
 // Counts the nodes from the top of a node's chain down to it. Returns none if a link above it is
 // closed, which cuts the chain short.
 fn Outline.open_length_to(self, id: Id) -> Int? {
-  claim if result is some(length) { length == @tree.place_in_chain(id) }
+  claim if result is some(length) { length == place_in_chain(@tree, id) }
 
   var link = id, length = 1
   while @tree.folded_parent(link) is some(parent) {
-    invariant @tree.place_in_chain(link) + length == @tree.place_in_chain(id) + 1
+    invariant place_in_chain(@tree, link) + length == place_in_chain(@tree, id) + 1
 
     if not @is_listed(link) { return none }
     link = parent
@@ -68,13 +69,4 @@ fn Outline.open_length_to(self, id: Id) -> Int? {
   }
 
   length
-}
-
-// Whether the one request besides those that were `due` is a step further along a chain than `id`
-// was, and is under the limit.
-pub spec fn has_lengthened_chain(before: Hierarchy, after: Hierarchy, id: Id, due: [Id]) -> Bool {
-  after.wanted.items().last() is some(link)
-    and after.wanted.items() == due + [link]
-    and after.place_in_chain(link) == before.place_in_chain(id) + 1
-    and after.place_in_chain(link) < chain_limit
 }

@@ -367,35 +367,6 @@ pub spec fn Hierarchy.leads_to(self, upper: Id, id: Id) -> Bool {
   upper == id or (@entries.get(id)?.parent is some(parent) and @leads_to(upper, parent))
 }
 
-// How many nodes there are from the top of a node's chain down to it, counting both.
-pub spec fn Hierarchy.place_in_chain(self, id: Id) -> Int {
-  claim result >= 1
-  decreases id
-
-  if id < @entries.size and @folded_parent(id) is some(parent) {
-    @place_in_chain(parent) + 1
-  } else {
-    1
-  }
-}
-
-// Whether the nodes up to `last` still share their rows with the same parents.
-pub spec fn folds_the_same(before: Hierarchy, after: Hierarchy, last: Id) -> Bool {
-  last < before.entries.size
-    and last < after.entries.size
-    and every id in 0..=last { after.folded_parent(id) == before.folded_parent(id) }
-}
-
-pub proof fn keeps_place_in_chain(before: Hierarchy, after: Hierarchy, id: Id) {
-  claim if folds_the_same(before, after, id) {
-    after.place_in_chain(id) == before.place_in_chain(id)
-  }
-
-  decreases id
-
-  if before.parent_of(id) is some(parent) { keeps_place_in_chain(before, after, parent) }
-}
-
 pub spec fn Hierarchy.is_gone(self, id: Id) -> Bool {
   id < @entries.size and @entries[id].load is :gone
 }

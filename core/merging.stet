@@ -272,14 +272,3 @@ pub proof fn first_load_drops_nothing(before: Hierarchy, after: Hierarchy, paren
 
   if before.parent_of(id) is some(upper) { first_load_drops_nothing(before, after, parent, upper) }
 }
-
-pub proof fn first_load_keeps_folding(before: Hierarchy, after: Hierarchy, id: Id) {
-  require changes_only_below(before, after, id)
-  claim if before.children_of(id).is_empty() { folds_the_same(before, after, id) }
-
-  prove every each: Id {
-    if before.children_of(id).is_empty() and before.has(each) { after.has(each) }
-  } by {
-    first_load_drops_nothing(before, after, id, each)
-  }
-}

@@ -6,7 +6,7 @@ import ./hierarchy {
   Description, Hierarchy, Id, RequestNumber, changes_only_below, extends, is_merged, only_queues,
 }
 
-part chains, row_lemmas, shown_lemmas
+part chain_lemmas, chains, row_lemmas, shown_lemmas
 
 // All that a filter changes is in here, so dropping it undoes the filter.
 type Search { filter: Filter, opened: Set<Id> = Set() }
@@ -255,7 +255,10 @@ pub fn Outline.merge(edit self, parent: Id?, nodes: [Description]) -> List<Id> {
 
 pub fn Outline.finish_load(edit self, id: Id) {
   claim hides_nothing(old self, self)
-  claim hierarchy.folds_the_same(old @tree, @tree, id)
+  claim place_in_chain(@tree, id) == place_in_chain(old @tree, id) by {
+    keeps_place_in_chain(old @tree, @tree, id)
+  }
+
   claim every each: Id { @last_in_row(each) == (old self).last_in_row(each) } by {
     same_links_same_rows(old self, self, each)
   }
