@@ -63,47 +63,57 @@ pub fn TreeView.next_request(edit self) -> Request? {
 // are gone, with all that's below them.
 pub fn TreeView.deliver(edit self, request: Request, take children: List<Node<T>>)
     fails NotRequested | DuplicateKey {
+  spec id = request.id.index
+  spec is_first_load = (old @outline.tree.entries).get(id)?.has_loaded != true
+  spec is_awaited_by_reveal = (old self).reveal_waits_at(request.id)
+  spec due = (old @outline.tree).wanted_after(id)
+
+  // Any answer is refused whole, or else merged. Besides the requests that were due, it makes at
+  // most one, and only a reveal lets it take the marker from its place.
   claim succeeds == ((old self).is_waiting_for(request) and not has_duplicate_keys(old children))
   claim if fails { identical(self, old self) } else { answers_only(old self, self, request) }
-  claim if succeeds { @has_merged(old self, request.id.index, old children) }
-  claim if succeeds { @has_reused(old self, request.id.index, old children) }
-
-  // A first load hides nothing.
-  spec is_refresh = (old @outline.tree.entries).get(request.id.index)?.has_loaded == true
-  claim is_refresh or hides_nothing(old @outline, @outline)
-
-  // Apart from the request that a refresh left due, it makes at most one.
-  spec due = (old @outline.tree).wanted_after(request.id.index)
+  claim if succeeds { @has_merged(old self, id, old children) }
+  claim if succeeds { @has_reused(old self, id, old children) }
   claim @outline.tree.wanted.size <= due.size + 1
+  claim if succeeds and not is_awaited_by_reveal { @has_kept_place(old self) }
 
-  // Unless a reveal makes it, that's for the next link of a chain that's still under the limit.
+  // A first load hides nothing. It may ask for the next link of a chain that's under the limit, but
+  // not after a collapse.
+  claim if is_first_load { hides_nothing(old @outline, @outline) }
   claim if succeeds and not (old self).is_revealing() {
     @outline.tree.wanted.items() == due
-      or outline.has_lengthened_chain(old @outline.tree, @outline.tree, request.id.index, due)
+      or outline.has_lengthened_chain(old @outline.tree, @outline.tree, id, due)
   }
 
-  spec is_awaited = (old self).reveal_waits_at(request.id)
-  claim if succeeds and is_awaited {
-    @answers_left(request.id) < (old self).answers_left(request.id)
-  }
-
-  claim if succeeds and is_awaited { @has_followed((old self).reveal_target(), due) }
-  claim if succeeds and is_awaited {
-    @has_opened_only_above((old self).reveal_target(), old @outline.opened)
-  }
-
-  claim if succeeds and not is_awaited { @has_kept_place(old self) }
-  claim if succeeds and not is_awaited and is_refresh { @has_started_nothing(old self, due) }
   claim if succeeds and (old self).is_collapsed() {
     @is_collapsed() and @has_started_nothing(old self, due)
   }
 
+  // A refresh by itself opens nothing and asks for nothing.
+  claim if succeeds and not is_first_load and not is_awaited_by_reveal {
+    @has_started_nothing(old self, due)
+  }
+
+  // A reveal uses up one of the answers that it may wait for here, and keeps to its path.
+  claim if succeeds and is_awaited_by_reveal {
+    @answers_left(request.id) < (old self).answers_left(request.id)
+      and @has_followed((old self).reveal_target(), due)
+      and @has_opened_only_above((old self).reveal_target(), old @outline.opened)
+  }
+
   @check_awaited(request)
   check_keys(children)
-  id = request.id.index
+  @take_answer(request.id.index, children)
+}
+
+// Takes a branch's children, and goes on with the reveal or the chain that was waiting for them.
+fn TreeView.take_answer(edit self, id: Id, take children: List<Node<T>>) {
+  proved require @outline.tree.entries.get(id)?.load is some(:requested(_))
+  proved require not has_duplicate_keys(children)
+  claim @has_merged(old self, id, old children)
+
   is_first_load = not @outline.tree.entries[id].has_loaded
   paused = @revealing.pause_at(id)
-  proof outline.row_is_shown(@outline, @marker)
   @take_children(id, children)
   spec merged = self
   if paused is some(wait) {
@@ -113,7 +123,6 @@ pub fn TreeView.deliver(edit self, request: Request, take children: List<Node<T>
   }
 
   proof queuing_keeps_merge(old self, merged, self, id, old children)
-  proof repeating_adds_nothing(old self, self, id, old children)
 }
 
 // Ends a branch's request with these children.
@@ -121,13 +130,19 @@ fn TreeView.take_children(edit self, id: Id, take children: List<Node<T>>) {
   proved require @outline.tree.entries.get(id)?.load is some(:requested(_))
   proved require not has_duplicate_keys(children) and not @reveal_waits_at(@id_at(id))
   claim @has_merged(old self, id, old children) and @has_kept_place(old self)
+  claim @has_reused(old self, id, old children) by {
+    repeating_adds_nothing(old self, self, id, old children)
+  }
+
   claim @has_started_nothing(old self, (old @outline.tree).wanted_after(id))
   claim extends(old @outline.tree.entries, @outline.tree.entries) and @resets == old @resets
   claim filter_shields(old @outline, @outline)
   claim if (old self).is_collapsed() { @is_collapsed() }
-  claim (old @outline.tree.entries)[id].has_loaded or hides_nothing(old @outline, @outline)
-  claim (old @outline.tree.entries)[id].has_loaded
-    or place_in_chain(@outline.tree, id) == place_in_chain(old @outline.tree, id)
+  claim if not (old @outline.tree.entries)[id].has_loaded {
+    hides_nothing(old @outline, @outline)
+      and place_in_chain(@outline.tree, id) == place_in_chain(old @outline.tree, id)
+  }
+
   claim @outline.tree.next_number == old @outline.tree.next_number
   claim every other: Id {
     every number: RequestNumber {

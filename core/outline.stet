@@ -302,6 +302,7 @@ pub spec fn Outline.next_in_row(self, id: Id) -> Id? {
 
 pub spec fn Outline.last_in_row(self, id: Id) -> Id {
   claim if @tree.has(id) { @tree.has(result) }
+  claim if @is_shown(id) { @is_shown(result) }
   decreases @tree.entries.size - id
 
   if @next_in_row(id) is some(child) { @last_in_row(child) } else { id }

@@ -77,10 +77,3 @@ proof fn same_links_same_rows(before: Outline, after: Outline, id: Id) {
 
   if before.next_in_row(id) is some(child) { same_links_same_rows(before, after, child) }
 }
-
-pub proof fn row_is_shown(outline: Outline, id: Id) {
-  claim if outline.is_shown(id) { outline.is_shown(outline.last_in_row(id)) }
-  decreases outline.tree.entries.size - id
-
-  if outline.next_in_row(id) is some(child) { row_is_shown(outline, child) }
-}
