@@ -1,8 +1,8 @@
 import treeview { TreeView }
 
 import ./helpers {
-  answer, children_in, id_of, marked, nodes_in, open_each, press_each, refresh_to, sample_view,
-  serve, sketch, view_of,
+  answer, id_of, marked, parse_listing, open_each, press_each, refresh_to, sample_view, serve,
+  sketch, view_of,
 }
 
 const paths: List<Text> = ["top/src/main/java/A", "top/src/main/java/B", "top/docs/intro"]
@@ -67,9 +67,8 @@ test "a chain stops loading when an earlier link is closed, and goes on when tha
   var view = view_of(paths)
   open_each(edit view, paths, ["top"])
   view.open(id_of(view, "top/src"))
-  request = try view.next_request()
-  view.deliver(request, children_in(paths, request.path))
-  view.close(request.id)
+  answer(edit view, ["top", "src"], "main/")
+  view.close(id_of(view, "top/src"))
   expect serve(edit view, paths) == ["top/src/main"]
   expect sketch(view) == ["top-", ".src+", ".docs+"]
   open_each(edit view, paths, ["top/src"])
@@ -106,7 +105,7 @@ test "a row that ends in a leaf has the leaf's id, and is closed by the part bef
 fn serve_cycle(edit view: TreeView<Text>) -> Size {
   var count: Size = 0
   while count < 100 and view.next_request() is some(request) {
-    view.deliver(request, nodes_in(request.path, "loop/"))
+    view.deliver(request, parse_listing(request.path, "loop/"))
     count += 1
   }
 

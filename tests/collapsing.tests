@@ -1,19 +1,10 @@
-import treeview { TreeView }
-
-import ./helpers { children_in, id_of, marked, open_each, serve, sketch, view_of }
+import ./helpers { id_of, marked, open_each, parse_listing, sample_view, serve, sketch, view_of }
 
 const paths: List<Text> = ["src/lib/x", "src/lib/y", "src/a", "docs/api/v1", "docs/api/v2", "z"]
 const top_level: List<Text> = ["src+", "docs+", "z"]
 
-// "src" and "lib" are open, "docs" isn't loaded, and the marker is on "src".
-fn project() -> TreeView<Text> {
-  var view = view_of(paths)
-  open_each(edit view, paths, ["src", "src/lib"])
-  view
-}
-
 test "collapsing closes every depth, and keeps what's loaded" {
-  var view = project()
+  var view = sample_view()
   ids = view.rows().map(row => row.id)
   view.select(id_of(view, "src/lib/y"))
   view.collapse_all()
@@ -26,7 +17,7 @@ test "collapsing closes every depth, and keeps what's loaded" {
 }
 
 test "collapsing reaches inside a branch that was closed already" {
-  var view = project()
+  var view = sample_view()
   lib = id_of(view, "src/lib")
   view.close(id_of(view, "src"))
   view.select(id_of(view, "z"))
@@ -37,7 +28,7 @@ test "collapsing reaches inside a branch that was closed already" {
 }
 
 test "a collapsed chain shows its first link, and opens again as a whole" {
-  var view = project()
+  var view = sample_view()
   open_each(edit view, paths, ["docs"])
   view.select(id_of(view, "docs/api/v2"))
   view.collapse_all()
@@ -47,28 +38,28 @@ test "a collapsed chain shows its first link, and opens again as a whole" {
 }
 
 test "an answer after collapsing is taken, and its chain asks for no further link" {
-  var view = project()
+  var view = sample_view()
   view.open(id_of(view, "docs"))
   request = try view.next_request()
   view.collapse_all()
-  view.deliver(request, children_in(paths, ["docs"]))
+  view.deliver(request, parse_listing(["docs"], "api/"))
   expect sketch(view) == top_level and view.next_request() is none
   view.open(id_of(view, "docs"))
   expect sketch(view) == ["src+", "docs/api?", "z"] and serve(edit view, paths) == ["docs/api"]
 }
 
 test "collapsing cancels a reveal that's waiting" {
-  var view = project()
+  var view = sample_view()
   view.reveal_path(["docs", "faq"])
   request = try view.next_request()
   view.collapse_all()
   expect view.reveal_outcome() == :canceled
-  view.deliver(request, children_in(["docs/faq", "docs/guide"], ["docs"]))
+  view.deliver(request, parse_listing(["docs"], "faq guide"))
   expect sketch(view) == top_level and marked(view) == ["docs"]
 }
 
 test "collapsing closes a failed branch, and an uncollected request is still handed out" {
-  var view = project()
+  var view = sample_view()
   view.open(id_of(view, "docs"))
   view.report_failure(try view.next_request(), "offline")
   view.refresh(["src"])
@@ -82,14 +73,14 @@ test "collapsing closes a failed branch, and an uncollected request is still han
 }
 
 test "collapsing a view with no nodes does nothing" {
-  var view = if each(true, false) { project() } else { view_of([]) }
+  var view = if each(true, false) { sample_view() } else { view_of([]) }
   view.refresh_roots([])
   view.collapse_all()
   expect view.rows().is_empty() and view.active() is none
 }
 
 test "collapsing under a filter keeps the matches, and what was open before it" {
-  var view = project()
+  var view = sample_view()
   before = sketch(view)
   view.set_filter("x")
   open_each(edit view, paths, ["src", "src/lib"])
@@ -118,7 +109,7 @@ test "collapsing under a filter stops a chain, even once the filter is cleared" 
 }
 
 test "collapsing under a filter that matches nothing keeps the user's place" {
-  var view = project()
+  var view = sample_view()
   view.select(id_of(view, "src/lib/y"))
   before = view.rows()
   view.set_filter("nothing")

@@ -20,12 +20,14 @@ pub fn view_of(paths: [Text], folding: Folding = :everything) -> TreeView<Text> 
   TreeView<Text>.new(children_in(paths, []), folding)
 }
 
-// The top level is "src/ docs/ z". "src" is open with "lib/ a", and "lib" is open with "x y".
-// "docs" isn't loaded, and the marker is on "src".
-pub fn sample_view() -> TreeView<Text> {
-  paths: List<Text> = ["src/lib/x", "src/lib/y", "src/a", "docs/", "z"]
-  var view = view_of(paths)
-  open_each(edit view, paths, ["src", "src/lib"])
+// The top level is "src/ docs/ z". "src" is open with this listing, and its "lib" is open with
+// "x y". "docs" isn't loaded, and the marker is on "src".
+pub fn sample_view(src: Str = "lib/ a") -> TreeView<Text> {
+  var view = TreeView<Text>.new(parse_listing([], "src/ docs/ z"))
+  view.open(id_of(view, "src"))
+  answer(edit view, ["src"], src)
+  view.open(id_of(view, "src/lib"))
+  answer(edit view, ["src", "lib"], "x y")
   view
 }
 
@@ -41,7 +43,7 @@ pub fn serve(edit view: TreeView<Text>, paths: [Text]) -> List<Text> {
 }
 
 // Reads a listing such as "lib/ a b=Label". Each node's value is its path.
-pub fn nodes_in(parent: [Text], listing: Str) -> List<Node<Text>> {
+pub fn parse_listing(parent: [Text], listing: Str) -> List<Node<Text>> {
   listing.words().map(word => {
     (name, label) = word.cut('=')
     key = name.trim_suffix("/")
@@ -50,11 +52,13 @@ pub fn nodes_in(parent: [Text], listing: Str) -> List<Node<Text>> {
   })
 }
 
-// Collects the next request, which has to be for this path, and answers it with a listing.
-pub fn answer(edit view: TreeView<Text>, path: [Text], listing: Str) {
+// Collects the next request, which has to be for this path, and answers it with a listing. A branch
+// that's busy is refreshed again in between.
+pub fn answer(edit view: TreeView<Text>, path: [Text], listing: Str, is_busy: Bool = false) {
   request = view.next_request() else panic("there's no request")
   expect request.path == path
-  view.deliver(request, nodes_in(path, listing))
+  if is_busy { view.refresh(path) }
+  view.deliver(request, parse_listing(path, listing))
 }
 
 // Refreshes a branch and answers, which has to take just one request.

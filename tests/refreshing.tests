@@ -2,23 +2,20 @@ import sim
 import tasks
 import treeview { DuplicateKey, NotRequested, TreeView, leaf }
 
-import ./helpers { id_of, marked, nodes_in, open_each, refresh_to, serve, sketch, view_of }
+import ./helpers {
+  answer, id_of, marked, parse_listing, open_each, refresh_to, sample_view, serve, sketch, view_of,
+}
 
 const paths: List<Text> = [
   "src/lib/x", "src/lib/y", "src/a", "src/b", "src/c", "docs/guide", "docs/faq", "z",
 ]
 
+// What "src" has to begin with, and the rows then.
+const in_src = "lib/ a b c"
 const at_first: List<Text> = ["src-", ".lib-", "..x", "..y", ".a", ".b", ".c", "docs+", "z"]
 
-// "src" and "lib" are open, "docs" isn't loaded, and the marker is on "src".
-fn project() -> TreeView<Text> {
-  var view = view_of(paths)
-  open_each(edit view, paths, ["src", "src/lib"])
-  view
-}
-
 test "the children that remain keep their ids, and take their new labels, values and order" {
-  var view = project()
+  var view = sample_view(in_src)
   remaining = ["src/c", "src/lib", "src/lib/x", "src/lib/y", "src/a"].map(path => id_of(view, path))
   lost = id_of(view, "src/b")
   view.select(id_of(view, "src/lib/y"))
@@ -28,7 +25,7 @@ test "the children that remain keep their ids, and take their new labels, values
   request = try view.next_request()
   expect view.next_request() is none and view.rows() == before and sketch(view) == at_first
 
-  var children = nodes_in(["src"], "new c=C2 lib/ a")
+  var children = parse_listing(["src"], "new c=C2 lib/ a")
   children[1].value = "newer"
   view.deliver(request, children)
   view.select(lost)
@@ -38,7 +35,7 @@ test "the children that remain keep their ids, and take their new labels, values
 }
 
 test "the marker leaves a gone node for the next sibling, an earlier one, or the parent" {
-  var view = project()
+  var view = sample_view(in_src)
   first_lib = id_of(view, "src/lib")
   view.select(id_of(view, "src/lib/x"))
   for (listing, active) in [("new c b", "src/b"), ("new c", "src/c"), ("p q", "src")] {
@@ -55,36 +52,36 @@ test "the marker leaves a gone node for the next sibling, an earlier one, or the
 }
 
 test "refreshes share a request that's uncollected, and one more follows one that's out" {
-  var view = project()
+  var view = sample_view(in_src)
   for _ in 0..2 { view.refresh(["src"]) }
   first = try view.next_request()
   for _ in 0..3 { view.refresh(["src"]) }
   expect view.next_request() is none
-  view.deliver(first, nodes_in(["src"], "a b"))
+  view.deliver(first, parse_listing(["src"], "a b"))
   expect sketch(view) == ["src-", ".a", ".b", "docs+", "z"]
 
   before = view.rows()
   second = try view.next_request()
   expect second.path == ["src"] and view.next_request() is none
   expect view.deliver(first, []) fails NotRequested {}
-  expect view.deliver(second, nodes_in(["src"], "a a")) fails DuplicateKey { key: "a" }
+  expect view.deliver(second, parse_listing(["src"], "a a")) fails DuplicateKey { key: "a" }
   view.report_failure(second, "offline")
   expect view.rows() == before and view.next_request() is none
 }
 
 test "only a branch that has been asked for can be refreshed" {
-  var view = project()
+  var view = sample_view(in_src)
   view.refresh(each<List<Text>>(["docs"], ["z"], ["nope"], [], ["lib"], ["src", "nope"]))
   expect view.next_request() is none and sketch(view) == at_first
 }
 
 test "a hidden branch is refreshed, and keeps its load while its parent is merged" {
-  var view = project()
+  var view = sample_view(in_src)
   view.close(id_of(view, "src"))
   view.refresh(["src", "lib"])
   request = try view.next_request()
   refresh_to(edit view, ["src"], "a lib/")
-  view.deliver(request, nodes_in(request.path, "y w"))
+  view.deliver(request, parse_listing(request.path, "y w"))
   expect sketch(view) == ["src+", "docs+", "z"]
   view.press(:right)
   expect sketch(view) == ["src-", ".a", ".lib-", "..y", "..w", "docs+", "z"]
@@ -103,7 +100,7 @@ test "a first load that fails is tried again by a refresh, before or after the f
 }
 
 test "chains join and split, and a merge asks for no next link" {
-  var view = project()
+  var view = sample_view(in_src)
   view.select(id_of(view, "src/lib"))
   refresh_to(edit view, ["src"], "lib/")
   expect sketch(view) == ["src/lib-", ".x", ".y", "docs+", "z"]
@@ -117,7 +114,7 @@ test "chains join and split, and a merge asks for no next link" {
 }
 
 test "the filter follows new nodes and labels, and clearing it restores what was open" {
-  var view = project()
+  var view = sample_view(in_src)
   open_each(edit view, paths, ["docs"])
   view.close(id_of(view, "docs"))
   view.set_filter("gui")
@@ -132,7 +129,7 @@ test "the filter follows new nodes and labels, and clearing it restores what was
 }
 
 test "the marker passes over siblings that the filter hides" {
-  var view = project()
+  var view = sample_view(in_src)
   refresh_to(edit view, ["src"], "a=q1 b=q2 c lib/")
   view.set_filter("q")
   view.select(id_of(view, "src/b"))
@@ -141,7 +138,7 @@ test "the marker passes over siblings that the filter hides" {
 }
 
 test "a marker whose node went while there were no rows comes back on an ancestor" {
-  var view = project()
+  var view = sample_view(in_src)
   view.select(id_of(view, "src/lib/x"))
   lib = id_of(view, "src/lib")
   view.set_filter(each("x", "nothing"))
@@ -153,17 +150,17 @@ test "a marker whose node went while there were no rows comes back on an ancesto
 }
 
 test "a file that's created is found by a refresh and a reveal" {
-  var view = project()
+  var view = sample_view(in_src)
   view.refresh(["src"])
   view.reveal_path(["src", "new"])
-  request = try view.next_request()
-  expect view.is_revealing() and view.next_request() is none
-  view.deliver(request, nodes_in(["src"], "lib/ a b c new"))
+  expect view.is_revealing()
+  answer(edit view, ["src"], "lib/ a b c new")
+  expect view.next_request() is none
   expect view.reveal_outcome() == :found and marked(view) == ["src/new"]
 }
 
 test "it's found whatever becomes of a request from before it was created" {
-  var view = project()
+  var view = sample_view(in_src)
   view.refresh(["src"])
   older = try view.next_request()
   view.refresh(["src"])
@@ -174,7 +171,7 @@ test "it's found whatever becomes of a request from before it was created" {
 }
 
 test "a reveal that waits for a refresh ends as missing, or fails with it" {
-  var view = project()
+  var view = sample_view(in_src)
   view.refresh(["src"])
   view.reveal_path(["src", "new"])
   expect serve(edit view, paths) == ["src"] and view.reveal_outcome() == :missing
@@ -189,27 +186,27 @@ test "a reveal that waits for a refresh ends as missing, or fails with it" {
 }
 
 test "a reveal doesn't wait for a refresh when its key is there" {
-  var view = project()
+  var view = sample_view(in_src)
   view.refresh(["src"])
   view.reveal_path(["src", "lib", "y"])
   expect view.reveal_outcome() == :found and marked(view) == ["src/lib/y"]
 }
 
 test "a reveal outlasts a merge above it, unless its branch is gone" {
-  var view = project()
+  var view = sample_view(in_src)
   view.refresh(["src", "lib"])
   view.reveal_path(["src", "lib", "new"])
-  view.refresh_roots(nodes_in([], "z src/"))
+  view.refresh_roots(parse_listing([], "z src/"))
   expect view.is_revealing()
-  view.refresh_roots(nodes_in([], "z"))
+  view.refresh_roots(parse_listing([], "z"))
   expect view.reveal_outcome() == :missing and view.next_request() is none
 }
 
 test "a new top level keeps what remains, and ends a reveal whose branch is gone" {
-  var view = project()
+  var view = sample_view(in_src)
   view.reveal_path(["docs", "faq"])
   request = try view.next_request()
-  view.refresh_roots(nodes_in([], "docs src/ z"))
+  view.refresh_roots(parse_listing([], "docs src/ z"))
   expect sketch(view) == ["docs", "src-", ".lib-", "..x", "..y", ".a", ".b", ".c", "z"]
   expect marked(view) == ["z"] and view.reveal_outcome() == :missing
   expect view.deliver(request, []) fails NotRequested {}
@@ -217,29 +214,29 @@ test "a new top level keeps what remains, and ends a reveal whose branch is gone
 
   view.refresh_roots([])
   expect view.rows().is_empty() and view.active() is none and view.active_position() is none
-  view.refresh_roots(nodes_in([], "src/ z"))
+  view.refresh_roots(parse_listing([], "src/ z"))
   expect sketch(view) == ["src+", "z"] and marked(view) == ["src"]
 }
 
 test "a top level with a duplicate key changes nothing" {
-  var view = project()
-  expect view.refresh_roots(nodes_in([], "z z/")) fails DuplicateKey { key: "z" }
+  var view = sample_view(in_src)
+  expect view.refresh_roots(parse_listing([], "z z/")) fails DuplicateKey { key: "z" }
   expect sketch(view) == at_first
 }
 
 test "a view that began empty takes a top level" {
   var view = view_of([])
   view.refresh_roots([])
-  view.refresh_roots(nodes_in([], "a b"))
+  view.refresh_roots(parse_listing([], "a b"))
   expect sketch(view) == ["a", "b"] and marked(view) == ["a"]
 }
 
 test "a gone node's id and uncollected request don't come back with its key" {
-  var view = project()
+  var view = sample_view(in_src)
   stale = id_of(view, each("docs", "src/lib", "src/lib/y"))
   view.open(id_of(view, "docs"))
-  view.refresh_roots(nodes_in([], "z"))
-  view.refresh_roots(nodes_in([], "src/ docs/ z"))
+  view.refresh_roots(parse_listing([], "z"))
+  view.refresh_roots(parse_listing([], "src/ docs/ z"))
   view.open(stale)
   view.select(stale)
   expect sketch(view) == ["src+", "docs+", "z"] and marked(view) == ["z"]

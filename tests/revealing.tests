@@ -1,7 +1,7 @@
 import treeview { TreeView }
 
 import ./helpers {
-  answer, children_in, id_of, marked, nodes_in, open_each, sample_view, serve, sketch, view_of,
+  answer, children_in, id_of, marked, parse_listing, open_each, sample_view, serve, sketch, view_of,
 }
 
 const paths: List<Text> = ["a/b/c/1", "a/b/c/2", "a/d/e/3", "z/4", "z/5"]
@@ -201,18 +201,10 @@ test "a reveal outlasts an older request's failure, and the row shows the latest
   expect sketch(view)[5] == "docs!denied"
 }
 
-// Answers a branch's request, but only after the branch has been refreshed again.
-fn answer_while_busy(edit view: TreeView<Text>, path: [Text], listing: Str) {
-  request = view.next_request() else panic("there's no request")
-  expect request.path == path
-  view.refresh(path)
-  view.deliver(request, nodes_in(path, listing))
-}
-
 test "a later refresh doesn't prolong a reveal, and its answer doesn't move the marker" {
   var view = sample_view()
   view.reveal_path(["docs", "nope"])
-  answer_while_busy(edit view, ["docs"], "faq guide")
+  answer(edit view, ["docs"], "faq guide", is_busy: true)
   expect view.reveal_outcome() == :missing and marked(view) == ["docs"]
   answer(edit view, ["docs"], "faq nope")
   expect view.reveal_outcome() == :missing and marked(view) == ["docs"]
@@ -225,9 +217,9 @@ test "a reveal waits for both loads that were due when it began to wait, and no 
   older = try view.next_request()
   view.refresh(["docs"])
   view.reveal_path(["docs", "new"])
-  view.deliver(older, nodes_in(["docs"], "faq guide"))
+  view.deliver(older, parse_listing(["docs"], "faq guide"))
   expect view.is_revealing()
-  answer_while_busy(edit view, ["docs"], "faq guide")
+  answer(edit view, ["docs"], "faq guide", is_busy: true)
   expect view.reveal_outcome() == :missing and marked(view) == ["docs"]
   expect view.next_request()?.path == ["docs"] and view.next_request() is none
 }
@@ -236,17 +228,17 @@ test "a reveal ends on a file that's still in its way, though another refresh is
   var view = sample_view()
   view.refresh(["src"])
   view.reveal_path(["src", "a", "new"])
-  answer_while_busy(edit view, ["src"], "lib/ a")
+  answer(edit view, ["src"], "lib/ a", is_busy: true)
   expect view.reveal_outcome() == :missing and marked(view) == ["src/a"]
 }
 
 test "a reveal begins a new wait at each branch on its way" {
   var view = sample_view()
   view.reveal_path(["docs", "api", "nope"])
-  answer_while_busy(edit view, ["docs"], "api/ faq")
+  answer(edit view, ["docs"], "api/ faq", is_busy: true)
   answer(edit view, ["docs"], "api/ faq")
   expect view.is_revealing() and marked(view) == ["docs/api"]
-  answer_while_busy(edit view, ["docs", "api"], "v1 v2")
+  answer(edit view, ["docs", "api"], "v1 v2", is_busy: true)
   expect view.reveal_outcome() == :missing and marked(view) == ["docs/api"]
 }
 
