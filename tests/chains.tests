@@ -1,7 +1,7 @@
 import treeview { TreeView }
 
 import ./helpers {
-  answer, id_of, marked, parse_listing, open_each, press_each, refresh_to, sample_view, serve,
+  answer, id_of, marked, open_each, parse_listing, press_each, refresh_to, sample_view, serve,
   sketch, view_of,
 }
 

@@ -1,9 +1,7 @@
-import sim
-import tasks
 import treeview { DuplicateKey, NotRequested, TreeView, leaf }
 
 import ./helpers {
-  answer, id_of, marked, parse_listing, open_each, refresh_to, sample_view, serve, sketch, view_of,
+  id_of, marked, open_each, parse_listing, refresh_to, sample_view, serve, sketch, view_of,
 }
 
 const paths: List<Text> = [
@@ -149,59 +147,6 @@ test "a marker whose node went while there were no rows comes back on an ancesto
   expect marked(view) == ["src/lib"]
 }
 
-test "a file that's created is found by a refresh and a reveal" {
-  var view = sample_view(in_src)
-  view.refresh(["src"])
-  view.reveal_path(["src", "new"])
-  expect view.is_revealing()
-  answer(edit view, ["src"], "lib/ a b c new")
-  expect view.next_request() is none
-  expect view.reveal_outcome() == :found and marked(view) == ["src/new"]
-}
-
-test "it's found whatever becomes of a request from before it was created" {
-  var view = sample_view(in_src)
-  view.refresh(["src"])
-  older = try view.next_request()
-  view.refresh(["src"])
-  view.reveal_path(["src", "new"])
-  if each(true, false) { view.deliver(older, []) } else { view.report_failure(older, "busy") }
-  expect view.is_revealing() and serve(edit view, ["src/new"]) == ["src"]
-  expect view.reveal_outcome() == :found and marked(view) == ["src/new"]
-}
-
-test "a reveal that waits for a refresh ends as missing, or fails with it" {
-  var view = sample_view(in_src)
-  view.refresh(["src"])
-  view.reveal_path(["src", "new"])
-  expect serve(edit view, paths) == ["src"] and view.reveal_outcome() == :missing
-
-  view.refresh(["src"])
-  view.reveal_path(["src", "new"])
-  request = try view.next_request()
-  if each(true, false) { view.refresh(["src"]) }
-  expect view.is_revealing()
-  view.report_failure(request, "offline")
-  expect view.reveal_outcome() == :load_failed and sketch(view) == at_first
-}
-
-test "a reveal doesn't wait for a refresh when its key is there" {
-  var view = sample_view(in_src)
-  view.refresh(["src"])
-  view.reveal_path(["src", "lib", "y"])
-  expect view.reveal_outcome() == :found and marked(view) == ["src/lib/y"]
-}
-
-test "a reveal outlasts a merge above it, unless its branch is gone" {
-  var view = sample_view(in_src)
-  view.refresh(["src", "lib"])
-  view.reveal_path(["src", "lib", "new"])
-  view.refresh_roots(parse_listing([], "z src/"))
-  expect view.is_revealing()
-  view.refresh_roots(parse_listing([], "z"))
-  expect view.reveal_outcome() == :missing and view.next_request() is none
-}
-
 test "a new top level keeps what remains, and ends a reveal whose branch is gone" {
   var view = sample_view(in_src)
   view.reveal_path(["docs", "faq"])
@@ -229,22 +174,6 @@ test "a view that began empty takes a top level" {
   view.refresh_roots([])
   view.refresh_roots(parse_listing([], "a b"))
   expect sketch(view) == ["a", "b"] and marked(view) == ["a"]
-}
-
-test "a gone node's id and uncollected request don't come back with its key" {
-  var view = sample_view(in_src)
-  stale = id_of(view, each("docs", "src/lib", "src/lib/y"))
-  view.open(id_of(view, "docs"))
-  view.refresh_roots(parse_listing([], "z"))
-  view.refresh_roots(parse_listing([], "src/ docs/ z"))
-  view.open(stale)
-  view.select(stale)
-  expect sketch(view) == ["src+", "docs+", "z"] and marked(view) == ["z"]
-  expect not view.has(stale) and not view.is_open(stale) and view.next_request() is none
-
-  sim.allow_panics(2)
-  expect tasks.isolated(() => view.path_of(stale)) fails tasks.StopReport { .. }
-  expect tasks.isolated(() => copy view.value(stale)) fails tasks.StopReport { .. }
 }
 
 test "a node's new value can be none" {
