@@ -2,6 +2,7 @@ import random
 import treeview { ArrowKey, Folding, Node, NodeId, NotRequested, Request, Row, TreeView }
 
 import ./model { Model, ModelRow }
+import ./without_model { check_keys_act, check_rows_agree }
 
 // Each number picks from what there is at the time: a node that has been seen, a request, some
 // children, a filter or a path.
@@ -66,7 +67,7 @@ fn new_model(folding: Folding) -> Model {
 
 fn Pair.new(folding: Folding) -> Pair {
   var pair = Pair { view: TreeView<Text>.new(roots(), folding), model: new_model(folding) }
-  pair.compare()
+  pair.check()
   pair
 }
 
@@ -146,7 +147,7 @@ fn Pair.apply(edit self, step: Step) {
     }
   }
 
-  @compare()
+  @check()
 }
 
 // Sets aside the ids and requests of these nodes and all that's below them.
@@ -159,35 +160,23 @@ fn Pair.retire(edit self, lost: [Text]) {
   }
 }
 
-// Whether a user can see that a key has nowhere to go. Anywhere else, it has to do something.
-fn is_dead_end(rows: [Row], key: ArrowKey) -> Bool {
-  at = rows.find_where(row => row.is_active) else return true
-  match key {
-    :up => at == 0
-    :down => at == rows.size - 1
-    :left => rows[at].depth == 0
-    :right =>
-      rows[at].state is :leaf | :loading | :open and rows.get(at + 1)?.depth != rows[at].depth + 1
-  }
-}
-
-// Whether a user can see that a row's last branch is open, and that no match inside keeps it so.
-fn looks_closable(rows: [Row], at: Int) -> Bool {
-  row = rows[at]
-  if row.state == :leaf {
-    return row.parts.size > 1 and row.parts[row.parts.size - 1].matches.is_empty()
-  }
-
-  below = rows[at + 1..]
-  inside = below[..below.find_where(other => other.depth <= row.depth) else below.size]
-  row.state != :closed and inside.all(other => other.parts.all(part => part.matches.is_empty()))
-}
-
 fn Pair.take_request(edit self, pick: u8) -> Request? {
   if @unanswered.is_empty() { return none }
   request = @unanswered.remove(pick % @unanswered.size)
   @spent.push(request)
   request
+}
+
+fn Pair.check(edit self) {
+  @model.settle()
+  if @is_collecting { @compare_requests() }
+  rows = @view.rows()
+  @compare_rows(rows)
+  @compare_reveal()
+  @record_ids(rows)
+  @compare_ids()
+  check_rows_agree(@view, rows, shift: @spent.size)
+  check_keys_act(@view, rows)
 }
 
 fn Pair.compare_requests(edit self) {
@@ -200,13 +189,7 @@ fn Pair.compare_requests(edit self) {
   expect requested == replace(edit @model.requests, [])
 }
 
-fn Pair.compare(edit self) {
-  @model.settle()
-  if @is_collecting { @compare_requests() }
-  expect @view.reveal_outcome() == @model.outcome
-  expect @view.is_revealing() == (@model.target is not none)
-
-  rows = @view.rows()
+fn Pair.compare_rows(self, rows: [Row]) {
   expect @model.rows() == rows.map(row => ModelRow {
     nodes: row.parts.map(part => copy @view.value(part.id)),
     guides: row.guides,
@@ -214,37 +197,26 @@ fn Pair.compare(edit self) {
     is_active: row.is_active,
   })
 
-  expect @view.row_count() == rows.size
-  for first in 0..=rows.size + 1 {
-    count = (first + @spent.size) % 4
-    expect @view.window(first, count) == rows[min(first, rows.size)..].first_items(count)
-  }
-
-  for key in ArrowKey.all {
-    var pressed = copy @view
-    pressed.press(key)
-    expect pressed.rows() != rows or is_dead_end(rows, key)
-  }
-
-  // Left closes whatever looks as if it can be closed, and stays on its row.
-  if @view.active_position() is some(at) and looks_closable(rows, at) {
-    var pressed = copy @view
-    pressed.press(:left)
-    row = pressed.rows()[at]
-    expect row.state == :closed and row.is_active and row.parts[0] == rows[at].parts[0]
-  }
-
-  expect rows.count(row => row.is_active) == min(rows.size, 1)
-  expect @view.active_position() == rows.find_where(row => row.is_active)
-  expect @view.active() == rows.first_where(row => row.is_active)?.id
   for row in rows {
-    expect row.depth == row.guides.size and row.id == row.parts.last()?.id
+    for part in row.parts { expect part.label == @model.labels[@view.value(part.id)] }
+  }
+}
+
+fn Pair.compare_reveal(self) {
+  expect @view.reveal_outcome() == @model.outcome
+  expect @view.is_revealing() == (@model.target is not none)
+}
+
+// A node that has been seen before has to have the same id.
+fn Pair.record_ids(edit self, rows: [Row]) {
+  for row in rows {
     for part in row.parts {
-      node = @view.value(part.id)
-      expect @seen.get_or_insert(node, part.id) == part.id and part.label == @model.labels[node]
+      expect @seen.get_or_insert(@view.value(part.id), part.id) == part.id
     }
   }
+}
 
+fn Pair.compare_ids(self) {
   for node, id in @seen {
     expect @view.path_of(id).join("") == node and @view.is_open(id) == @model.is_open(node)
     expect @view.has(id) and not @stale.has(id)
