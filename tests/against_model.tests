@@ -1,228 +1,94 @@
+// Random sessions, in which the view has to agree with the model after every step.
 import random
-import treeview { ArrowKey, Folding, Node, NodeId, NotRequested, Request, Row, TreeView }
+import treeview { ArrowKey, Folding }
 
-import ./model { Model, ModelRow }
-import ./without_model { check_keys_act, check_rows_agree }
+import ./pair { Pair, Step, link_step }
 
-// Each number picks from what there is at the time: a node that has been seen, a request, some
-// children, a filter or a path.
-type Step =
-  | press(ArrowKey)
-  | open(u8)
-  | close(u8)
+// What a session can do on one turn.
+type Move =
+  | press
+  | press_right
+  | open
+  | close
   | collapse_all
-  | select(u8)
-  | deliver(u8, u8)
-  | report_failure(u8)
-  | answer_again(u8)
-  | click_stale(u8)
-  | set_filter(u8)
-  | reveal_path(u8)
-  | refresh(u8)
-  | refresh_roots(u8)
-  | reset
-  | collect_requests(Bool)
+  | select
+  | deliver
+  | deliver_link
+  | report_failure
+  | answer_again
+  | click_stale
+  | set_filter
+  | reveal_path
+  // Reveals a path, or delivers if a reveal is waiting already.
+  | reveal_or_deliver
+  | refresh
+  | refresh_roots
+  // Any move of `everyday_mix`.
+  | everyday
 
-// A capital is a branch, and a small letter is a leaf.
-const families: List<Text> = ["A", "B", "c", "AB", "Ba", "CbA", "ABC", "bc", ""]
+// Each move is drawn in proportion to its weight.
+type Mix = List<(Move, Size)>
 
-// A filter can match one of these, two or none.
-const labels: List<Text> = ["Ax", "Bxy", "Cyz."]
-const filters: List<Text> = ["", "", "a", "b", "z", "x", "y", "nothing"]
-const targets: List<Text> = ["", "a", "ab", "bb", "aab", "bac", "aba", "abab", "baaba", "cc"]
+// This leans toward loading, so that the tree grows deep.
+const everyday_mix: Mix = [
+  (:press, 4),
+  (:open, 3),
+  (:close, 1),
+  (:select, 1),
+  (:deliver, 4),
+  (:report_failure, 1),
+  (:set_filter, 1),
+  (:answer_again, 1),
+  (:reveal_path, 1),
+]
 
-type Pair {
-  view: TreeView<Text>,
-  model: Model,
-  seen: Map<Text, NodeId> = Map(),
-  // While this is false, requests are left in the view's queue.
-  is_collecting: Bool = true,
-  unanswered: List<Request> = [],
-  // Those that were answered, made before a reset, or for a branch that's gone.
-  spent: List<Request> = [],
-  // The ids that were seen before a reset, or whose nodes are gone.
-  stale: List<NodeId> = [],
+type Session {
+  turns: Size,
+  mix: Mix,
+  // These come before the first turn.
+  opening: List<Step> = [],
+  // Requests are collected on one turn in this many, and are left in the view's queue on the rest.
+  collect_every: Size = 1,
+  // The view is reset on this turn, and from then on each turn also clicks on a stale id.
+  reset_at: Size? = none,
+  // Whether to give the view a new top level when it's nearly empty.
+  refills: Bool = false,
 }
 
-// A `shift` gives each key another's label.
-fn nodes_of(parent: Str, family: Str, shift: Size = 0) -> List<Node<Text>> {
-  family.char_list().map(letter => {
-    key = "{letter.lower_ascii()}"
-    label = labels[(Int(key[0] - 'a') + shift) % labels.size]
-    Node { key, label, is_branch: letter is 'A'..='Z', value: "{parent}{key}" }
-  })
-}
-
-fn pick_nodes(parent: Str, pick: u8) -> List<Node<Text>> {
-  nodes_of(parent, families[pick % families.size], pick / families.size)
-}
-
-fn roots() -> List<Node<Text>> { nodes_of("", "ABc") }
-
-fn new_model(folding: Folding) -> Model {
-  var model = Model { folding }
-  model.merge("", roots())
-  model
-}
-
-fn Pair.new(folding: Folding) -> Pair {
-  var pair = Pair { view: TreeView<Text>.new(roots(), folding), model: new_model(folding) }
-  pair.check()
-  pair
-}
-
-fn Pair.apply(edit self, step: Step) {
-  match step {
-    :press(key) => {
-      @view.press(key)
-      @model.press(key)
-    }
-    :open(pick) => if not @seen.is_empty() {
-      @view.open(@seen.value_at(pick % @seen.size))
-      @model.open_chain(@seen.key_at(pick % @seen.size))
-    }
-    :close(pick) => if not @seen.is_empty() {
-      @view.close(@seen.value_at(pick % @seen.size))
-      @model.close(@seen.key_at(pick % @seen.size))
-    }
-    :collapse_all => {
-      @view.collapse_all()
-      @model.collapse_all()
-    }
-    :select(pick) => if not @seen.is_empty() {
-      @view.select(@seen.value_at(pick % @seen.size))
-      @model.select(@seen.key_at(pick % @seen.size))
-    }
-    :deliver(pick, family) => if @take_request(pick) is some(request) {
-      parent = request.path.join("")
-      nodes = pick_nodes(parent, family)
-      @retire(@model.lost_children(parent, nodes))
-      @view.deliver(request, nodes)
-      @model.deliver(parent, nodes)
-    }
-    :report_failure(pick) => if @take_request(pick) is some(request) {
-      @view.report_failure(request, "no")
-      @model.report_failure(request.path.join(""))
-    }
-    :answer_again(pick) => if not @spent.is_empty() {
-      request = @spent[pick % @spent.size]
-      expect @view.deliver(request, nodes_of("stale", "c")) fails NotRequested {}
-      expect @view.report_failure(request, "stale") fails NotRequested {}
-    }
-    :click_stale(pick) => if not @stale.is_empty() {
-      id = @stale[pick / 3 % @stale.size]
-      match pick % 3 {
-        0 => @view.open(id)
-        1 => @view.close(id)
-        else => @view.select(id)
-      }
-    }
-    :set_filter(pick) => {
-      @view.set_filter(filters[pick % filters.size])
-      @model.set_filter(filters[pick % filters.size])
-    }
-    :reveal_path(pick) => {
-      target = targets[pick % targets.size]
-      @view.reveal_path(target.char_list().map(key => "{key}"))
-      @model.reveal_path(target)
-    }
-    :refresh(pick) => {
-      // Half of these are loaded branches, and the rest are any kind of path.
-      choices = if pick % 2 == 0 { @model.children.keys() } else { @seen.keys() + targets }
-      node = choices[pick / 2 % choices.size]
-      @view.refresh(node.char_list().map(key => "{key}"))
-      @model.refresh(node)
-    }
-    :refresh_roots(family) => {
-      nodes = pick_nodes("", family)
-      @retire(@model.lost_children("", nodes))
-      @view.refresh_roots(nodes)
-      @model.merge("", nodes)
-    }
-    :collect_requests(is_collecting) => @is_collecting = is_collecting
-    :reset => {
-      @view.reset(roots())
-      @model = new_model(@model.folding)
-      @retire([""])
-    }
-  }
-
-  @check()
-}
-
-// Sets aside the ids and requests of these nodes and all that's below them.
-fn Pair.retire(edit self, lost: [Text]) {
-  for top in lost {
-    @stale.append(@seen.filter((node, _) => node.starts_with(top)).values())
-    @seen.retain((node, _) => not node.starts_with(top))
-    @spent.append(@unanswered.filter(request => request.path.join("").starts_with(top)))
-    @unanswered.retain(request => not request.path.join("").starts_with(top))
+fn Session.run(self, folding: Folding, seed: Int) {
+  var pair = Pair(folding), rng = random.new(seed)
+  for step in @opening { pair.apply(step) }
+  for turn in 0..@turns {
+    pair.is_collecting = turn % @collect_every == 0
+    pick = u8(rng.below(256))
+    if @reset_at == turn { pair.apply(:reset) }
+    if @reset_at is some(reset) and turn >= reset { pair.apply(:click_stale(pick)) }
+    if @refills and pair.seen.size < 2 { pair.apply(:refresh_roots(pick)) }
+    pair.apply(draw_step(edit rng, @mix, pick, pair.view.is_revealing()))
   }
 }
 
-fn Pair.take_request(edit self, pick: u8) -> Request? {
-  if @unanswered.is_empty() { return none }
-  request = @unanswered.remove(pick % @unanswered.size)
-  @spent.push(request)
-  request
-}
-
-fn Pair.check(edit self) {
-  @model.settle()
-  if @is_collecting { @compare_requests() }
-  rows = @view.rows()
-  @compare_rows(rows)
-  @compare_reveal()
-  @record_ids(rows)
-  @compare_ids()
-  check_rows_agree(@view, rows, shift: @spent.size)
-  check_keys_act(@view, rows)
-}
-
-fn Pair.compare_requests(edit self) {
-  var requested = List<Text>()
-  while @view.next_request() is some(request) {
-    requested.push(request.path.join(""))
-    @unanswered.push(request)
+fn draw_step(edit rng: random.Rng, mix: Mix, pick: u8, is_revealing: Bool) -> Step {
+  moves = mix.flat_map(((move, weight)) => List.filled(weight, move))
+  match moves[rng.below(moves.size)] {
+    :press => :press(ArrowKey.all[pick % ArrowKey.all.size])
+    :press_right => :press(:right)
+    :open => :open(pick)
+    :close => :close(pick)
+    :collapse_all => :collapse_all
+    :select => :select(pick)
+    :reveal_or_deliver if not is_revealing => :reveal_path(pick)
+    :deliver | :reveal_or_deliver => :deliver(pick, u8(rng.below(256)))
+    :deliver_link => link_step(pick)
+    :report_failure => :report_failure(pick)
+    :answer_again => :answer_again(pick)
+    :click_stale => :click_stale(pick)
+    :set_filter => :set_filter(pick)
+    :reveal_path => :reveal_path(pick)
+    :refresh => :refresh(pick)
+    :refresh_roots => :refresh_roots(pick)
+    :everyday => draw_step(edit rng, everyday_mix, pick, is_revealing)
   }
-
-  expect requested == replace(edit @model.requests, [])
-}
-
-fn Pair.compare_rows(self, rows: [Row]) {
-  expect @model.rows() == rows.map(row => ModelRow {
-    nodes: row.parts.map(part => copy @view.value(part.id)),
-    guides: row.guides,
-    state: row.state,
-    is_active: row.is_active,
-  })
-
-  for row in rows {
-    for part in row.parts { expect part.label == @model.labels[@view.value(part.id)] }
-  }
-}
-
-fn Pair.compare_reveal(self) {
-  expect @view.reveal_outcome() == @model.outcome
-  expect @view.is_revealing() == (@model.target is not none)
-}
-
-// A node that has been seen before has to have the same id.
-fn Pair.record_ids(edit self, rows: [Row]) {
-  for row in rows {
-    for part in row.parts {
-      expect @seen.get_or_insert(@view.value(part.id), part.id) == part.id
-    }
-  }
-}
-
-fn Pair.compare_ids(self) {
-  for node, id in @seen {
-    expect @view.path_of(id).join("") == node and @view.is_open(id) == @model.is_open(node)
-    expect @view.has(id) and not @stale.has(id)
-  }
-
-  for id in @stale { expect not @view.has(id) and not @view.is_open(id) }
 }
 
 test "the view agrees with the model" (folding: Folding, steps: List<Step>) {
@@ -230,93 +96,36 @@ test "the view agrees with the model" (folding: Folding, steps: List<Step>) {
   for step in steps { pair.apply(step) }
 }
 
-fn random_step(edit rng: random.Rng, pick: u8) -> Step {
-  match rng.below(17) {
-    0..=3 => :press(ArrowKey.all[pick % 4])
-    4..=6 => :open(pick)
-    7 => :close(pick)
-    8 => :select(pick)
-    9..=12 => :deliver(pick, u8(rng.below(256)))
-    13 => :report_failure(pick)
-    14 => :set_filter(pick)
-    15 => :answer_again(pick)
-    else => :reveal_path(pick)
-  }
-}
-
-// Generated lists are too short to grow a deep tree, and these runs lean toward loading.
+// Generated lists are too short to grow a deep tree.
 test "the view agrees with the model over long sessions" {
-  var pair = Pair(each(Folding.all)), rng = random.new(each(0..20))
-  collect_every = each(1, 5)
-  for at in 0..400 {
-    pair.is_collecting = at % collect_every == 0
-    if at == 300 { pair.apply(:reset) }
-    pick = u8(rng.below(256))
-    if at >= 300 { pair.apply(:click_stale(pick)) }
-    pair.apply(random_step(edit rng, pick))
-  }
+  session = Session { turns: 400, mix: everyday_mix, collect_every: each(1, 5), reset_at: 300 }
+  session.run(each(Folding.all), seed: each(0..20))
 }
 
 test "the view agrees with the model over long sessions in which the hierarchy changes" {
-  var pair = Pair(each(Folding.all)), rng = random.new(each(0..20))
-  collect_every = each(1, 5)
-  for at in 0..500 {
-    pair.is_collecting = at % collect_every == 0
-    pick = u8(rng.below(256))
-    if pair.seen.size < 2 { pair.apply(:refresh_roots(pick)) }
-    pair.apply(match rng.below(50) {
-      0 => :refresh_roots(pick)
-      1..=2 => :click_stale(pick)
-      3..=11 => :refresh(pick)
-      12..=15 => :deliver(pick, u8(rng.below(256)))
-      else => random_step(edit rng, pick)
-    })
-  }
+  mix: Mix = [(:refresh_roots, 1), (:click_stale, 2), (:refresh, 9), (:deliver, 4), (:everyday, 34)]
+  session = Session { turns: 500, mix, collect_every: each(1, 5), refills: true }
+  session.run(each(Folding.all), seed: each(0..20))
 }
 
 // These are sessions of their own, since collapsing would keep the others' trees small.
 test "the view agrees with the model over long sessions in which it's collapsed" {
-  var pair = Pair(each(Folding.all)), rng = random.new(each(0..10))
-  collect_every = each(1, 5)
-  for at in 0..400 {
-    pair.is_collecting = at % collect_every == 0
-    pick = u8(rng.below(256))
-    pair.apply(match rng.below(20) {
-      0..=1 => :collapse_all
-      2 => :refresh(pick)
-      else => random_step(edit rng, pick)
-    })
-  }
+  mix: Mix = [(:collapse_all, 2), (:refresh, 1), (:everyday, 17)]
+  session = Session { turns: 400, mix, collect_every: each(1, 5) }
+  session.run(each(Folding.all), seed: each(0..10))
 }
 
-// The other sessions never make a chain that's near the limit. Here most answers are one branch.
+// The other sessions never make a chain that's near the limit. These begin a few links short of it.
 test "the view agrees with the model over sessions with long chains" {
-  var pair = Pair(each<Folding>(:everything, :branches)), rng = random.new(each(0..4))
-  pair.apply(:press(:right))
-  for _ in 0..28 { pair.apply(:deliver(0, 0)) }
-  for _ in 0..100 {
-    pick = u8(rng.below(256))
-    pair.apply(match rng.below(10) {
-      0..=3 => :deliver(pick, pick % 2)
-      4..=5 => :press(:right)
-      6 => :refresh(pick)
-      else => random_step(edit rng, pick)
-    })
-  }
+  mix: Mix = [(:deliver_link, 4), (:press_right, 2), (:refresh, 1), (:everyday, 3)]
+  opening = [Step.press(:right)] + List.filled(28, link_step(0))
+  session = Session { turns: 100, mix, opening }
+  session.run(each<Folding>(:everything, :branches), seed: each(0..4))
 }
 
 // In the other sessions, a reveal is seldom left waiting for long enough to meet a refresh.
 test "the view agrees with the model over sessions that reveal paths in busy folders" {
-  var pair = Pair(each(Folding.all)), rng = random.new(each(0..10))
-  collect_every = each(1, 2)
-  for at in 0..300 {
-    pair.is_collecting = at % collect_every == 0
-    pick = u8(rng.below(256))
-    pair.apply(match rng.below(10) {
-      0..=3 => :refresh(pick)
-      4 => :report_failure(pick)
-      5..=6 if not pair.view.is_revealing() => :reveal_path(pick)
-      else => :deliver(pick, u8(rng.below(256)))
-    })
-  }
+  mix: Mix = [(:refresh, 4), (:report_failure, 1), (:reveal_or_deliver, 2), (:deliver, 3)]
+  session = Session { turns: 300, mix, collect_every: each(1, 2) }
+  session.run(each(Folding.all), seed: each(0..10))
 }
