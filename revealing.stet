@@ -4,7 +4,8 @@ part of treeview
 
 pub type RevealOutcome =
   | found
-  // The path is empty, or one of its keys isn't there.
+  // The path is empty, one of its keys isn't there, a leaf is in its way, or the branch that the
+  // reveal was waiting at is gone.
   | missing
   | load_failed
   | canceled

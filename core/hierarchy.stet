@@ -16,7 +16,12 @@ pub data Description { key: Text, label: Text, is_branch: Bool }
 // Tells a request from all the others, including those for the same branch.
 pub type RequestNumber = Size
 
-// A load is `queued` until the caller collects its request, and then `requested` until the answer.
+// Where a node stands with loading its children. A load is `queued` until the caller collects its
+// request, and then `requested` until the answer. `leaf` and `gone` are cases too, since those
+// nodes can never load, and so this one field rules out asking for them.
+//
+// `loaded` says that the children are here and no load is under way. A refresh takes the branch
+// through `queued` and `requested` again, while its entry's `has_loaded` stays true.
 pub type Load = leaf | unloaded | queued | requested(RequestNumber) | failed(Text) | loaded | gone
 
 // Which only children share their parent's row: all of them, those that are branches, or none.
