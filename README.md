@@ -52,20 +52,36 @@ fn main() {
 When a folder changes, refresh it by its path. The open branches, the marker and the filter stay.
 
 ```stet
+import acme/treeview { TreeView, branch, leaf }
+
 // These listings are fixed. Answer with real ones as the loop above does.
-var view = TreeView<Int>.new([branch("docs", 0)])
-view.press(:right)
-while view.next_request() is some(request) { view.deliver(request, [leaf("faq", 70)]) }
+fn main() {
+  var view = TreeView<Int>.new([branch("docs", 0)])
+  view.press(:right)
+  while view.next_request() is some(request) { view.deliver(request, [leaf("faq", 70)]) }
 
-// A file was created in docs, so ask for that folder again. The reveal waits for the answer.
-view.refresh(["docs"])
-view.reveal_path(["docs", "intro"])
-while view.next_request() is some(request) {
-  view.deliver(request, [leaf("faq", 70), leaf("intro", 0)])
+  // A file was created in docs, so ask for that folder again. The reveal waits for the answer.
+  view.refresh(["docs"])
+  view.reveal_path(["docs", "intro"])
+  while view.next_request() is some(request) {
+    view.deliver(request, [leaf("faq", 70), leaf("intro", 0)])
+  }
+
+  // The top level has no request, so hand it over.
+  view.refresh_roots([branch("art", 0), branch("docs", 0)])
+
+  for row in view.rows() {
+    guides = row.guides.map(guide => guide.drawing).join("")
+    Console.print("{if row.is_active { ">" } else { " " }} {guides}{row.label()}")
+  }
 }
+```
 
-// The top level has no request, so hand it over.
-view.refresh_roots([branch("art", 0), branch("docs", 0)])
+```
+  art
+  docs
+  ├─ faq
+> └─ intro
 ```
 
 The answer is merged. A child with the same key and kind (leaf or branch) remains: it takes its new label and value, and keeps its id, whether it was opened, and all that's below it. Any other old child is gone, with all that's below it. If the marker was there, it goes to the next visible sibling that remains, or else the nearest earlier one, the nearest visible ancestor or the first row.

@@ -1,9 +1,22 @@
 #!/bin/sh
-# Callers copy the first loop in README.md, so this tests that very text.
+# Callers copy the examples in README.md, so this tests that very text.
 set -e
 mkdir -p tmp/readme
 trap 'rm -r tmp/readme' EXIT
 
+# Prints what's inside the nth fenced block.
+block() {
+  awk -v n="$1" '/^```/ { fences++; next } fences == 2 * n - 1' README.md
+}
+
+# Each example is a whole program, and the block after it is what it prints.
+for example in 1 3; do
+  block $example | sed 's|acme/||' > tmp/readme/example.stet
+  stet run tmp/readme/example.stet > tmp/readme/printed
+  block $((example + 1)) | diff - tmp/readme/printed
+done
+
+# The first example's loop also has to cope with any listing.
 imports=$(grep -m 1 '^import acme/treeview' README.md | sed 's|acme/||')
 loop=$(sed -n '/^  while view.next_request()/,/^  }/p; /^```$/q' README.md)
 cat > tmp/readme/first_loop.stet <<END
