@@ -1,7 +1,8 @@
 # treeview
 A Stet package that turns a big, lazily loaded hierarchy into the rows of a file panel or a category browser. You supply the nodes, deliver children when you're asked, and pass in arrow keys and filter text. You get back rows with depths, guide lines and an active marker. It does no input or output, so you can load and draw however you like.
 
-Add it with `stet add PATH/TO/THIS/FOLDER acme/treeview`, and then:
+## Getting started
+Add the package with `stet add PATH/TO/THIS/FOLDER acme/treeview`, and then:
 
 ```stet
 import acme/treeview { DuplicateKey, Node, TreeView, branch, leaf }
@@ -44,9 +45,15 @@ fn main() {
   └─ menu.stet
 ```
 
-**A refused answer leaves its request waiting.** If two children have the same key, `deliver` fails with `DuplicateKey` and changes nothing. Until you deliver again or call `report_failure`, the branch is still loading, and neither opening nor refreshing it makes a request.
-
 [demo/main.stet](demo/main.stet) is a browser that takes typed commands. Build it with `stet build demo/main.stet -o tmp/demo`, and run `tmp/demo`.
+
+## How it works
+- A **node** is a **branch**, such as a folder, or a **leaf**, such as a file. Its **key** names it among its siblings, and its **path** is the keys from the top level down to it.
+- When a branch is first opened, the view makes a **request** for its children. You collect that with `next_request`, and **answer** it with the children or a failure.
+- A branch with just one child shares its row with that child, as in `src/app`. Such a run of nodes is a **chain**, and opening a branch opens its whole chain.
+- The **marker** is the user's place, and the row that it's on is the **active** row.
+- A **filter** shows the loaded nodes whose labels contain some text, and opens their ancestors until it's cleared.
+- A **reveal** opens the way to a path, one request at a time, and puts the marker there.
 
 ## Refreshing
 When a folder changes, refresh it by its path. The open branches, the marker and the filter stay.
@@ -84,93 +91,93 @@ fn main() {
 > └─ intro
 ```
 
-The answer is merged. A child with the same key and kind (leaf or branch) remains: it takes its new label and value, and keeps its id, whether it was opened, and all that's below it. Any other old child is gone, with all that's below it. If the marker was there, it goes to the next visible sibling that remains, or else the nearest earlier one, the nearest visible ancestor or the first row.
+The answer is **merged** with what was there. A child with the same key and kind (leaf or branch) remains. It takes its new label and value, and keeps its id and all that's below it, and stays open if it was. Any other old child is **gone**, with all that's below it. If the marker was there, it goes to the next visible sibling that remains, or else the nearest earlier one, the nearest visible ancestor or the first row.
 
-A reveal waits for a refresh if the next key isn't there yet, or is a leaf's and the path goes further. It waits only for the loads that were due when it reached that branch, so it ends even in a folder that keeps changing.
-
-**If you answer requests later, expect `NotRequested`.** A branch can go while its load is under way, and then its answer is refused. In the same way, check an id that you've kept with `has`.
-
-**Gone nodes take memory until the next `reset`.** A gone node's value is dropped at once, but about 200 bytes stay, or more for a long key or label, or a branch that was loaded. So a million files that come and go leave about 200 MB. Repeating the same answer takes no more memory.
+A reveal waits for a refresh if its next key isn't there yet, or is a leaf's and the path goes further. Refreshes that you ask for after it has begun to wait don't prolong that, so it ends even in a folder that keeps changing.
 
 ## Calls
 | Call | What it does |
 |-|-|
 | `TreeView<T>.new(roots, folding)` | Starts with the top level closed. `folding` says which only children share their parent's row: `:everything` (the default), just `:branches`, or `:off`. |
 | `reset(roots, folding)` | Starts again from a new top level, and refuses the answers to earlier requests. It keeps the folding unless you give one. |
-| `leaf(name, value)`, `branch(name, value)` | Make a node. For a label that isn't also its key in a path, write `Node { key, label, is_branch, value }`. Siblings with the same key fail with `DuplicateKey`. |
+| `leaf(name, value)`, `branch(name, value)` | Make a node. For a label that isn't also its key, write `Node { key, label, is_branch, value }`. Siblings with the same key fail with `DuplicateKey`. |
 | `next_request()` | Returns the `id` and `path` of a branch whose children are needed. |
-| `deliver(request, children)`, `report_failure(request, reason)` | Answer a request. One that isn't being waited for fails with `NotRequested`. |
-| `refresh(keys)` | Asks again for a branch that's loaded, loading or failed, and ignores any other path. A request that isn't collected yet serves, and one that's out is followed by one more. A loaded branch's rows don't change until the answer, or at all if it's a failure. |
+| `deliver(request, children)`, `report_failure(request, reason)` | Answer a request. One that the view isn't waiting for fails with `NotRequested`. |
+| `refresh(keys)` | Asks again for a branch that's loaded, loading or failed, and ignores any other path. If the branch has a request that you haven't collected, that one serves. If you've collected one and not answered it, one more follows your answer. A loaded branch's rows don't change until its children arrive. |
 | `refresh_roots(roots)` | Merges a new top level at once. |
 | `press(key)` | `:up` and `:down` move a row. `:right` opens a branch or enters it, and `:left` closes it or goes to the parent. In a chain that ends in a leaf, `:left` closes the leaf's parent, unless the leaf matches the filter. |
-| `select(id)`, `open(id)`, `close(id)` | Do what a click does. Opening a branch opens its whole chain, but see the limit below. |
-| `collapse_all()` | Closes every branch, at every depth, and leaves the marker on the top-level node that it was on or inside. It cancels a reveal that's waiting. What's loaded stays, and so do requests, but their answers open nothing. See below for a filter. |
-| `set_filter(text)`, `clear_filter()`, `filter_text()` | Show just the loaded nodes whose labels contain the text, ignoring case and accents, and their ancestors. |
-| `reveal_path(keys)` | Clears the filter, opens the way to a node one load at a time, and marks it. `is_revealing()` and `reveal_outcome()` say how that's going. |
-| `rows()`, `window(first, count)`, `row_count()` | Return the rows. Each has an `id`, `parts` (its nodes, with the spans that match), `depth`, `guides`, `state` and `is_active`. |
-| `active()`, `active_position()` | Return the active row's id, and its position for scrolling. In a chain, that's the last node's id, even if an earlier one was selected or revealed. |
-| `value(id)`, `path_of(id)`, `is_open(id)` | Read a node. Use an id only with the view that it came from, since another view may take it for one of its own. |
-| `has(id)` | Says whether an id still refers to a node. A gone node's doesn't, and nor does one from before a reset: `select`, `open` and `close` ignore it, it isn't open, and `value` and `path_of` panic. |
-
-**Under a filter, `collapse_all` closes only what was opened under it.** The matches and their ancestors stay visible, the marker goes no higher than the nearest visible node, and clearing the filter restores what was open before it. For a button that always gives the bare top level, call `clear_filter` first.
-
-To show a different hierarchy, call `reset`. **Don't replace the view by a new one while a load is under way.** Two views that are made and used alike make equal requests, so the new one could take the old one's answer.
-
-**A chain stops loading at 32 nodes,** since a cycle can't be told from a long chain. An answer that makes a chain that long or longer, counting from its top, doesn't open its new link or ask for it. The row shows as closed, and opening it loads one more link. Links that are loaded already all open at once, and a reveal goes as deep as its path.
+| `select(id)`, `open(id)`, `close(id)` | Do what a click does. |
+| `collapse_all()` | Closes every branch, at every depth, and leaves the marker on the top-level node that it was on or inside. What's loaded stays, and so do requests, but their answers open nothing. |
+| `set_filter(text)`, `clear_filter()`, `filter_text()` | Set, clear and read the filter, which ignores case and accents. |
+| `reveal_path(keys)` | Clears the filter, and begins a reveal. `is_revealing()` and `reveal_outcome()` say how that's going. |
+| `rows()`, `window(first, count)`, `row_count()` | Return the rows, some of them, or their number. Each has an `id`, `parts` (its nodes, with the spans that match), `depth`, `guides`, `state` and `is_active`. |
+| `active()`, `active_position()` | Return the active row's id, and its position for scrolling. |
+| `value(id)`, `path_of(id)`, `is_open(id)` | Read a node. |
+| `has(id)` | Says whether an id still refers to a node. |
 
 [NOTES.md](NOTES.md) has the finer rules.
 
-Moving the marker and getting rows take time in proportion to the visible nodes and any siblings of theirs that a filter hides, and a new filter in proportion to the loaded nodes. With a million rows visible, each takes under 0.1 s, or 0.4 s for all of `rows()`, so draw a long view with `window`.
+## Limits
+### Requests and ids
+- **A refused answer leaves its request waiting.** If two children have the same key, `deliver` fails with `DuplicateKey` and changes nothing. Until you deliver again or call `report_failure`, the branch is still loading, and neither opening nor refreshing it makes a request.
+- **If you answer requests later, expect `NotRequested`.** A branch can go while you're loading it, and then its answer is refused.
+- **A failed refresh doesn't show.** A branch that's loaded keeps its old children, and the reason isn't kept.
+- **Check an id that you've kept with `has`.** If its node is gone or the view has been reset, `select`, `open` and `close` ignore it, `is_open` returns false, and `value` and `path_of` panic.
+- **Ids and requests belong to one view,** and another may take them for its own. To show a different hierarchy, call `reset`. If you replace the view while a load is under way, the new one could take the old one's answer.
 
-A refresh takes time in proportion to the branch's children and the nodes that go, and to how deep the branch and the marker are. A small folder among a million nodes takes about a microsecond, or up to a millisecond if the marker has to find the first row under a filter.
+### Chains
+- **A chain stops loading at 32 nodes,** since a cycle can't be told from a long chain. An answer that makes a chain that long or longer, counting from its top, leaves its new node closed, and opening that loads one more. Nodes that are loaded already all open at once, and a reveal goes as deep as its path.
+- **A row's id is that of its last node,** even if an earlier one was selected or revealed. So on the row `docs/faq`, `active()` is the file and not the folder.
+- **To close a row that ends in a leaf by a click, close the part before the leaf.** Closing the row's own id leaves it as it is.
 
-Collapsing takes time in proportion to how deep the marker is, and under a millisecond with a million branches open.
+### The filter
+- **It looks at one label at a time,** so `docs/faq` misses the row that reads that way.
+- **Half-typed Korean finds nothing,** so `한구` misses `한국어`.
+- **Case isn't ignored for some rare letters,** so `ⓐ` misses `Ⓐ`.
+- **Under a filter, `collapse_all` closes only what was opened under it.** The matches and their ancestors stay visible, the marker goes no higher than the nearest visible node, and clearing the filter restores what was open before it. For a button that always gives the bare top level, call `clear_filter` first.
+
+### Time and memory
+- **Draw a long view with `window`.** Moving the marker and getting rows take time in proportion to the visible nodes, and any siblings of theirs that a filter hides. With a million rows visible, each takes under 0.1 s, or 0.4 s for all of `rows()`.
+- **Gone nodes take memory until the next `reset`.** A gone node's value is dropped at once, but about 200 bytes stay, or more for a long key or label, or a branch that was loaded. So a million files that come and go leave about 200 MB. Repeating the same answer takes no more memory.
+- **A new filter's time counts gone nodes too, until the next `reset`.** It takes under 0.1 s for a million loaded nodes, but about 0.1 s for just 1,000 after five million have gone.
+- A refresh takes time in proportion to the branch's children and the nodes that go, and to how deep the branch and the marker are. A small folder among a million nodes takes about a microsecond, or up to a millisecond if the marker has to find the first row under a filter.
+- Collapsing takes time in proportion to how deep the marker is, and under a millisecond with a million branches open.
 
 ## What's proved
-**Rows**
-- `rows()` has every loaded match, with all of its ancestors. What matches is decided by std's `text_search.fold`, which the proofs take as given.
-- A visible branch that was opened shows all of its children. Without a filter, the rows have just those and the top level.
-- No node appears twice. What's inside a branch comes straight after it, and siblings are in the order they were last delivered.
-- `open` opens its branch, whose children are then loaded or asked for.
-- If there are any rows, exactly one of them is active.
-- `window` returns exactly that slice of `rows()`, and `row_count()`, `active()` and `active_position()` agree with `rows()`.
+`stet prove` checks these rules for every hierarchy, and `stet prove --list-claims` prints their exact terms.
 
-**The filter and the marker**
-- Clearing the filter restores exactly the branches that were open before it, less those that are gone, whatever keys, clicks, collapses, loads, refreshes and other filter texts came between. So does a reveal, except that it may also open branches on the way down its path.
-- When a call hides the marked node, the marker goes to the nearest visible ancestor, if there is one. This doesn't cover a reveal, a reset or a node that's gone.
-- Unless a reveal is waiting, only a key, `select`, a reveal or a reset takes the marker from a node that stays visible. But in a folded row, `deliver` and `refresh_roots` first move it to the row's last node.
+**Rows.** The rows have every loaded match of the filter, with all of its ancestors. Without a filter, they have just the top level and the children of the open branches that are visible. No node appears twice, what's inside a branch comes straight after it, and siblings are in the order that you last gave. If there are any rows, exactly one is active. `window`, `row_count`, `active` and `active_position` agree with `rows`.
 
-**Loading**
-- A request is handed out once. It's waited for from then until it's answered, its branch is gone or the view is reset, and never after that, so at most one answer is taken. This is about one view: see above for a view that replaces another.
-- An answer is refused if its request isn't being waited for. A delivery, a reset or a new top level is refused if two siblings have the same key. Otherwise they're taken. A call that's refused changes nothing.
-- Delivered nodes become the children of the branch that asked, as leaves or branches as they were given. `value(id)` and `path_of(id)` give the value and path that a node was last delivered with.
-- The ids in the rows and in a new request are never a gone node's, or from before a reset. An id that the view `has` lasts until a merge or a reset drops it, and never comes back. After that, `select`, `open` and `close` change nothing, and `value` and `path_of` give no answer.
-- A reveal, and each delivery that it waits for, makes at most one request. That's for a branch on the way down its path, which it then waits for. If it ends as `:found`, the marker is on that path's node. No other delivery makes more than one request either. This doesn't count the request that follows an answer because of a refresh.
-- A reveal waits for at most two answers at each branch, whatever refreshes and other calls come between.
-- Opening a branch leads to fewer than 32 requests, whatever their answers are, so long as no reveal is waiting and no other call comes between.
+**The filter.** Clearing it restores exactly the branches that were open before it, less those that are gone, whatever was done under it short of a reset. A reveal does the same, except that it may also open branches on the way down its path.
 
-**Refreshing**
-- `refresh` leaves one request to come for the branch at its path, if that has been asked for before. If a request is out already, one more is due after its answer. That other calls don't lose a request before it's handed out is only tested.
-- `refresh` changes no other load, and no node, nor what's opened, the filter's text, the marker or a reveal.
-- After a merge (a new top level, or new children for a loaded branch), the children are exactly those given, in order. An old child keeps its id just when one of them has its key and kind, and what's below it stays or goes with it. Other nodes keep their ids, labels and values, and the loads under way go on unless their branches are gone.
-- A merge asks for no chain's next link. It opens and closes no branch, except that a filter follows the matches that come and go. A reveal that was waiting for it may then open branches on its own path.
-- Merging the children that a branch already has stores no more nodes.
+**The marker.** When a call hides the marked node, the marker goes to the nearest visible ancestor, if there is one. This doesn't cover a reveal, a reset or a node that's gone. Only a key, `select`, a reveal or a reset takes the marker from a node that stays visible, except that a merge first moves it to the last node of its row.
 
-**Collapsing**
-- Without a filter, `collapse_all` closes every branch. The rows then have just the top level, and the marker is on the top-level node that it was on or inside. Under a filter, it keeps the filter, and leaves open only the branches with a match inside.
-- It makes no request and changes none, and every node keeps its id, label and value. A reveal that's waiting ends as canceled.
-- Collapsing twice in a row is the same as collapsing once.
-- Answers that come straight after a collapse open no branch and ask for no chain's next link, though a filter still shows the matches that arrive. With other calls in between, such as a close or a new filter, that's only tested.
+**Requests.** A branch that you `open` has its children or a request for them, and `refresh` leaves one request to come for a branch that has had one before. Each request is handed out once. It takes at most one answer, and none after a reset or once its branch is gone. Short of that, only duplicate keys get an answer refused, and a refused answer changes nothing. By itself, opening a branch leads to fewer than 32 requests, whatever their answers are.
 
-The proofs are checked for views of Int values, and cover the calls that return. Those that span several calls are in proved.stet. Indexes, including a `NodeId`, are checked at run time.
+**Merges and ids.** A branch's children are exactly those that you last delivered for it, with their values and paths. An old child keeps its id just when a new one has its key and kind, and what's below it stays or goes with it. Other nodes keep their ids, labels, values and loads. Unless a reveal is waiting for it, the answer to a loaded branch's refresh opens and closes nothing, though a filter follows the matches that come and go. Repeating an answer stores no more nodes. The id of a gone node, or one from before a reset, never refers to a node again.
+
+**Reveals.** A reveal makes one request at a time, and only for a branch on the way down its path. It waits for at most two answers at each branch, however often that's refreshed. If it ends as `:found`, the marker is on the path's node.
+
+**Collapsing.** Without a filter, `collapse_all` leaves just the top level, with the marker on the node that it was on or inside. Under a filter, it leaves open only the branches with a match inside. It cancels a reveal that's waiting, and changes no node and no request. Doing it twice is the same as doing it once. Answers that come straight after it open nothing, though a filter still shows the matches that arrive.
+
+The proofs are checked for the types of value that this project uses, such as Int. They cover the calls that return, and indexes are checked at run time. They take it as given that std's `text_search.fold` decides what matches.
 
 ## What's only tested
-These are compared with a plain model over random sessions:
-- The rows' depths, guides and states, and which nodes are folded into one row.
+`stet test --scripts` runs the tests. Random sessions compare the view with a slow, plain model, to check:
+- The rows' depths, guides and states, and which nodes share a row.
 - That the filter hides what doesn't match.
-- Where each key and `select` move the marker, and that opening or closing a branch leaves the others alone.
-- Which loads are asked for when a branch is opened, and that a chain stops at exactly 32 nodes.
-- Where the marker goes when its node is gone, and that the rows stay the same while a refresh is due and after one fails.
-- That a reveal finds a path that's there, when it waits for a refresh, when it ends as missing, failed or canceled, and what a reset forgets.
+- Where each key and `select` move the marker, and where it goes when its node is gone.
+- That opening or closing a branch leaves the others alone, which requests it makes, and that a chain stops at exactly 32 nodes.
+- That no request is lost before you collect it, and that the rows stay the same while a refresh is waiting and after one fails.
+- That a reveal finds a path that's there, when it waits for a refresh, and when it ends as missing, failed or canceled.
+- What a reset forgets.
 
-Apart from the model, random sessions check that each key does something unless it's at a dead end, that Left closes any row that looks open unless a match is inside, that a closed chain stops loading, that a collapsed one stays stopped even if the filter then changes, and that a reveal asks for nothing once it's canceled or replaced. Generated hierarchies check that a refresh and a reveal find any path that's there after a change. The rows' labels and the spans to highlight are checked on generated labels and filters. The first loop above and the demo's are run on generated listings, some with duplicate keys. test/large.stet checks that small refreshes and collapses stay quick among a million nodes. Memory was measured by hand.
+Other checks don't rely on the model:
+- Each key does something unless it has nowhere to go, and Left closes any row that looks open unless a match is inside.
+- A chain stops loading when it's closed, and stays stopped after a collapse even if the filter then changes.
+- A reveal asks for nothing once it's canceled or replaced. However the hierarchy changes, a refresh and a reveal find any path that's there.
+- The labels and the spans to highlight are right for generated labels and filters.
+- Both examples above print what's shown. The first one's loop and the demo's cope with generated listings, some with duplicate keys.
+- Small refreshes and collapses stay quick among a million nodes.
+
+The times and the memory above were measured by hand.
