@@ -139,7 +139,7 @@ A reveal waits for a refresh if its next key isn't there yet, or is a leaf's and
 ### Time and memory
 - **Draw a long view with `window`.** Moving the marker and getting rows take time in proportion to the visible nodes, and any siblings of theirs that a filter hides. With a million rows visible, each takes under 0.1 s, or 0.4 s for all of `rows()`.
 - **Gone nodes take memory until the next `reset`.** A gone node's value is dropped at once, but about 200 bytes stay, or more for a long key or label, or a branch that was loaded. So a million files that come and go leave about 200 MB. Repeating the same answer takes no more memory.
-- **A new filter's time counts gone nodes too, until the next `reset`.** It takes under 0.1 s for a million loaded nodes, but about 0.1 s for just 1,000 after five million have gone.
+- **A new filter takes time for every loaded node, and for gone nodes too until the next `reset`.** It takes under 0.1 s for a million loaded nodes, but about 0.1 s for just 1,000 after five million have gone.
 - A refresh takes time in proportion to the branch's children and the nodes that go, and to how deep the branch and the marker are. A small folder among a million nodes takes about a microsecond, or up to a millisecond if the marker has to find the first row under a filter.
 - Collapsing takes time in proportion to how deep the marker is, and under a millisecond with a million branches open.
 
@@ -150,11 +150,11 @@ A reveal waits for a refresh if its next key isn't there yet, or is a leaf's and
 
 **The filter.** Clearing it restores exactly the branches that were open before it, less those that are gone, whatever was done under it short of a reset. A reveal does the same, except that it may also open branches on the way down its path.
 
-**The marker.** When a call hides the marked node, the marker goes to the nearest visible ancestor, if there is one. This doesn't cover a reveal, a reset or a node that's gone. Only a key, `select`, a reveal or a reset takes the marker from a node that stays visible, except that a merge first moves it to the last node of its row.
+**The marker.** When a call hides the marked node, the marker goes to the nearest visible ancestor, if there is one. This doesn't cover a reveal, a reset or a node that's gone. Unless a reveal is waiting, only a key, `select`, a new reveal or a reset takes the marker from a node that stays visible, except that a merge first moves it to the last node of its row.
 
-**Requests.** A branch that you `open` has its children or a request for them, and `refresh` leaves one request to come for a branch that has had one before. Each request is handed out once. It takes at most one answer, and none after a reset or once its branch is gone. Short of that, only duplicate keys get an answer refused, and a refused answer changes nothing. By itself, opening a branch leads to fewer than 32 requests, whatever their answers are.
+**Requests.** A branch that you `open` has its children or a request for them, and `refresh` leaves one request to come for a branch that has had one before. Each request is handed out once. It takes at most one answer, and none after a reset or once its branch is gone. Short of that, only duplicate keys get an answer refused, and a refused answer changes nothing. Opening a branch leads to fewer than 32 requests, whatever their answers are, so long as no reveal is waiting and no other call comes between.
 
-**Merges and ids.** A branch's children are exactly those that you last delivered for it, with their values and paths. An old child keeps its id just when a new one has its key and kind, and what's below it stays or goes with it. Other nodes keep their ids, labels, values and loads. Unless a reveal is waiting for it, the answer to a loaded branch's refresh opens and closes nothing, though a filter follows the matches that come and go. Repeating an answer stores no more nodes. The id of a gone node, or one from before a reset, never refers to a node again.
+**Merges and ids.** A branch's children are exactly those that you last delivered for it, with their values and paths. An old child keeps its id just when a new one has its key and kind, and what's below it stays or goes with it. Other nodes keep their ids, labels and values, and their loads go on. Unless a reveal is waiting for it, the answer to a loaded branch's refresh opens and closes nothing, though a filter follows the matches that come and go. Repeating an answer stores no more nodes. The id of a gone node, or one from before a reset, never refers to a node again.
 
 **Reveals.** A reveal makes one request at a time, and only for a branch on the way down its path. It waits for at most two answers at each branch, however often that's refreshed. If it ends as `:found`, the marker is on the path's node.
 
