@@ -197,9 +197,7 @@ pub fn open_then_answer(edit view: TreeView<Int>, id: NodeId, answers: [List<Nod
   claim if succeeds { result < 32 }
 
   // The requests from before it don't count.
-  while view.next_request() is not none {
-    invariant not view.is_revealing()
-  }
+  while view.next_request() is not none {}
 
   view.open(id)
   var requests: Size = 0

@@ -62,6 +62,7 @@ pub proof fn first_load_keeps_place(before: Hierarchy, after: Hierarchy, id: Id)
     hierarchy.first_load_drops_nothing(before, after, id, each)
   }
 
+  // The new children come after the branch, so no node up to it folds differently.
   prove if before.children_of(id).is_empty() { folds_the_same(before, after, id) }
 
   keeps_place_in_chain(before, after, id)

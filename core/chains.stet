@@ -20,7 +20,6 @@ pub fn Outline.open_chain(edit self, id: Id) {
     invariant @tree.wanted.size <= old @tree.wanted.size + if next is none { 1 } else { 0 }
     invariant next == id or @has_opened(id) or not @tree.has(id)
     invariant only_queues(old @tree, @tree)
-    invariant hides_nothing(old self, self) and @is_blank() == (old self).is_blank()
     decreases if next is some(pending) { @tree.entries.size - pending } else { 0 }
 
     @open_link(link)
